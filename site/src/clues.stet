@@ -1,0 +1,40 @@
+// What a player is told, and what it takes for a pattern to answer it.
+import ./grid { Shade, Side }
+import ./mirror { Mirror, Pair }
+
+// A mirror that shows its number is never the honest one.
+pub type Lies = Int where it >= 1
+
+// A grid that's partly shaded.
+pub type Sketch = List<Shade?>
+
+pub type Clue { pub readonly mirror: Mirror, pub readonly pairs: List<Pair>, pub number: Lies? }
+
+pub fn Clue.new(mirror: Mirror, side: Side, number: Lies?) -> Clue {
+  require mirror.fits(side)
+  claim result.mirror == mirror and result.pairs == mirror.pairs(side) and result.number == number
+
+  Clue { mirror, pairs: mirror.pairs(side), number }
+}
+
+// How many of the mirror's pairs differ in this pattern.
+pub fn Clue.lies(self, pattern: [Shade]) -> Int {
+  @pairs.count(pair => pattern[pair.front] != pattern[pair.back])
+}
+
+pub data Clues { side: Side, mirrors: List<Clue>, givens: Sketch }
+
+pub fn Clues.cell_count(self) -> Int { @side * @side }
+
+// Whether the pattern has every shade that the sketch has.
+pub fn completes(pattern: [Shade], sketch: [Shade?]) -> Bool {
+  pattern.size == sketch.size
+    and every cell in 0..sketch.size { sketch[cell] is none or sketch[cell] == pattern[cell] }
+}
+
+// These are all of the puzzle's rules.
+pub fn Clues.is_answer(self, pattern: [Shade]) -> Bool {
+  completes(pattern, @givens)
+    and @mirrors.all(clue => clue.number is none or clue.number == clue.lies(pattern))
+    and @mirrors.count(clue => clue.lies(pattern) == 0) == 1
+}

@@ -1,0 +1,39 @@
+import ./notation
+
+test "clues with two answers are refused" {
+  // Without B1, either of the first two mirrors could be the honest one.
+  expect notation.read("X.X #.# .#.", "B1|2x1? A2-3x1? A3-3x1") is none
+  expect notation.read("XoX #.# .#.", "B1|2x1? A2-3x1? A3-3x1") is not none
+}
+
+test "clues with no given cell are refused" {
+  expect notation.read("#. #.", "B1|2x1 A2-2x1?") is none
+  expect notation.read("X. #.", "B1|2x1 A2-2x1?") is not none
+}
+
+test "clues with no honest mirror, or two, are refused" {
+  expect notation.read("Xo oX", "B1|2x1? A2-2x1?") is none
+  expect notation.read("XX XX", "B1|2x1? A2-2x1?") is none
+  expect notation.read("XX oo", "B1|2x1? A2-2x1?") is not none
+}
+
+fn pattern_of(bits: Int) -> List<Shade> {
+  List.filled_by(9, cell => if (bits >> cell) & 1 == 1 { Shade.black } else { :white })
+}
+
+// The claims show that no bad puzzle gets in. This shows that no good one is kept out.
+test "clues are accepted just when one of all 512 patterns answers them" (given: u8, shown: u8) {
+  var clues = notation.read_clues("#.# #.# .##", `B1|2x1 A2-3x1? A3-3x1 A1\3x2 C1|3x1`)
+    else panic("the mirrors fit")
+  answer = notation.read_pattern("#.# #.# .##")
+  for cell in 0..8 {
+    if (given >> cell) & 1 == 1 { clues.givens[cell] = answer[cell] }
+  }
+
+  for at in 0..5 {
+    if (shown >> at) & 1 == 0 { clues.mirrors[at].number = none }
+  }
+
+  answers = List.filled_by(512, pattern_of).count(pattern => clues.is_answer(pattern))
+  expect (Puzzle.checked(clues, answer) is not none) == (answers == 1)
+}
