@@ -26,6 +26,8 @@ pub data Clues { side: Side, mirrors: List<Clue>, givens: Sketch }
 
 pub fn Clues.cell_count(self) -> Int { @side * @side }
 
+pub fn Clues.given_count(self) -> Int { @givens.count(given => given is not none) }
+
 // Whether the pattern has every shade that the sketch has.
 pub fn completes(pattern: [Shade], sketch: [Shade?]) -> Bool {
   pattern.size == sketch.size

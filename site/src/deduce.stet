@@ -6,8 +6,9 @@ import ./mirror { Pair }
 import ./ties { Groups, Relation, Tie }
 
 // How far ahead a solver will look. At 0 nothing is supposed. At 1 a supposed link has to break a
-// rule at once, and each further level allows one more mirror to be followed first.
-pub type Foresight = Int where 0 <= it <= 3
+// rule at once, and at 2 another mirror may be followed first.
+pub const most_foresight = 2
+pub type Foresight = Int where 0 <= it <= most_foresight
 
 // A rule that has been broken. The numbers are places in the list of mirrors.
 pub type Breach = too_many(Int) | too_few(Int) | none_honest | two_honest

@@ -43,6 +43,15 @@ pub fn Groups.relation(self, a: Int, b: Int) -> Relation? {
   relation_of(@shades[a], @shades[b])
 }
 
+pub fn Groups.count(self) -> Int {
+  var leader_count = 0
+  for node, leader in @leaders {
+    if leader == node { leader_count += 1 }
+  }
+
+  leader_count
+}
+
 // Returns false, and changes nothing, if the tie goes against what's known.
 pub fn Groups.add(edit self, tie: Tie) -> ignorable Bool {
   claim result == (old @relation(tie.from, tie.to) != tie.relation.other())
@@ -80,5 +89,5 @@ test "a chain of ties relates its two ends" {
   expect groups.relation(0, 3) is none
   groups.add(Tie { from: 1, to: 2, relation: :same })
   expect groups.relation(0, 3) == :same and groups.relation(3, 1) == :opposite
-  expect groups.relation(0, 4) is none
+  expect groups.relation(0, 4) is none and groups.count() == 2
 }

@@ -1,0 +1,168 @@
+// Makes a puzzle for a pattern. It moves mirrors and givens about, looking for an arrangement that
+// can be reasoned out from few givens. This only proposes, and Puzzle.checked has the last word.
+import random { Rng }
+import ./clues { Clues, Sketch }
+import ./deduce { Foresight }
+import ./grid { Cell, Shade, Side }
+import ./placement { Placement }
+import ./puzzle { Puzzle }
+
+// `unnumbered` counts the honest mirror, and `effort` is how many changes are tried.
+pub data Recipe { side: Side, mirrors: Int, unnumbered: Int, foresight: Foresight, effort: Int }
+
+data Workshop {
+  recipe: Recipe,
+  pattern: List<Shade>,
+  honest: List<Placement>,
+  liars: List<Placement>,
+}
+
+// The first mirror is the honest one, and the others without numbers come next.
+data Draft { placements: List<Placement>, givens: Sketch }
+
+// Returns none if this try came to nothing. Another may succeed.
+pub fn attempt(recipe: Recipe, pattern: [Shade], edit rng: Rng) -> Puzzle? {
+  placements = placement.all(recipe.side, pattern)
+  workshop = Workshop {
+    recipe,
+    pattern,
+    honest: placements.filter(it => it.clue.number is none and it.clue.pairs.size >= 3),
+    liars: placements.filter(it => it.clue.number is not none),
+  }
+
+  var clues = workshop.clues_of(try workshop.anneal(edit rng))
+  if clues.mirrors.size < recipe.mirrors { return none }
+
+  // In reading order, a mirror's place in the list doesn't give away which one is honest.
+  clues.mirrors.sort_by(clue => (clue.mirror.head.row, clue.mirror.head.column))
+  settle_givens(edit clues, pattern, recipe.foresight, edit rng)
+  if not is_worth_playing(clues, recipe.foresight) { return none }
+  Puzzle.checked(clues, pattern)
+}
+
+// A change for the worse is sometimes kept, though less often as time goes on.
+fn Workshop.anneal(self, edit rng: Rng) -> Draft? {
+  var draft = Draft { placements: [], givens: List.filled(@pattern.size, none) }
+  draft.placements.push(try rng.choice(@honest))
+  var cost = @cost(draft)
+  for round in 0..@recipe.effort {
+    changed = @vary(draft, edit rng) else continue
+    new_cost = @cost(changed)
+    temperature = 9.0 - 6.0 * F64(round) / F64(@recipe.effort)
+    if rng.chance((F64(cost - new_cost) / temperature).exp()) {
+      draft = changed
+      cost = new_cost
+    }
+  }
+
+  draft
+}
+
+fn Workshop.vary(self, take draft: Draft, edit rng: Rng) -> Draft? {
+  if rng.chance(0.3) {
+    for _ in 0..rng.between(1, 2) {
+      cell = rng.below(@pattern.size)
+      draft.givens[cell] = if draft.givens[cell] is none { @pattern[cell] } else { none }
+    }
+
+    return draft
+  }
+
+  slot = min(rng.below(@recipe.mirrors), draft.placements.size)
+  if slot < draft.placements.size { _ = draft.placements.remove(slot) }
+  choices = if slot == 0 { @honest[..] } else { @liars[..] }
+  draft.placements.insert(slot, try find_room(choices, draft.placements, edit rng))
+  draft
+}
+
+fn find_room(choices: [Placement], others: [Placement], edit rng: Rng) -> Placement? {
+  var is_taken = List.filled(placement.plot_count, false)
+  for other in others {
+    for plot in other.plots { is_taken[plot] = true }
+  }
+
+  for _ in 0..min(60, choices.size) {
+    choice = choices[rng.below(choices.size)]
+    if not choice.plots.any(plot => is_taken[plot]) { return choice }
+  }
+
+  none
+}
+
+fn Workshop.clues_of(self, draft: Draft) -> Clues {
+  var mirrors = draft.placements.map(it => it.clue)
+  for edit clue in mirrors[..min(@recipe.unnumbered, mirrors.size)] { clue.number = none }
+
+  Clues { side: @recipe.side, mirrors, givens: draft.givens }
+}
+
+// A given costs 10, and a group of cells that's left unsolved a little more, since it will need
+// one.
+fn Workshop.cost(self, draft: Draft) -> Int {
+  clues = @clues_of(draft)
+  var known = deduce.starting_knowledge(clues)
+  steps = deduce.solve(clues, edit known, @recipe.foresight)
+  missing_mirrors = @recipe.mirrors - clues.mirrors.size
+
+  // A few suppositions make a puzzle hard, but a long run of them is a chore.
+  suppositions = steps.count(step => step.reason is :refuted(_))
+  off_target = (suppositions - 2 * @recipe.foresight).abs()
+  10 * clues.given_count()
+    + 12 * known.count()
+    + 60 * missing_mirrors
+    + 12 * off_target
+    + dullness(clues)
+}
+
+fn dullness(clues: Clues) -> Int {
+  // A mirror that reverses every pair is a welcome start, but more of them leave nothing to do.
+  reversers = clues.mirrors.count(clue => clue.number == clue.pairs.size)
+  diagonals = clues.mirrors.count(clue => clue.mirror.slant.is_diagonal())
+
+  // The search would make the honest mirror the biggest suspect, and players would learn that.
+  honest_size = clues.mirrors[0].pairs.size
+  odd_sizes = clues.mirrors.count(clue => clue.number is none and clue.pairs.size != honest_size)
+
+  30 * max(0, reversers - clues.side / 3)
+    + 20 * max(0, clues.side / 3 - diagonals)
+    + 20 * odd_sizes
+    + 30 * suspects_given_away(clues)
+}
+
+// How many mirrors without numbers are caught lying by the givens alone.
+fn suspects_given_away(clues: Clues) -> Int {
+  clues.mirrors.count(
+    clue => clue.number is none and clue.pairs.any(pair => {
+      (front, back) = (clues.givens[pair.front], clues.givens[pair.back])
+      front is not none and back is not none and front != back
+    })
+  )
+}
+
+// Adds givens until the puzzle can be solved, and then takes away all that it can do without.
+fn settle_givens(edit clues: Clues, pattern: [Shade], foresight: Foresight, edit rng: Rng) {
+  while rng.choice(unsolved_cells(clues, foresight)) is some(cell) {
+    clues.givens[cell] = pattern[cell]
+  }
+
+  var cells = List.filled_by(pattern.size, cell => cell)
+  rng.shuffle(edit cells)
+  for cell in cells {
+    if clues.givens[cell] is none { continue }
+    clues.givens[cell] = none
+    if not unsolved_cells(clues, foresight).is_empty() { clues.givens[cell] = pattern[cell] }
+  }
+}
+
+pub fn unsolved_cells(clues: Clues, foresight: Foresight) -> List<Cell> {
+  var known = deduce.starting_knowledge(clues)
+  _ = deduce.solve(clues, edit known, foresight)
+  List
+    .filled_by(clues.cell_count(), cell => cell)
+    .filter(cell => deduce.known_shade(clues, known, cell) is none)
+}
+
+// The honest mirror has to start as a mystery, and a hard puzzle has to need its foresight.
+fn is_worth_playing(clues: Clues, foresight: Foresight) -> Bool {
+  suspects_given_away(clues) == 0 and (foresight == 0 or not unsolved_cells(clues, 0).is_empty())
+}
