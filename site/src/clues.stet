@@ -28,6 +28,12 @@ pub fn Clues.cell_count(self) -> Int { @side * @side }
 
 pub fn Clues.given_count(self) -> Int { @givens.count(given => given is not none) }
 
+pub fn Clues.has_pair(self, pair: Pair) -> Bool { @mirrors.any(clue => clue.pairs.has(pair)) }
+
+pub fn Clues.is_unnumbered(self, at: Int) -> Bool {
+  0 <= at < @mirrors.size and @mirrors[at].number is none
+}
+
 // Whether the pattern has every shade that the sketch has.
 pub fn completes(pattern: [Shade], sketch: [Shade?]) -> Bool {
   pattern.size == sketch.size

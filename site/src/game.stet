@@ -1,0 +1,117 @@
+// A puzzle that's being played: the player's marks, and the moves that change them.
+import ./circles { Circle }
+import ./clues { Sketch }
+import ./deduce
+import ./grid { Cell, Shade }
+import ./mirror { Pair }
+import ./puzzle { Puzzle }
+import ./ties { Relation, Tie }
+
+pub data Link { pair: Pair, relation: Relation }
+
+// The shades include the givens, and the links are in the order that they were made. `trusted` is
+// the mirror that the player has named as honest.
+pub data Marks { shades: Sketch = [], links: List<Link> = [], trusted: Int? = none }
+
+// A none rubs a mark out.
+pub type Move = shade(Cell, Shade?) | link(Pair, Relation?) | trust(Int?)
+
+pub type Game { pub readonly puzzle: Puzzle, pub readonly marks: Marks }
+  // The givens are always on the board.
+  claim @marks.shades.size == @puzzle.clues.givens.size
+  claim every cell, given in @puzzle.clues.givens { given is none or @marks.shades[cell] == given }
+  // Only mirrored pairs are linked, and only a mirror without a number is trusted.
+  claim every link in @marks.links { @puzzle.clues.has_pair(link.pair) }
+  claim if @marks.trusted is some(at) { @puzzle.clues.is_unnumbered(at) }
+
+pub fn Game.new(take puzzle: Puzzle) -> Game {
+  Game { marks: Marks { shades: puzzle.clues.givens }, puzzle }
+}
+
+// Saved marks may have been edited, or be for another puzzle, so each has to pass as a move.
+pub fn Game.resume(take puzzle: Puzzle, marks: Marks) -> Game {
+  var game = Game(puzzle)
+  for cell, shade in marks.shades { game.play(:shade(cell, shade)) }
+
+  for link in marks.links { game.play(:link(link.pair, link.relation)) }
+
+  game.play(:trust(marks.trusted))
+  game
+}
+
+// A move that isn't allowed, such as one on a given, does nothing.
+pub fn Game.play(edit self, move: Move) {
+  claim @puzzle == old @puzzle
+
+  match move {
+    :shade(cell, shade) => if @can_shade(cell) { @marks.shades[cell] = shade }
+    :link(pair, relation) => {
+      if not @puzzle.clues.has_pair(pair) { return }
+      @marks.links.retain(link => link.pair != pair)
+      if relation is some(chosen) { @marks.links.push(Link { pair, relation: chosen }) }
+    }
+    :trust(none) => @marks.trusted = none
+    :trust(some(at)) => if @puzzle.clues.is_unnumbered(at) { @marks.trusted = at }
+  }
+}
+
+pub fn Game.can_shade(self, cell: Cell) -> Bool {
+  0 <= cell < @puzzle.clues.givens.size and @puzzle.clues.givens[cell] is none
+}
+
+pub fn Game.link_on(self, pair: Pair) -> Relation? {
+  @marks.links.first_where(link => link.pair == pair)?.relation
+}
+
+// How the pair's own shades compare, once it has both.
+pub fn Game.shading_of(self, pair: Pair) -> Relation? {
+  ties.relation_of(try @marks.shades[pair.front], try @marks.shades[pair.back])
+}
+
+pub fn Game.has_pattern(self) -> Bool {
+  every cell, shade in @marks.shades { shade == @puzzle.answer[cell] }
+}
+
+pub fn Game.is_won(self) -> Bool { @has_pattern() and @marks.trusted == @puzzle.honest }
+
+// A game is won by any marks that keep the rules and name a mirror with no lies, and by no others.
+pub proof fn is_won_fairly(game: Game, pattern: List<Shade>, trusted: Int) {
+  require game.marks.shades.size == pattern.size, game.marks.trusted == trusted
+  require every cell, shade in pattern { game.marks.shades[cell] == shade }
+
+  spec clues = game.puzzle.clues
+  claim game.is_won() == (clues.is_answer(pattern) and clues.mirrors[trusted].lies(pattern) == 0)
+}
+
+// The links come first, so that a circle made of links alone is found as one, whatever is shaded.
+pub fn Game.ties(self) -> List<Tie> {
+  var all = @marks.links.map(link => deduce.link(link.pair, link.relation))
+  for cell, shade in @marks.shades {
+    if shade is some(chosen) { all.push(deduce.shading(@puzzle.clues, cell, chosen)) }
+  }
+
+  all
+}
+
+pub fn Game.circles(self) -> List<Circle> { circles.find(@puzzle.clues.cell_count() + 1, @ties()) }
+
+pub fn Game.knowledge(self) -> ties.Groups {
+  var known = ties.Groups(@puzzle.clues.cell_count() + 1)
+  for tie in @ties() { known.add(tie) }
+
+  known
+}
+
+// The moves that shade every blank cell that links join to a shaded one. While there's an
+// impossible circle the links can't be believed, so there are none.
+pub fn Game.followed_links(self) -> List<Move> {
+  var moves = List<Move>()
+  if not @circles().is_empty() { return moves }
+  known = @knowledge()
+  for cell, shade in @marks.shades {
+    implied = deduce.known_shade(@puzzle.clues, known, cell)
+    if shade is none and implied is not none { moves.push(:shade(cell, implied)) }
+  }
+
+  moves
+}

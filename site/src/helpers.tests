@@ -1,0 +1,32 @@
+// Most tests play the first exhibit, Stairs. Its givens are in capitals.
+//
+//        A B C D     Ruby   ?  B1-A2 C1-A3 C2-B3               is honest
+//     1  W w w B     Amber  ?  A1-B1 A2-B2 A3-B3               lies about the last
+//     2  w w b b     Lime   5  B1-D3 C1-D2 A2-C4 B2-C3 A3-B4
+//     3  w b B b     Sky    1  A3-A4 B3-B4 C3-C4 D3-D4         lies about the first
+//     4  B B b b
+import ./gallery
+import ./game { Game, Move }
+import ./grid { Cell, Shade }
+import ./mirror { Pair }
+import ./ties { Relation }
+
+pub fn cell(name: Str) -> Cell { (Int(name[1]) - Int('1')) * 4 + Int(name[0]) - Int('A') }
+
+pub fn pair(name: Str) -> Pair { Pair { front: cell(name[..2]), back: cell(name[3..]) } }
+
+pub fn shade(name: Str, color: Shade) -> Move { :shade(cell(name), color) }
+
+pub fn link(name: Str, relation: Relation) -> Move { :link(pair(name), relation) }
+
+pub fn stairs_after(moves: [Move]) -> Game {
+  var game = Game(gallery.exhibits[0].puzzle())
+  for move in moves { game.play(move) }
+
+  game
+}
+
+pub fn stairs_pattern() -> List<Move> {
+  ["B1", "C1", "A2", "B2", "A3"].map(name => shade(name, :white))
+    + ["C2", "D2", "B3", "D3", "C4", "D4"].map(name => shade(name, :black))
+}
