@@ -1,0 +1,44 @@
+// The board, from the back to the front.
+import ./glass { Arrows, Badge, Glass }
+import ./grid { Side }
+import ./layout { cell_size }
+import ./session
+import ./tiles { Tiles }
+
+const margin = 52
+
+pub view Board() {
+  live side = session.clues.side
+  live extent = @side * cell_size + 2 * margin
+
+  <svg
+    class="board"
+    viewBox="{-margin} {-margin} {@extent} {@extent}"
+    role="group"
+    aria-label="Board"
+  >
+    <rect
+      class="felt"
+      x="-12"
+      y="-12"
+      width={@side * cell_size + 24}
+      height={@side * cell_size + 24}
+      rx="20"
+    />
+    <Coordinates side={@side}/>
+    <Tiles/>
+    for at, clue in session.clues.mirrors key at { <Glass at={at} clue={clue}/> }
+    for at, clue in session.clues.mirrors key at { <Arrows at={at} clue={clue}/> }
+    for at, clue in session.clues.mirrors key at { <Badge at={at} clue={clue}/> }
+  </svg>
+}
+
+view Coordinates(side: Side) {
+  <g class="coordinates" aria-hidden="true">
+    for line in 0..side {
+      middle = line * cell_size + cell_size / 2
+      <text x={middle} y="-32">{grid.column_name(line)}</text>
+      <text x="-32" y={middle}>"{line + 1}"</text>
+    }
+  </g>
+}

@@ -1,0 +1,47 @@
+// Where things go in the board's drawing. A cell is 100 units wide.
+import ./grid { Cell, Side, Spot, spot_of }
+import ./mirror { Mirror, Pair }
+
+pub const cell_size = 100
+
+pub data Point { x: Int, y: Int }
+
+pub fn corner(spot: Spot) -> Point {
+  Point { x: spot.column * cell_size, y: spot.row * cell_size }
+}
+
+pub fn center(cell: Cell, side: Side) -> Point {
+  top_left = corner(spot_of(cell, side))
+  Point { x: top_left.x + cell_size / 2, y: top_left.y + cell_size / 2 }
+}
+
+pub fn Point.transform(self) -> Text { "translate({@x} {@y})" }
+
+// The glass stops just short of its last corner, so that it doesn't seem to join another.
+pub fn glass_path(mirror: Mirror) -> Text {
+  (head, tail) = (corner(mirror.head), corner(mirror.corner(mirror.length)))
+  "M{head.x} {head.y}L{tail.x - 14 * mirror.slant.columns} {tail.y - 14 * mirror.slant.rows}"
+}
+
+// Places a small arrow, drawn pointing right, at the edge or corner of a cell that faces its twin.
+pub fn arrow_transform(cell: Cell, twin: Cell, side: Side) -> Text {
+  (from, to) = (center(cell, side), center(twin, side))
+  (right, down) = ((to.x - from.x).clamp(-1, 1), (to.y - from.y).clamp(-1, 1))
+  reach = if right != 0 and down != 0 { 29 } else { 33 }
+  "translate({from.x + right * reach} {from.y + down * reach}) rotate({heading(right, down)})"
+}
+
+table heading(right: Int, down: Int) -> Int {
+  1  | 0  => 0
+  1  | 1  => 45
+  0  | 1  => 90
+  -1 | 1  => 135
+  -1 | 0  => 180
+  -1 | -1 => 225
+  0  | -1 => 270
+  _  | _  => 315
+}
+
+expect center(6, 4) == Point { x: 250, y: 150 }
+expect arrow_transform(6, 5, 4) == "translate(217 150) rotate(180)"
+expect arrow_transform(1, 11, 4) == "translate(179 79) rotate(45)"

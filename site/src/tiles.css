@@ -1,0 +1,40 @@
+.tile {
+  cursor: pointer;
+  outline: none;
+}
+
+.tile.given {
+  cursor: default;
+}
+
+.face {
+  fill: var(--socket);
+  stroke: transparent;
+  stroke-width: 5;
+  transition: fill 0.16s;
+}
+
+.black .face {
+  fill: var(--ink);
+}
+
+.white .face {
+  fill: var(--ivory);
+}
+
+@media (hover: hover) {
+  .tile:not(.given):hover .face {
+    stroke: #aab6dc;
+  }
+}
+
+.tile:focus-visible .face {
+  stroke: #7fd8ff;
+  stroke-width: 10;
+}
+
+.gilt {
+  fill: none;
+  stroke: #a98a4e;
+  stroke-width: 5;
+}

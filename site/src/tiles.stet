@@ -1,0 +1,67 @@
+// The cells, which are shaded by the pointer or the keyboard.
+import ./grid { Cell, Shade, Spot }
+import ./layout
+import ./session
+
+pub view Tiles() {
+  // Only one cell is a stop for the Tab key, and the arrow keys move between them.
+  var cursor = 0
+
+  fn move_cursor(rows: Int, columns: Int) {
+    side = session.clues.side
+    here = grid.spot_of(@cursor, side)
+    there = Spot { row: here.row + rows, column: here.column + columns }
+    if there.is_on(side) { Window.focus("cell-{there.cell(side)}") }
+  }
+
+  <g
+    on.keydown.left.prevent={move_cursor(0, -1)}
+    on.keydown.right.prevent={move_cursor(0, 1)}
+    on.keydown.up.prevent={move_cursor(-1, 0)}
+    on.keydown.down.prevent={move_cursor(1, 0)}
+  >
+    for cell, shade in session.game.marks.shades key cell {
+      <Tile cell={cell} shade={shade} has_cursor={cell == @cursor} on.enter={@cursor = cell}/>
+    }
+  </g>
+}
+
+view Tile(cell: Cell, shade: Shade?, has_cursor: Bool, on.enter) {
+  live side = session.clues.side
+  live is_given = not session.game.can_shade(cell)
+  live state = shade?.name else "blank"
+
+  fn shade_by_key(event: KeyEvent) {
+    if event.ctrl or event.meta or event.alt { return }
+    match event.key {
+      " " | "Enter" => session.cycle_shade(cell, :black)
+      "b" | "B" => session.play([:shade(cell, Shade.black)])
+      "w" | "W" => session.play([:shade(cell, Shade.white)])
+      "Backspace" | "Delete" => session.play([:shade(cell, none)])
+      else => return
+    }
+
+    event.prevent_default()
+  }
+
+  <g
+    id="cell-{cell}"
+    class="tile"
+    class.black={shade == :black}
+    class.white={shade == :white}
+    class.given={@is_given}
+    transform={layout.center(cell, @side).transform()}
+    role="button"
+    tabindex={if has_cursor { 0 } else { -1 }}
+    aria-label="{grid.cell_name(cell, @side)}, {@state}{if @is_given { ", given" } else { "" }}"
+    on.focus={on.enter()}
+    on.click={session.cycle_shade(cell, :black)}
+    on.contextmenu.prevent={session.cycle_shade(cell, :white)}
+    on.keydown={shade_by_key(event)}
+  >
+    <rect class="face" x="-44" y="-44" width="88" height="88" rx="11"/>
+    if @is_given {
+      <rect class="gilt" x="-41.5" y="-41.5" width="83" height="83" rx="9"/>
+    }
+  </g>
+}
