@@ -1,4 +1,5 @@
 import test_tabs { css, open_tab }
+import ./steps { choose }
 
 with test_tabs
 
@@ -31,4 +32,45 @@ test "the keyboard moves over the cells, stops at the edge and shades them" {
   expect tab.is_visible("B1, white") and tab.is_visible("B2, black") and tab.is_focused("C2, black")
   tab.press("backspace")
   expect tab.is_focused("C2, blank")
+}
+
+test "choosing a mirror shows its patch and a bead for each pair" {
+  tab = open_tab("/")
+  expect tab.count(css(".bead")) == 0
+  choose(tab, "amber")
+  expect tab.count(css(".patch rect")) == 6 and tab.count(css(".bead")) == 3
+  expect tab.attribute("A3 and B3, unknown", "transform") == "translate(100 250)"
+  choose(tab, "amber")
+  expect tab.count(css(".patch")) == 0 and tab.count(css(".bead")) == 0
+}
+
+test "a bead goes from same to opposite to unlinked, and else shows how the shades compare" {
+  tab = open_tab("/")
+  choose(tab, "amber")
+  tab.click("A1 and B1, unknown")
+  tab.click("A1 and B1, same")
+  tab.click("A1 and B1, opposite")
+  expect tab.is_visible("A1 and B1, unknown")
+  tab.click("B1, blank")
+  expect tab.is_visible("A1 and B1, opposite") and tab.count(css(".bead.linked")) == 0
+}
+
+test "a link stays on the board until both its cells bear it out" {
+  tab = open_tab("/")
+  choose(tab, "amber")
+  tab.click("A1 and B1, unknown")
+  choose(tab, "sky")
+  expect tab.attribute(css(".pending .cord"), "d") == "M50 50Q100 50 150 50"
+  tab.click("B1, blank")
+  expect tab.count(css(".pending .thread")) == 1
+  tab.click("B1, black")
+  expect tab.count(css(".pending .thread")) == 0
+}
+
+test "a right click goes round the other way" {
+  tab = open_tab("/")
+  tab.right_click("B2, blank")
+  choose(tab, "amber")
+  tab.right_click("A1 and B1, unknown")
+  expect tab.is_visible("B2, white") and tab.is_visible("A1 and B1, opposite")
 }

@@ -3,6 +3,7 @@ import ./glass { Arrows, Badge, Glass }
 import ./grid { Side }
 import ./layout { cell_size }
 import ./session
+import ./threads { Pairs, Patch, PendingLinks }
 import ./tiles { Tiles }
 
 const margin = 52
@@ -26,10 +27,19 @@ pub view Board() {
       rx="20"
     />
     <Coordinates side={@side}/>
+    if session.focus is some(at) {
+      <Patch key={at} at={at} clue={session.clues.mirrors[at]}/>
+    }
     <Tiles/>
     for at, clue in session.clues.mirrors key at { <Glass at={at} clue={clue}/> }
     for at, clue in session.clues.mirrors key at { <Arrows at={at} clue={clue}/> }
+    for at, clue in session.clues.mirrors key at {
+      if session.focus != at { <PendingLinks at={at} clue={clue}/> }
+    }
     for at, clue in session.clues.mirrors key at { <Badge at={at} clue={clue}/> }
+    if session.focus is some(at) {
+      <Pairs key={at} at={at} clue={session.clues.mirrors[at]}/>
+    }
   </svg>
 }
 

@@ -1,6 +1,7 @@
 .arrows,
 .glass {
   pointer-events: none;
+  transition: opacity 0.15s;
 }
 
 .arrows path {
@@ -33,12 +34,18 @@
   opacity: 0.8;
 }
 
+.glass.spent,
+.glass.dimmed {
+  opacity: 0.3;
+}
+
+.arrows.spent,
+.arrows.dimmed {
+  opacity: 0.3;
+}
+
 .number-badge {
-  circle {
-    fill: currentColor;
-    stroke: var(--ink);
-    stroke-width: 3;
-  }
+  cursor: pointer;
 
   text {
     fill: var(--ink);
@@ -46,5 +53,36 @@
     font-weight: 700;
     text-anchor: middle;
     dominant-baseline: central;
+  }
+}
+
+.reach {
+  fill: transparent;
+}
+
+.disc {
+  fill: currentColor;
+  stroke: var(--ink);
+  stroke-width: 3;
+  transition: scale 0.15s;
+}
+
+[aria-pressed="true"] .disc {
+  stroke: white;
+  scale: 1.12;
+}
+
+.dimmed .disc {
+  scale: 0.85;
+}
+
+.number-badge:is([data-standing="met"], [data-standing="caught"]) {
+  .disc {
+    fill: var(--panel);
+    stroke: currentColor;
+  }
+
+  text {
+    fill: currentColor;
   }
 }

@@ -3,11 +3,25 @@ import ./clues { Clue }
 import ./gems { gem }
 import ./layout
 import ./session
+import ./words
+
+fn is_dimmed(at: Int) -> Bool { session.focus is not none and session.focus != at }
+
+// A mirror with nothing more to tell steps back, so the board clears as it's solved.
+fn is_spent(at: Int) -> Bool {
+  session.focus != at and session.readings[at].standing is :met | :caught
+}
 
 pub view Arrows(at: Int, clue: Clue) {
   live side = session.clues.side
 
-  <g class="arrows" data-gem={gem(at).name} style.color={gem(at).color}>
+  <g
+    class="arrows"
+    class.dimmed={is_dimmed(at)}
+    class.spent={is_spent(at)}
+    data-gem={gem(at).name}
+    style.color={gem(at).color}
+  >
     for index, pair in clue.pairs key index {
       <Arrow transform={layout.arrow_transform(pair.front, pair.back, @side)}/>
       <Arrow transform={layout.arrow_transform(pair.back, pair.front, @side)}/>
@@ -20,7 +34,13 @@ view Arrow(transform: Str) { <path d="M-8 -8L9 0L-8 8L-4 0Z" transform={transfor
 pub view Glass(at: Int, clue: Clue) {
   live path = layout.glass_path(clue.mirror)
 
-  <g class="glass" data-gem={gem(at).name} style.color={gem(at).color}>
+  <g
+    class="glass"
+    class.dimmed={is_dimmed(at)}
+    class.spent={is_spent(at)}
+    data-gem={gem(at).name}
+    style.color={gem(at).color}
+  >
     <path class="frame" d={@path}/>
     <path class="pane" d={@path}/>
     <path class="gleam" d={@path}/>
@@ -30,12 +50,22 @@ pub view Glass(at: Int, clue: Clue) {
 pub view Badge(at: Int, clue: Clue) {
   <g
     class="number-badge"
+    class.dimmed={is_dimmed(at)}
+    data-gem={gem(at).name}
+    data-standing={session.readings[at].standing.name}
     style.color={gem(at).color}
     transform={layout.corner(clue.mirror.head).transform()}
+    role="button"
+    tabindex="-1"
+    aria-label={words.mirror_label(at, clue)}
+    aria-pressed={session.selected == at}
+    on.click={session.toggle_selected(at)}
+    on.keydown.enter={session.toggle_selected(at)}
+    on.pointerenter={if not event.touch { session.glimpse(at) }}
+    on.pointerleave={session.glimpse(none)}
   >
-    <circle r="23"/>
-    <text>
-      if clue.number is some(number) { "{number}" } else { "?" }
-    </text>
+    <circle class="reach" r="32"/>
+    <circle class="disc" r="23"/>
+    <text>{words.number_of(clue)}</text>
   </g>
 }

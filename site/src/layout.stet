@@ -23,6 +23,30 @@ pub fn glass_path(mirror: Mirror) -> Text {
   "M{head.x} {head.y}L{tail.x - 14 * mirror.slant.columns} {tail.y - 14 * mirror.slant.rows}"
 }
 
+// A pair's bead sits on the glass, where the line between its cells crosses. A straight mirror has
+// two pairs on each such line, so the outer one's bead is moved half a cell along.
+pub fn bead(mirror: Mirror, pair: Pair, side: Side) -> Point {
+  (front, back) = (center(pair.front, side), center(pair.back, side))
+  (_, away) = mirror.bearing(spot_of(pair.front, side))
+  shift = if mirror.slant.is_diagonal() { 0 } else { (away - 1) * cell_size / 2 }
+  Point {
+    x: (front.x + back.x) / 2 + shift * mirror.slant.columns,
+    y: (front.y + back.y) / 2 + shift * mirror.slant.rows,
+  }
+}
+
+// A curve from one cell to the other, through their bead.
+pub fn thread_path(mirror: Mirror, pair: Pair, side: Side) -> Text {
+  (front, back) = (center(pair.front, side), center(pair.back, side))
+  middle = bead(mirror, pair, side)
+  pull = Point {
+    x: 2 * middle.x - (front.x + back.x) / 2,
+    y: 2 * middle.y - (front.y + back.y) / 2,
+  }
+
+  "M{front.x} {front.y}Q{pull.x} {pull.y} {back.x} {back.y}"
+}
+
 // Places a small arrow, drawn pointing right, at the edge or corner of a cell that faces its twin.
 pub fn arrow_transform(cell: Cell, twin: Cell, side: Side) -> Text {
   (from, to) = (center(cell, side), center(twin, side))
@@ -45,3 +69,10 @@ table heading(right: Int, down: Int) -> Int {
 expect center(6, 4) == Point { x: 250, y: 150 }
 expect arrow_transform(6, 5, 4) == "translate(217 150) rotate(180)"
 expect arrow_transform(1, 11, 4) == "translate(179 79) rotate(45)"
+
+test "a deep mirror's beads are spread along its glass" {
+  mirror = Mirror { head: Spot { row: 0, column: 2 }, slant: :down, length: 2, depth: 2 }
+  beads = mirror.pairs(4).map(pair => bead(mirror, pair, 4))
+  expect beads.map(it => (it.x, it.y)) == [(200, 100), (200, 50), (200, 200), (200, 150)]
+  expect thread_path(mirror, Pair { front: 0, back: 3 }, 4) == "M50 50Q200 150 350 50"
+}

@@ -2,10 +2,27 @@
 import ./gallery
 import ./game { Game, Move }
 import ./grid { Cell, Shade }
+import ./mirror { Pair }
+import ./reading
+import ./ties { Relation }
 
 pub var game = Game(gallery.exhibits[0].puzzle())
 
+// The mirror that's being worked on, and one that the pointer is only resting on.
+pub var selected: Int? = none
+var glimpsed: Int? = none
+
 pub live clues = @game.puzzle.clues
+pub live readings = reading.of_mirrors(@game)
+pub live focus = if @glimpsed is none { @selected } else { @glimpsed }
+
+pub fn glimpse(at: Int?) { @glimpsed = at }
+
+// Choosing the selected mirror again lets it go.
+pub fn toggle_selected(at: Int) {
+  @selected = if @selected == at { none } else { at }
+  @glimpsed = none
+}
 
 pub fn play(moves: [Move]) {
   for move in moves { @game.play(move) }
@@ -19,4 +36,13 @@ pub fn cycle_shade(cell: Cell, first: Shade) {
   }
 
   play([:shade(cell, next)])
+}
+
+pub fn cycle_link(pair: Pair, first: Relation) {
+  next: Relation? = match @game.link_on(pair) {
+    none => first
+    some(relation) => if relation == first { first.other() } else { none }
+  }
+
+  play([:link(pair, next)])
 }

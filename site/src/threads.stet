@@ -1,0 +1,84 @@
+// The threads that join mirrored cells, and the beads that say how each pair compares.
+import ./clues { Clue }
+import ./gems { gem }
+import ./layout
+import ./mirror { Pair }
+import ./session
+import ./ties { Relation }
+import ./words
+
+// A halo behind each cell that the mirror pairs up.
+pub view Patch(at: Int, clue: Clue) {
+  <g class="patch" style.color={gem(at).color}>
+    for cell in clue.pairs.flat_map(pair => [pair.front, pair.back]) {
+      center = layout.center(cell, session.clues.side)
+      <rect x={center.x - 50} y={center.y - 50} width="100" height="100" rx="14"/>
+    }
+  </g>
+}
+
+// A mirror that's out of focus shows only the links that its cells' shades don't yet bear out.
+pub view PendingLinks(at: Int, clue: Clue) {
+  <g class="pending" class.dimmed={session.focus is not none} style.color={gem(at).color}>
+    for index, pair in clue.pairs key index {
+      relation = session.game.link_on(pair) else continue
+      if session.game.shading_of(pair) == relation { continue }
+      <Thread clue={clue} pair={pair} relation={relation}/>
+      <g
+        class="bead linked"
+        transform="{layout.bead(clue.mirror, pair, session.clues.side).transform()} scale(0.72)"
+      >
+        <BeadFace relation={relation}/>
+      </g>
+    }
+  </g>
+}
+
+pub view Pairs(at: Int, clue: Clue) {
+  live relations = session.readings[at].relations
+
+  <g class="pairs" class.glimpsed={session.selected != at} style.color={gem(at).color}>
+    for index, pair in clue.pairs key index {
+      <Thread clue={clue} pair={pair} relation={@relations[index]}/>
+    }
+    for index, pair in clue.pairs key index {
+      <Bead clue={clue} pair={pair} relation={@relations[index]}/>
+    }
+  </g>
+}
+
+view Thread(clue: Clue, pair: Pair, relation: Relation?) {
+  live path = layout.thread_path(clue.mirror, pair, session.clues.side)
+
+  <g class="thread" class.opposite={relation == :opposite} class.open={relation is none}>
+    <path class="casing" d={@path}/>
+    <path class="cord" d={@path}/>
+  </g>
+}
+
+// The keyboard links pairs from the mirror's card, so a bead isn't a stop for the Tab key.
+view Bead(clue: Clue, pair: Pair, relation: Relation?) {
+  <g
+    class="bead"
+    class.linked={session.game.link_on(pair) is not none}
+    transform={layout.bead(clue.mirror, pair, session.clues.side).transform()}
+    role="button"
+    tabindex="-1"
+    aria-label="{words.pair_name(pair, session.clues.side)}, {relation?.name else "unknown"}"
+    on.click={session.cycle_link(pair, :same)}
+    on.keydown.enter={session.cycle_link(pair, :same)}
+    on.contextmenu.prevent={session.cycle_link(pair, :opposite)}
+  >
+    <circle class="reach" r="25"/>
+    <BeadFace relation={relation}/>
+  </g>
+}
+
+pub view BeadFace(relation: Relation?) {
+  <circle class="disc" r="18"/>
+  match relation {
+    some(:same) => <path class="sign" d="M-8 -4H8M-8 4H8"/>
+    some(:opposite) => <path class="sign" d="M-8 -4H8M-8 4H8M4 -10L-4 10"/>
+    none => {}
+  }
+}
