@@ -4,6 +4,7 @@
 
 :root {
   --radius: 10px;
+  --font-size: 15px;
   --font-heading: "Iowan Old Style", "Palatino Linotype", Palatino, Georgia, "Liberation Serif", serif;
   --night: #12141f;
   --panel: #1c2030;
@@ -56,4 +57,12 @@ body {
   grid-template-columns: minmax(0, max(30rem, 100dvh - 9rem)) minmax(20rem, 25rem);
   justify-content: center;
   gap: 0 2rem;
+}
+
+.sidebar {
+  display: grid;
+  grid-template-columns: minmax(0, 1fr);
+  align-content: start;
+  gap: 0.75rem;
+  padding-top: 1rem;
 }

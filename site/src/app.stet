@@ -1,8 +1,15 @@
 import ./board { Board }
+import ./card { MirrorCard, MirrorRow }
 
 view Page() {
   <div class="page dark">
     <header class="masthead"><h1>"One " <em>"Honest"</em> " Mirror"</h1></header>
-    <main class="table"><Board/></main>
+    <main class="table">
+      <Board/>
+      <div class="sidebar">
+        <MirrorRow/>
+        <MirrorCard/>
+      </div>
+    </main>
   </div>
 }

@@ -1,9 +1,19 @@
+/* A small grid is drawn larger, so its numbers and beads are trimmed to stay about the same size. */
 .board {
+  --trim: 1;
   display: block;
   width: 100%;
   touch-action: manipulation;
   user-select: none;
   -webkit-tap-highlight-color: transparent;
+
+  &[data-side="4"] {
+    --trim: 0.76;
+  }
+
+  &[data-side="5"] {
+    --trim: 0.86;
+  }
 }
 
 .felt {
@@ -14,7 +24,7 @@
 
 .coordinates {
   fill: var(--quiet);
-  font-size: 19px;
+  font-size: calc(20px * var(--trim));
   text-anchor: middle;
 
   text {

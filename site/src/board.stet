@@ -15,6 +15,7 @@ pub view Board() {
   <svg
     class="board"
     viewBox="{-margin} {-margin} {@extent} {@extent}"
+    data-side={@side}
     role="group"
     aria-label="Board"
   >

@@ -41,7 +41,11 @@
 
 .arrows.spent,
 .arrows.dimmed {
-  opacity: 0.3;
+  opacity: 0.25;
+}
+
+.arrows.threaded {
+  opacity: 0;
 }
 
 .number-badge {
@@ -49,7 +53,7 @@
 
   text {
     fill: var(--ink);
-    font-size: 29px;
+    font-size: calc(29px * var(--trim));
     font-weight: 700;
     text-anchor: middle;
     dominant-baseline: central;
@@ -64,16 +68,17 @@
   fill: currentColor;
   stroke: var(--ink);
   stroke-width: 3;
+  scale: var(--trim);
   transition: scale 0.15s;
 }
 
 [aria-pressed="true"] .disc {
   stroke: white;
-  scale: 1.12;
+  scale: calc(1.12 * var(--trim));
 }
 
 .dimmed .disc {
-  scale: 0.85;
+  scale: calc(0.85 * var(--trim));
 }
 
 .number-badge:is([data-standing="met"], [data-standing="caught"]) {

@@ -17,6 +17,7 @@ pub view Arrows(at: Int, clue: Clue) {
 
   <g
     class="arrows"
+    class.threaded={session.focus == at}
     class.dimmed={is_dimmed(at)}
     class.spent={is_spent(at)}
     data-gem={gem(at).name}
@@ -66,6 +67,6 @@ pub view Badge(at: Int, clue: Clue) {
   >
     <circle class="reach" r="32"/>
     <circle class="disc" r="23"/>
-    <text>{words.number_of(clue)}</text>
+    <text>{words.mirror_face(session.game, at)}</text>
   </g>
 }

@@ -1,5 +1,6 @@
 .patch {
   fill: currentColor;
+  opacity: 0.42;
   animation: appear 0.15s;
 }
 
@@ -10,7 +11,7 @@
 }
 
 .pending.dimmed {
-  opacity: 0.45;
+  opacity: 0.6;
 }
 
 .pairs {
@@ -24,13 +25,13 @@
 
 .casing {
   stroke: var(--ink);
-  stroke-width: 8;
+  stroke-width: 6.5;
   opacity: 0.75;
 }
 
 .cord {
   stroke: currentColor;
-  stroke-width: 4.5;
+  stroke-width: 3.5;
 }
 
 .opposite .cord {
@@ -44,6 +45,17 @@
 
 .open .cord {
   stroke-width: 2;
+}
+
+.pin {
+  fill: currentColor;
+  stroke: var(--ink);
+  stroke-width: 2;
+}
+
+.disc,
+.sign {
+  scale: var(--trim, 1);
 }
 
 .bead {

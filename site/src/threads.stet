@@ -53,6 +53,10 @@ view Thread(clue: Clue, pair: Pair, relation: Relation?) {
   <g class="thread" class.opposite={relation == :opposite} class.open={relation is none}>
     <path class="casing" d={@path}/>
     <path class="cord" d={@path}/>
+    for cell in [pair.front, pair.back] {
+      center = layout.center(cell, session.clues.side)
+      <circle class="pin" cx={center.x} cy={center.y} r="8"/>
+    }
   </g>
 }
 

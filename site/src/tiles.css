@@ -35,6 +35,6 @@
 
 .gilt {
   fill: none;
-  stroke: #a98a4e;
-  stroke-width: 5;
+  stroke: #a8946a;
+  stroke-width: 2;
 }

@@ -61,7 +61,7 @@ view Tile(cell: Cell, shade: Shade?, has_cursor: Bool, on.enter) {
   >
     <rect class="face" x="-44" y="-44" width="88" height="88" rx="11"/>
     if @is_given {
-      <rect class="gilt" x="-41.5" y="-41.5" width="83" height="83" rx="9"/>
+      <rect class="gilt" x="-39" y="-39" width="78" height="78" rx="7"/>
     }
   </g>
 }

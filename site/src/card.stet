@@ -1,0 +1,100 @@
+// The row of mirrors beside the board, and the card for the one that's selected.
+import icons { Icon }
+import ./clues { Clue }
+import ./gems { gem }
+import ./grid { Cell }
+import ./mirror { Pair }
+import ./session
+import ./ties { Relation }
+import ./words
+
+pub view MirrorRow() {
+  <div class="mirror-row" role="group" aria-label="Mirrors">
+    for at, clue in session.clues.mirrors key at { <MirrorButton at={at} clue={clue}/> }
+  </div>
+}
+
+view MirrorButton(at: Int, clue: Clue) {
+  live reading = session.readings[at]
+
+  <button
+    class="mirror-button plain"
+    data-standing={@reading.standing.name}
+    style.color={gem(at).color}
+    aria-label="Choose {words.mirror_label(at, clue)}"
+    aria-pressed={session.selected == at}
+    on.click={session.toggle_selected(at)}
+    on.pointerenter={if not event.touch { session.glimpse(at) }}
+    on.pointerleave={session.glimpse(none)}
+  >
+    <span class="face">{words.mirror_face(session.game, at)}</span>
+    <span class="tally">
+      for index, relation in @reading.relations key index {
+        <i data-relation={relation?.name else "unknown"}></i>
+      }
+    </span>
+  </button>
+}
+
+pub view MirrorCard() {
+  if session.selected is some(at) {
+    clue = session.clues.mirrors[at]
+    <section class="mirror-card" style.color={gem(at).color} aria-labelledby="mirror-name">
+      <header>
+        <h2 id="mirror-name">"{gem(at).title} mirror"</h2>
+        if clue.number is none { <TrustButton at={at}/> }
+      </header>
+      <p class="standing">{words.standing(clue, session.readings[at])}</p>
+      <ul>
+        for index, pair in clue.pairs key index { <PairRow pair={pair}/> }
+      </ul>
+    </section>
+  } else {
+    <p class="mirror-card vacant">
+      "Choose a mirror, here or on the board, to see the cells that it pairs up."
+    </p>
+  }
+}
+
+view TrustButton(at: Int) {
+  live is_trusted = session.game.marks.trusted == at
+
+  <button
+    class="small"
+    aria-pressed={@is_trusted}
+    on.click={session.play([:trust(if @is_trusted { none } else { at })])}
+  >
+    <Icon name={icons.star}/>
+    "This one is honest"
+  </button>
+}
+
+view PairRow(pair: Pair) {
+  <li>
+    <Swatch cell={pair.front}/>
+    for relation in Relation.all { <LinkButton pair={pair} relation={relation}/> }
+    <Swatch cell={pair.back}/>
+  </li>
+}
+
+view LinkButton(pair: Pair, relation: Relation) {
+  live is_linked = session.game.link_on(pair) == relation
+
+  <button
+    class="link-button plain"
+    class.shaded-so={session.game.shading_of(pair) == relation}
+    aria-label="Link {words.pair_name(pair, session.clues.side)} as {relation.name}"
+    aria-pressed={@is_linked}
+    on.click={session.play([:link(pair, if @is_linked { none } else { relation })])}
+  >
+    <span>
+      if relation == :same { "=" } else { "≠" }
+    </span>
+  </button>
+}
+
+view Swatch(cell: Cell) {
+  <span class="swatch" data-shade={session.game.marks.shades[cell]?.name else "blank"}>
+    {grid.cell_name(cell, session.clues.side)}
+  </span>
+}
