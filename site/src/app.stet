@@ -1,5 +1,6 @@
 import ./board { Board }
 import ./card { MirrorCard, MirrorRow }
+import ./notice { Notice }
 
 view Page() {
   <div class="page dark">
@@ -7,6 +8,7 @@ view Page() {
     <main class="table">
       <Board/>
       <div class="sidebar">
+        <Notice/>
         <MirrorRow/>
         <MirrorCard/>
       </div>

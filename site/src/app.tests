@@ -52,7 +52,7 @@ test "a bead goes from same to opposite to unlinked, and else shows how the shad
   tab.click("A1 and B1, opposite")
   expect tab.is_visible("A1 and B1, unknown")
   tab.click("B1, blank")
-  expect tab.is_visible("A1 and B1, opposite") and tab.count(css(".bead.linked")) == 0
+  expect tab.is_visible("A1 and B1, opposite") and tab.count(css(".bead .linked")) == 0
 }
 
 test "a link stays on the board until both its cells bear it out" {

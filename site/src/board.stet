@@ -1,6 +1,7 @@
 // The board, from the back to the front.
 import ./glass { Arrows, Badge, Glass }
 import ./grid { Side }
+import ./knots { Knots }
 import ./layout { cell_size }
 import ./session
 import ./threads { Pairs, Patch, PendingLinks }
@@ -41,6 +42,7 @@ pub view Board() {
     if session.focus is some(at) {
       <Pairs key={at} at={at} clue={session.clues.mirrors[at]}/>
     }
+    if session.verdict is :knotted(knots) { <Knots knots={knots}/> }
   </svg>
 }
 

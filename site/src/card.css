@@ -34,6 +34,10 @@
     background: none;
     -webkit-text-fill-color: currentColor;
   }
+
+  :is([data-standing="too_many"], [data-standing="too_few"]) > & {
+    outline: 3px solid var(--alarm);
+  }
 }
 
 /* One tick for each pair: tall if it differs, short if it matches, and gray while it's unknown. */

@@ -1,5 +1,5 @@
 // What a player is told, and what it takes for a pattern to answer it.
-import ./grid { Shade, Side }
+import ./grid { Cell, Shade, Side }
 import ./mirror { Mirror, Pair }
 
 // A mirror that shows its number is never the honest one.
@@ -29,6 +29,17 @@ pub fn Clues.cell_count(self) -> Int { @side * @side }
 pub fn Clues.given_count(self) -> Int { @givens.count(given => given is not none) }
 
 pub fn Clues.has_pair(self, pair: Pair) -> Bool { @mirrors.any(clue => clue.pairs.has(pair)) }
+
+// The mirror that pairs these two cells, and the pair as that mirror has it.
+pub fn Clues.pair_between(self, a: Cell, b: Cell) -> (Int, Pair)? {
+  for at, clue in @mirrors {
+    if clue.pairs.first_where(pair => pair.has(a) and pair.has(b)) is some(found) {
+      return (at, found)
+    }
+  }
+
+  none
+}
 
 pub fn Clues.is_unnumbered(self, at: Int) -> Bool {
   0 <= at < @mirrors.size and @mirrors[at].number is none

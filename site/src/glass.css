@@ -91,3 +91,8 @@
     fill: currentColor;
   }
 }
+
+.number-badge:is([data-standing="too_many"], [data-standing="too_few"]) .disc {
+  stroke: var(--alarm);
+  stroke-width: 9;
+}

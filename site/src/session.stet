@@ -5,6 +5,7 @@ import ./grid { Cell, Shade }
 import ./mirror { Pair }
 import ./reading
 import ./ties { Relation }
+import ./verdict as verdicts
 
 pub var game = Game(gallery.exhibits[0].puzzle())
 
@@ -14,6 +15,7 @@ var glimpsed: Int? = none
 
 pub live clues = @game.puzzle.clues
 pub live readings = reading.of_mirrors(@game)
+pub live verdict = verdicts.of(@game)
 pub live focus = if @glimpsed is none { @selected } else { @glimpsed }
 
 pub fn glimpse(at: Int?) { @glimpsed = at }
@@ -45,4 +47,9 @@ pub fn cycle_link(pair: Pair, first: Relation) {
   }
 
   play([:link(pair, next)])
+}
+
+// A bead that shows while its mirror isn't selected first leads to that mirror.
+pub fn press_bead(at: Int, pair: Pair) {
+  if @selected == at { cycle_link(pair, :same) } else { toggle_selected(at) }
 }

@@ -3,3 +3,18 @@ import test_tabs { BrowserTab, css }
 
 // Chooses a mirror by its number on the board.
 pub fn choose(tab: BrowserTab, gem: Str) { tab.click(css(".number-badge[data-gem={gem}]")) }
+
+// Presses a button on a mirror's card, as in `link(tab, "sky", "A3 and A4 as same")`.
+pub fn link(tab: BrowserTab, gem: Str, how: Str) {
+  if tab.count(css(".number-badge[data-gem={gem}][aria-pressed=true]")) == 0 { choose(tab, gem) }
+  tab.click("Link {how}")
+}
+
+pub fn notice(tab: BrowserTab) -> Text { tab.texts(css(".notice h2, .notice p")).join(" | ") }
+
+// Fills in the pattern of Stairs, which helpers.tests shows.
+pub fn shade_stairs(tab: BrowserTab) {
+  for name in ["B1", "C1", "A2", "B2", "A3"] { tab.press_in("{name}, blank", "w") }
+
+  for name in ["C2", "D2", "B3", "D3", "C4", "D4"] { tab.press_in("{name}, blank", "b") }
+}

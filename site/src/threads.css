@@ -4,7 +4,6 @@
   animation: appear 0.15s;
 }
 
-.pending,
 .thread,
 .glimpsed {
   pointer-events: none;

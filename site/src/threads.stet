@@ -25,10 +25,12 @@ pub view PendingLinks(at: Int, clue: Clue) {
       if session.game.shading_of(pair) == relation { continue }
       <Thread clue={clue} pair={pair} relation={relation}/>
       <g
-        class="bead linked"
+        class="bead"
+        role="presentation"
+        on.click={session.press_bead(at, pair)}
         transform="{layout.bead(clue.mirror, pair, session.clues.side).transform()} scale(0.72)"
       >
-        <BeadFace relation={relation}/>
+        <BeadFace relation={relation} is_linked={true}/>
       </g>
     }
   </g>
@@ -64,7 +66,6 @@ view Thread(clue: Clue, pair: Pair, relation: Relation?) {
 view Bead(clue: Clue, pair: Pair, relation: Relation?) {
   <g
     class="bead"
-    class.linked={session.game.link_on(pair) is not none}
     transform={layout.bead(clue.mirror, pair, session.clues.side).transform()}
     role="button"
     tabindex="-1"
@@ -74,15 +75,18 @@ view Bead(clue: Clue, pair: Pair, relation: Relation?) {
     on.contextmenu.prevent={session.cycle_link(pair, :opposite)}
   >
     <circle class="reach" r="25"/>
-    <BeadFace relation={relation}/>
+    <BeadFace relation={relation} is_linked={session.game.link_on(pair) is not none}/>
   </g>
 }
 
-pub view BeadFace(relation: Relation?) {
-  <circle class="disc" r="18"/>
-  match relation {
-    some(:same) => <path class="sign" d="M-8 -4H8M-8 4H8"/>
-    some(:opposite) => <path class="sign" d="M-8 -4H8M-8 4H8M4 -10L-4 10"/>
-    none => {}
-  }
+// A link is solid, and a relation that's only read from the shades is hollow.
+pub view BeadFace(relation: Relation?, is_linked: Bool) {
+  <g class.linked={is_linked}>
+    <circle class="disc" r="18"/>
+    match relation {
+      some(:same) => <path class="sign" d="M-8 -4H8M-8 4H8"/>
+      some(:opposite) => <path class="sign" d="M-8 -4H8M-8 4H8M4 -10L-4 10"/>
+      none => {}
+    }
+  </g>
 }

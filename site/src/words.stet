@@ -1,10 +1,13 @@
 // The sentences that the page puts together.
 import ./clues { Clue }
+import ./deduce { Breach }
 import ./game { Game }
 import ./gems { gem }
 import ./grid { Side, cell_name }
 import ./mirror { Pair }
 import ./reading { Reading }
+import ./ties { Tie }
+import ./verdict { Knot, Verdict }
 
 pub fn pair_name(pair: Pair, side: Side) -> Text {
   "{cell_name(pair.front, side)} and {cell_name(pair.back, side)}"
@@ -41,5 +44,69 @@ pub fn standing(clue: Clue, reading: Reading) -> Text {
     :suspect => "It could be the honest one. No lie so far, with {open} of {size} pairs unknown."
     :spotless => "As you have it, all {size} of its pairs match."
     :caught => "You've caught it in a lie, so it isn't the honest one."
+  }
+}
+
+// Writes a chain of links as "A1 = B1 ≠ D3".
+pub fn chain(links: [Tie], side: Side) -> Text {
+  var text = cell_name(links[0].from, side)
+  for link in links {
+    text.add(" {if link.relation == :same { "=" } else { "≠" }} {cell_name(link.to, side)}")
+  }
+
+  text
+}
+
+// Returns a heading, and a sentence or two to go under it.
+pub fn describe(game: Game, found: Verdict) -> (Text, Text) {
+  match found {
+    :playing => (
+      "Find the honest mirror",
+      "A mirror's number is how many of its pairs differ. One of the mirrors marked ? has no such "
+        + "pair. Shade every cell, and name that mirror.",
+    )
+    :knotted(knots) => (
+      if knots.size == 1 { "An impossible circle" } else { "{knots.size} impossible circles" },
+      describe_knot(game, knots[0]),
+    )
+    :breached(breach) => describe_breach(game, breach)
+    :trusts_liar(at) => (
+      "{gem(at).title} isn't honest",
+      "You've named it as the honest one, but your marks have it lying about a pair.",
+    )
+    :name_the_mirror =>
+      ("The pattern fits", "Now, which mirror tells no lies? Choose it, and say so.")
+    :won => (
+      "{gem(game.puzzle.honest).title} is the honest mirror",
+      "Every cell that it faces matches its reflection, and each of the others lies.",
+    )
+  }
+}
+
+fn describe_knot(game: Game, knot: Knot) -> Text {
+  side = game.puzzle.clues.side
+  path = chain(knot.links, side)
+  (first, last) = (knot.links[0].from, knot.links[knot.links.size - 1].to)
+  (start, end) = (cell_name(first, side), cell_name(last, side))
+  if knot.is_closed {
+    return "Follow {path}, and {start} is its own opposite. One of these links is wrong."
+  }
+
+  (some(start_shade), some(end_shade)) = (game.marks.shades[first], game.marks.shades[last])
+    else panic("an open knot has a shade at each end")
+  "{start} is {start_shade.name} and {path}, which makes {end} {end_shade.opposite().name}. "
+    + "But it's {end_shade.name}. A link or a shade is wrong."
+}
+
+fn describe_breach(game: Game, breach: Breach) -> (Text, Text) {
+  match breach {
+    :too_many(at) | :too_few(at) => (
+      "{gem(at).title}'s number is broken",
+      standing(game.puzzle.clues.mirrors[at], reading.of_mirrors(game)[at]),
+    )
+    :none_honest =>
+      ("No honest mirror is left", "Your marks have every mirror lying, but one never does.")
+    :two_honest =>
+      ("Too many honest mirrors", "Your marks have more than one mirror telling no lies.")
   }
 }

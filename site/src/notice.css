@@ -1,0 +1,31 @@
+.notice {
+  display: grid;
+  align-content: space-between;
+  justify-items: start;
+  gap: 0.6rem;
+  min-height: 11.5rem;
+  padding: 0.9rem 1rem;
+  border: 1px solid var(--line);
+  border-radius: 14px;
+  background: var(--panel);
+
+  h2 {
+    margin: 0 0 0.25rem;
+    font-family: var(--font-heading);
+    font-size: 1.3rem;
+  }
+
+  p {
+    margin: 0;
+    color: #d5daea;
+  }
+}
+
+.alarm {
+  border-color: var(--alarm);
+  background: #341826;
+
+  h2 {
+    color: #ff9aa9;
+  }
+}

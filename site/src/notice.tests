@@ -1,0 +1,80 @@
+import test_tabs { css, open_tab }
+import ./steps { choose, link, notice, shade_stairs }
+
+with test_tabs
+
+test "an impossible circle of links is highlighted in full, and nothing else is" {
+  tab = open_tab("/")
+  link(tab, "ruby", "B1 and A2 as same")
+  link(tab, "amber", "A2 and B2 as same")
+  link(tab, "lime", "B2 and C3 as opposite")
+  link(tab, "sky", "C3 and C4 as same")
+  expect tab.count(css(".knot")) == 0
+  link(tab, "lime", "A2 and C4 as same")
+
+  expect notice(tab)
+    == "An impossible circle | Follow C4 = C3 ≠ B2 = A2 = C4, and C4 is its own opposite. "
+      + "One of these links is wrong."
+  expect tab.count(css(".knotted-cell")) == 4 and tab.count(css(".rope")) == 4
+  for name in ["A2", "B2", "C3", "C4"] {
+    expect tab.count(css(".knotted-cell[data-cell={name}]")) == 1
+  }
+
+  for path in [
+    "M50 150Q100 150 150 150",
+    "M150 150Q200 200 250 250",
+    "M250 250Q250 300 250 350",
+    "M50 150Q150 250 250 350",
+  ] {
+    expect tab.count(css(".rope[d='{path}']")) == 1
+  }
+
+  tab.click("Link A2 and C4 as opposite")
+  expect tab.count(css(".knot")) == 0
+}
+
+test "links that clash with the shades at their ends are highlighted too" {
+  tab = open_tab("/")
+  link(tab, "sky", "A3 and A4 as same")
+  link(tab, "lime", "A3 and B4 as opposite")
+  expect notice(tab)
+    == "An impossible circle | A4 is black and A4 = A3 ≠ B4, which makes B4 white. But it's black. "
+      + "A link or a shade is wrong."
+  expect tab.count(css(".knotted-cell")) == 3 and tab.count(css(".rope")) == 2
+}
+
+test "two circles are both shown, and a bead in one leads to its mirror" {
+  tab = open_tab("/")
+  link(tab, "amber", "A1 and B1 as same")
+  tab.click("B1, blank")
+  link(tab, "sky", "C3 and C4 as opposite")
+  tab.click("C4, blank")
+  expect tab.count(css(".knot")) == 2 and notice(tab).starts_with("2 impossible circles")
+  bead = css(".knotted-bead[transform='translate(100 50)']")
+  tab.click(bead)
+  expect tab.is_visible("Amber mirror")
+  tab.click(bead)
+  expect tab.is_visible("A1 and B1, opposite") and tab.count(css(".knot")) == 1
+}
+
+test "a broken number is named" {
+  tab = open_tab("/")
+  link(tab, "lime", "B1 and D3 as same")
+  expect notice(tab)
+    == "Lime's number is broken | All 5 of its pairs differ, but you've left room for only 4."
+  expect tab.attribute(css(".number-badge[data-gem=lime]"), "data-standing") == "too_few"
+}
+
+test "the right pattern asks for the honest mirror, and a liar won't do" {
+  tab = open_tab("/")
+  expect notice(tab).starts_with("Find the honest mirror")
+  shade_stairs(tab)
+  expect notice(tab).starts_with("The pattern fits")
+  choose(tab, "amber")
+  tab.click("This one is honest")
+  expect notice(tab).starts_with("Amber isn't honest")
+  choose(tab, "ruby")
+  tab.click("This one is honest")
+  expect notice(tab).starts_with("Ruby is the honest mirror")
+  expect tab.texts(css(".number-badge")) == ["★", "1", "5", "1"]
+}
