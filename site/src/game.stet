@@ -55,6 +55,8 @@ pub fn Game.play(edit self, move: Move) {
   }
 }
 
+pub fn Game.is_untouched(self) -> Bool { @marks == Marks { shades: @puzzle.clues.givens } }
+
 pub fn Game.can_shade(self, cell: Cell) -> Bool {
   0 <= cell < @puzzle.clues.givens.size and @puzzle.clues.givens[cell] is none
 }

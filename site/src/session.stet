@@ -1,6 +1,7 @@
 // The game that's on the board.
+import extra/undo { History }
 import ./gallery
-import ./game { Game, Move }
+import ./game { Game, Marks, Move }
 import ./grid { Cell, Shade }
 import ./mirror { Pair }
 import ./reading
@@ -8,6 +9,7 @@ import ./ties { Relation }
 import ./verdict as verdicts
 
 pub var game = Game(gallery.exhibits[0].puzzle())
+var history = History<Marks>()
 
 // The mirror that's being worked on, and one that the pointer is only resting on.
 pub var selected: Int? = none
@@ -17,17 +19,51 @@ pub live clues = @game.puzzle.clues
 pub live readings = reading.of_mirrors(@game)
 pub live verdict = verdicts.of(@game)
 pub live focus = if @glimpsed is none { @selected } else { @glimpsed }
+pub live followed_links = @game.followed_links()
+pub live can_undo = @history.can_undo()
+pub live can_redo = @history.can_redo()
 
 pub fn glimpse(at: Int?) { @glimpsed = at }
 
-// Choosing the selected mirror again lets it go.
-pub fn toggle_selected(at: Int) {
-  @selected = if @selected == at { none } else { at }
+pub fn select(at: Int?) {
+  @selected = at
   @glimpsed = none
 }
 
+pub fn toggle_selected(at: Int) {
+  select(if @selected == at { none } else { at })
+}
+
+pub fn select_neighbor(offset: Int) {
+  from = @selected else (if offset > 0 { -1 } else { 0 })
+  select((from + offset).floor_mod(@clues.mirrors.size))
+}
+
+// The moves are one step to undo. A game that's won takes no more.
 pub fn play(moves: [Move]) {
-  for move in moves { @game.play(move) }
+  if @game.is_won() { return }
+  var changed = copy @game
+  for move in moves { changed.play(move) }
+
+  advance_to(changed)
+}
+
+pub fn start_over() { advance_to(Game(@game.puzzle)) }
+
+fn advance_to(take changed: Game) {
+  if changed.marks == @game.marks { return }
+  @history.record(@game.marks)
+  @game = changed
+}
+
+pub fn undo() {
+  var marks = copy @game.marks
+  if @history.undo(edit marks) { @game = Game.resume(@game.puzzle, marks) }
+}
+
+pub fn redo() {
+  var marks = copy @game.marks
+  if @history.redo(edit marks) { @game = Game.resume(@game.puzzle, marks) }
 }
 
 // A cell goes from blank to `first`, then to the other shade, and then back to blank.
