@@ -1,0 +1,117 @@
+// The next thing that a player could do, and why. The answer is used only to spot their mistakes.
+import ./circles
+import ./deduce { Step }
+import ./game { Game, Move }
+import ./grid { Cell }
+import ./mirror { Pair }
+import ./reading
+import ./ties { Tie }
+
+pub type Advice =
+  | wrong_shade(Cell)
+  | wrong_link(Pair)
+  | wrong_trust
+  | follow
+  | chained(List<Tie>)
+  | reasoned(Step)
+  | name_it
+
+// The moves act on the advice, and the mirror is the one to look at meanwhile.
+pub data Hint { advice: Advice, mirror: Int?, moves: List<Move> }
+
+// Returns none once the game is won.
+pub fn next(game: Game) -> Hint? {
+  if game.is_won() { return none }
+  if mistake(game) is some(found) { return found }
+  if link_to_follow(game) is some(found) { return found }
+  if chained_pair(game) is some(found) { return found }
+  if game.has_pattern() {
+    return Hint {
+      advice: :name_it,
+      mirror: game.puzzle.honest,
+      moves: [:trust(game.puzzle.honest)],
+    }
+  }
+
+  step = try deduce.next_step(game.puzzle.clues, game.knowledge(), deduce.most_foresight)
+  var moves = step.pairs.map(pair => Move.link(pair, step.relation))
+  if step.reason == :last_suspect { moves.push(:trust(step.mirror)) }
+  Hint { mirror: step.mirror, moves, advice: :reasoned(step) }
+}
+
+pub fn Hint.is_about_mistake(self) -> Bool {
+  @advice is :wrong_shade(_) | :wrong_link(_) | :wrong_trust
+}
+
+// Shading both cells of a pair does as well as linking them.
+pub fn Hint.is_carried_out(self, game: Game) -> Bool {
+  @moves.all(move => match move {
+    :shade(cell, shade) => game.marks.shades[cell] == shade
+    :link(pair, relation) => reading.relation_shown(game, pair) == relation
+    :trust(at) => game.marks.trusted == at
+  })
+}
+
+// The cells to point out on the board.
+pub fn Hint.cells(self) -> List<Cell> {
+  if @advice is :chained(links) { return [links[0].from] + links.map(link => link.to) }
+  @moves.flat_map(move => match move {
+    :shade(cell, _) => List.filled(1, cell)
+    :link(pair, _) => [pair.front, pair.back]
+    :trust(_) => []
+  })
+}
+
+fn mistake(game: Game) -> Hint? {
+  answer = game.puzzle.answer
+  for link in game.marks.links {
+    if deduce.link(link.pair, link.relation).holds_in(answer) { continue }
+    mirror = game.puzzle.clues.pair_between(link.pair.front, link.pair.back).map(found => found.0)
+    return Hint { advice: :wrong_link(link.pair), mirror, moves: [:link(link.pair, none)] }
+  }
+
+  for cell, shade in game.marks.shades {
+    if shade == answer[cell].opposite() {
+      return Hint { advice: :wrong_shade(cell), mirror: none, moves: [:shade(cell, none)] }
+    }
+  }
+
+  trusted = try game.marks.trusted
+  if trusted == game.puzzle.honest { return none }
+  Hint { advice: :wrong_trust, mirror: trusted, moves: [:trust(none)] }
+}
+
+fn link_to_follow(game: Game) -> Hint? {
+  for at, clue in game.puzzle.clues.mirrors {
+    moves = clue.pairs.filter_map(pair => shade_across(game, pair))
+    if not moves.is_empty() { return Hint { advice: :follow, mirror: at, moves } }
+  }
+
+  none
+}
+
+fn shade_across(game: Game, pair: Pair) -> Move? {
+  relation = try game.link_on(pair)
+  (blank, shade) = match (game.marks.shades[pair.front], game.marks.shades[pair.back]) {
+    (some(front), none) => (pair.back, front)
+    (none, some(back)) => (pair.front, back)
+    else => return none
+  }
+
+  :shade(blank, if relation == :same { shade } else { shade.opposite() })
+}
+
+// A pair that the player's other links settle, though its bead doesn't show it yet.
+fn chained_pair(game: Game) -> Hint? {
+  known = game.knowledge()
+  for at, clue in game.puzzle.clues.mirrors {
+    for pair in clue.pairs {
+      if reading.relation_shown(game, pair) is not none { continue }
+      relation = known.relation(pair.front, pair.back) else continue
+      links = try circles.shortest_chain(known.shades.size, game.ties(), pair.front, pair.back)
+      return Hint { advice: :chained(links), mirror: at, moves: [:link(pair, relation)] }
+    }
+  }
+
+  none
+}

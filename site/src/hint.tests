@@ -1,0 +1,78 @@
+import ./gallery
+import ./grid { Shade }
+import ./helpers { link, shade, stairs_after, stairs_pattern }
+import ./hint_words
+import ./ties { Relation }
+
+fn is_right(game: Game, move: Move) -> Bool {
+  answer = game.puzzle.answer
+  match move {
+    :shade(at, color) => color is none or color == answer[at]
+    :link(two, relation) =>
+      relation is none or (relation == :same) == (answer[two.front] == answer[two.back])
+    :trust(at) => at is none or at == game.puzzle.honest
+  }
+}
+
+fn wins_by_hints(take game: Game) -> Bool {
+  for _ in 0..300 {
+    given = next(game) else break
+    expect given.moves.all(move => is_right(game, move)) and not given.is_carried_out(game)
+    expect not hint_words.describe(game, given).1.is_empty()
+    for move in given.moves { game.play(move) }
+  }
+
+  game.is_won()
+}
+
+test "hints alone win every exhibit, and never give a wrong move" {
+  expect wins_by_hints(Game(gallery.exhibits[each(0..18)].puzzle()))
+}
+
+test "hints rescue a game from any marks" (shades: List<(u8, Shade)>, links: List<(u8, Relation)>) {
+  var game = Game(gallery.exhibits[5].puzzle())
+  pairs = game.puzzle.clues.mirrors.flat_map(clue => clue.pairs)
+  for (at, color) in shades { game.play(:shade(at % 25, color)) }
+
+  for (at, relation) in links { game.play(:link(pairs[Int(at) % pairs.size], relation)) }
+
+  expect wins_by_hints(game)
+}
+
+fn said_after(moves: [Move]) -> Text {
+  game = stairs_after(moves)
+  hint_words.describe(game, next(game) else panic("the game isn't won")).1
+}
+
+test "a mistake is pointed out before anything else" {
+  expect said_after([shade("B2", :black)]) == "B2 has the wrong shade."
+  expect said_after([link("A3-B3", :same)]) == "The link between A3 and B3 is wrong."
+  expect said_after([:trust(1)]) == "Amber isn't the honest mirror."
+}
+
+test "a hint gives its reason" {
+  expect said_after([link("A3-B4", :opposite), link("B2-C3", :opposite)])
+    == "A shade is copied across = and flipped across ≠. So B2 is white, A3 is white."
+  expect said_after(stairs_pattern())
+    == "Every one of Ruby's pairs matches, so it's the honest one."
+}
+
+// What the hints say, from the start of an exhibit to its end.
+fn story(exhibit: Int) -> List<Text> {
+  var game = Game(gallery.exhibits[exhibit].puzzle()), told = List<Text>()
+  while next(game) is some(given) {
+    told.push(hint_words.describe(game, given).1)
+    for move in given.moves { game.play(move) }
+  }
+
+  told
+}
+
+test "a supposition shows its knock-on effect, and a chain is spelled out" {
+  // In Hourglass, Jade has linked C4 to C5 and D4 to D5. Amber and Violet are the suspects.
+  told = story(5)
+  expect told[3]
+    == "Say D4 and C5 were opposite. Then your marks give C4 ≠ D5. But then every mirror would be "
+      + "lying, so D4 and C5 are the same."
+  expect told[4].starts_with("Your links run C4 = C5 = D4.")
+}
