@@ -31,3 +31,12 @@
     dominant-baseline: central;
   }
 }
+
+.pointed {
+  fill: none;
+  stroke: white;
+  stroke-width: 3.5;
+  stroke-dasharray: 9 7.65;
+  pointer-events: none;
+  filter: drop-shadow(0 0 1.5px black);
+}

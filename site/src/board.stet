@@ -1,4 +1,5 @@
 // The board, from the back to the front.
+import ./coach
 import ./glass { Arrows, Badge, Glass }
 import ./grid { Side }
 import ./knots { Knots }
@@ -33,6 +34,7 @@ pub view Board() {
       <Patch key={at} at={at} clue={session.clues.mirrors[at]}/>
     }
     <Tiles/>
+    <HintedCells side={@side}/>
     for at, clue in session.clues.mirrors key at { <Glass at={at} clue={clue}/> }
     for at, clue in session.clues.mirrors key at { <Arrows at={at} clue={clue}/> }
     for at, clue in session.clues.mirrors key at {
@@ -54,4 +56,20 @@ view Coordinates(side: Side) {
       <text x="-32" y={middle}>"{line + 1}"</text>
     }
   </g>
+}
+
+view HintedCells(side: Side) {
+  given = coach.current else return
+
+  for index, cell in given.cells() key index {
+    <rect
+      class="pointed"
+      x="-44"
+      y="-44"
+      width="88"
+      height="88"
+      rx="11"
+      transform={layout.center(cell, side).transform()}
+    />
+  }
 }

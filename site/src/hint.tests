@@ -52,7 +52,7 @@ test "a mistake is pointed out before anything else" {
 
 test "a hint gives its reason" {
   expect said_after([link("A3-B4", :opposite), link("B2-C3", :opposite)])
-    == "A shade is copied across = and flipped across ≠. So B2 is white, A3 is white."
+    == "A shade is copied across = and flipped across ≠. So B2 is white and A3 is white."
   expect said_after(stairs_pattern())
     == "Every one of Ruby's pairs matches, so it's the honest one."
 }

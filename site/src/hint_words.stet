@@ -30,10 +30,15 @@ pub fn describe(game: Game, given: Hint) -> (Text, Text) {
 }
 
 fn shadings(moves: [Move], side: Side) -> Text {
-  moves.filter_map(move => {
+  listed(moves.filter_map(move => {
     :shade(cell, some(shade)) = move else return none
     "{cell_name(cell, side)} is {shade.name}"
-  }).join(", ")
+  }))
+}
+
+fn listed(items: [Text]) -> Text {
+  if items.size < 2 { return items.join("") }
+  "{items[..items.size - 1].join(", ")} and {items[items.size - 1]}"
 }
 
 fn describe_step(game: Game, step: Step) -> (Text, Text) {
@@ -75,12 +80,15 @@ fn supposition(game: Game, step: Step, refutation: Refutation) -> Text {
 
   var text = "Say {pair_name(pair, side)} were {adjective(supposed)}. "
   if not knock_ons.is_empty() {
-    text.add("Then your marks give {knock_ons.map(tie => words.chain([tie], side)).join(" and ")}. ")
+    text.add("Then your marks give {listed(knock_ons.map(tie => words.chain([tie], side)))}. ")
   }
 
-  for at in refutation.followed { text.add("That settles the rest of {gem(at).title}'s pairs. ") }
+  for at in refutation.followed {
+    text.add("That settles the rest of {gem(at).title}'s pairs. ")
+  }
 
-  text + "But then {consequence(refutation.breach)}, so {pair_name(pair, side)} are {adjective(step.relation)}."
+  text
+    + "But then {consequence(refutation.breach)}, so {pair_name(pair, side)} are {adjective(step.relation)}."
 }
 
 // The other pairs that a supposed link would settle, at the mirrors where the argument goes next.
@@ -94,7 +102,8 @@ fn knock_ons_of(game: Game, supposed: Tie, refutation: Refutation) -> List<Tie> 
   known = game.knowledge()
   var imagined = copy known
   imagined.add(supposed)
-  pairs.filter(pair => known.relation(pair.front, pair.back) is none)
+  pairs
+    .filter(pair => known.relation(pair.front, pair.back) is none)
     .filter_map(pair => deduce.link(pair, try imagined.relation(pair.front, pair.back)))
     .filter(tie => tie != supposed)
 }

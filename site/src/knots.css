@@ -7,12 +7,12 @@
 
 .knotted-cell {
   stroke: currentColor;
-  stroke-width: 7;
+  stroke-width: 4;
 }
 
 .glow {
   stroke: currentColor;
-  stroke-width: 15;
+  stroke-width: 13;
 }
 
 .rope {

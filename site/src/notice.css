@@ -8,6 +8,7 @@
   border: 1px solid var(--line);
   border-radius: 14px;
   background: var(--panel);
+  outline: none;
 
   h2 {
     margin: 0 0 0.25rem;
@@ -27,5 +28,13 @@
 
   h2 {
     color: #ff9aa9;
+  }
+}
+
+.hinting {
+  border-color: var(--brass);
+
+  h2 {
+    color: var(--brass);
   }
 }

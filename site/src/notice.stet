@@ -1,15 +1,42 @@
-// The box that says how things stand.
+// The box that says how things stand, or gives a hint.
+import ./coach
+import ./hint_words
 import ./session
 import ./words
 
 pub view Notice() {
   live is_alarm = session.verdict is :knotted(_) | :breached(_) | :trusts_liar(_)
 
-  <section class="notice" class.alarm={@is_alarm}>
+  // An alarm matters more than a hint, unless the hint is about the mistake that set it off.
+  live hint = if @is_alarm and coach.current?.is_about_mistake() != true {
+    none
+  } else {
+    coach.current
+  }
+
+  <section
+    class="notice"
+    class.alarm={@is_alarm and @hint is none}
+    class.hinting={@hint is not none}
+    tabindex="-1"
+  >
     <div role="status">
-      (heading, detail) = words.describe(session.game, session.verdict)
+      (heading, detail) = match @hint {
+        some(given) => hint_words.describe(session.game, given)
+        none => words.describe(session.game, session.verdict)
+      }
       <h2>{heading}</h2>
       <p>{detail}</p>
+    </div>
+    <div class="row">
+      if @hint is not none {
+        <button class="small" on.click={coach.carry_out()}>"Do it for me"</button>
+        <button class="small ghost" on.click={coach.dismiss()}>
+          if coach.is_walking_through { "I'll take it from here" } else { "Hide the hint" }
+        </button>
+      } else if session.game.is_untouched() {
+        <button class="small primary" on.click={coach.walk_through()}>"Walk me through it"</button>
+      }
     </div>
   </section>
 }

@@ -1,5 +1,6 @@
 // The game that's on the board.
 import extra/undo { History }
+import ./coach
 import ./gallery
 import ./game { Game, Marks, Move }
 import ./grid { Cell, Shade }
@@ -45,25 +46,34 @@ pub fn play(moves: [Move]) {
   var changed = copy @game
   for move in moves { changed.play(move) }
 
-  advance_to(changed)
+  if advance_to(changed) { coach.notice_change() }
 }
 
-pub fn start_over() { advance_to(Game(@game.puzzle)) }
+pub fn start_over() {
+  if advance_to(Game(@game.puzzle)) { coach.notice_change(is_step_back: true) }
+}
 
-fn advance_to(take changed: Game) {
-  if changed.marks == @game.marks { return }
+// Returns false if nothing has changed.
+fn advance_to(take changed: Game) -> Bool {
+  if changed.marks == @game.marks { return false }
   @history.record(@game.marks)
   @game = changed
+  true
 }
 
 pub fn undo() {
   var marks = copy @game.marks
-  if @history.undo(edit marks) { @game = Game.resume(@game.puzzle, marks) }
+  if @history.undo(edit marks) { return_to(marks) }
 }
 
 pub fn redo() {
   var marks = copy @game.marks
-  if @history.redo(edit marks) { @game = Game.resume(@game.puzzle, marks) }
+  if @history.redo(edit marks) { return_to(marks) }
+}
+
+fn return_to(marks: Marks) {
+  @game = Game.resume(@game.puzzle, marks)
+  coach.notice_change(is_step_back: true)
 }
 
 // A cell goes from blank to `first`, then to the other shade, and then back to blank.

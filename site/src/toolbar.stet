@@ -1,11 +1,21 @@
 // The commands, as buttons and as keys.
 import icons { Icon }
 import widgets/shortcuts { Command }
+import ./coach
 import ./session
 
-pub type Action = undo | redo | follow_links | start_over | next_mirror | previous_mirror | let_go
+pub type Action =
+  | hint
+  | undo
+  | redo
+  | follow_links
+  | start_over
+  | next_mirror
+  | previous_mirror
+  | let_go
 
 pub const commands: List<Command<Action>> = [
+  Command { id: Action.hint, label: "Hint", keys: "h" },
   Command { id: Action.follow_links, label: "Follow links", keys: "f" },
   Command { id: Action.next_mirror, label: "Next mirror", keys: "m" },
   Command { id: Action.previous_mirror, label: "Previous mirror", keys: "shift+m" },
@@ -16,6 +26,7 @@ pub const commands: List<Command<Action>> = [
 
 pub fn run(command: Action) {
   match command {
+    :hint => coach.ask()
     :undo => session.undo()
     :redo => session.redo()
     :follow_links => session.play(session.followed_links)
@@ -28,6 +39,15 @@ pub fn run(command: Action) {
 
 pub view Toolbar() {
   <div class="toolbar">
+    <button
+      data-tip="Explain the next step"
+      data-tip-keys="H"
+      disabled={session.verdict == :won}
+      on.click={run(:hint)}
+    >
+      <Icon name={icons.lightbulb}/>
+      "Hint"
+    </button>
     <button
       data-tip="Shade every cell that your links settle"
       data-tip-keys="F"

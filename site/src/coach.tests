@@ -1,0 +1,65 @@
+import test_tabs { css, open_tab }
+import ./steps { link, notice }
+
+with test_tabs
+
+test "a hint selects its mirror, and stays until it's been acted on" {
+  tab = open_tab("/")
+  tab.click("Hint")
+  said =
+    "Lime lies about every pair | Its number is 5, and it has just 5 pairs. So every one differs. "
+      + "Link them as opposite."
+  expect notice(tab) == said and tab.is_visible("Lime mirror")
+  for two in ["B1 and D3", "C1 and D2", "A2 and C4", "B2 and C3"] {
+    tab.click("Link {two} as opposite")
+  }
+
+  expect notice(tab) == said
+  tab.click("Link A3 and B4 as opposite")
+  expect notice(tab).starts_with("Find the honest mirror")
+}
+
+test "a hint points at the cells that it's about, and can be carried out" {
+  tab = open_tab("/")
+  link(tab, "lime", "A3 and B4 as opposite")
+  tab.press("h")
+  expect tab.count(css(".pointed")) == 1
+  expect tab.attribute(css(".pointed"), "transform") == "translate(50 250)"
+  tab.click("Do it for me")
+  expect tab.is_visible("A3, white") and tab.count(css(".pointed")) == 0
+}
+
+test "a hint goes when its reason is undone" {
+  tab = open_tab("/")
+  link(tab, "lime", "A3 and B4 as opposite")
+  tab.click("Hint")
+  tab.click("Undo")
+  expect notice(tab).starts_with("Find the honest mirror")
+}
+
+test "an alarm is shown over a hint, and the next hint finds the slip" {
+  tab = open_tab("/")
+  tab.click("Hint")
+  tab.click("Link B1 and D3 as same")
+  expect notice(tab).starts_with("Lime's number is broken")
+  tab.click("Hint")
+  expect notice(tab) == "A slip | The link between B1 and D3 is wrong."
+  tab.click("Do it for me")
+  expect tab.is_visible("B1 and D3, unknown")
+}
+
+test "the walkthrough goes from hint to hint until the game is won" {
+  tab = open_tab("/")
+  tab.click("Walk me through it")
+  for _ in 0..9 { tab.click("Do it for me") }
+
+  expect notice(tab).starts_with("Ruby is the honest mirror")
+}
+
+test "the walkthrough can be left" {
+  tab = open_tab("/")
+  tab.click("Walk me through it")
+  tab.click("I'll take it from here")
+  tab.click("D4, blank")
+  expect notice(tab).starts_with("Find the honest mirror")
+}
