@@ -28,6 +28,9 @@ body {
 }
 
 .page {
+  --secondary: #2b3148;
+  --accent: #38405d;
+  --muted: #242a3e;
   max-width: 76rem;
   margin-inline: auto;
   padding: 0 1.5rem 1rem;
@@ -41,7 +44,7 @@ body {
   min-height: 4rem;
 
   h1 {
-    margin: 0 auto 0 0;
+    margin: 0;
     font-size: 1.6rem;
     font-weight: 500;
     white-space: nowrap;
@@ -50,6 +53,14 @@ body {
   em {
     color: var(--brass);
   }
+}
+
+.puzzle-name {
+  margin: 0 auto 0 0.5rem;
+  padding-left: 1rem;
+  border-left: 1px solid var(--line);
+  color: var(--quiet);
+  white-space: nowrap;
 }
 
 .table {

@@ -1,14 +1,17 @@
 // The game that's on the board.
 import extra/undo { History }
+import ./choice { Choice }
 import ./coach
 import ./gallery
 import ./game { Game, Marks, Move }
 import ./grid { Cell, Shade }
 import ./mirror { Pair }
+import ./puzzle { Puzzle }
 import ./reading
 import ./ties { Relation }
 import ./verdict as verdicts
 
+pub var choice = Choice.exhibit(1)
 pub var game = Game(gallery.exhibits[0].puzzle())
 var history = History<Marks>()
 
@@ -23,6 +26,14 @@ pub live focus = if @glimpsed is none { @selected } else { @glimpsed }
 pub live followed_links = @game.followed_links()
 pub live can_undo = @history.can_undo()
 pub live can_redo = @history.can_redo()
+
+pub fn open(chosen: Choice, take puzzle: Puzzle) {
+  @choice = chosen
+  @game = Game(puzzle)
+  @history.clear()
+  select(none)
+  coach.dismiss()
+}
 
 pub fn glimpse(at: Int?) { @glimpsed = at }
 

@@ -1,0 +1,62 @@
+h3 {
+  margin: 0;
+  color: var(--brass);
+  font-family: var(--font-heading);
+  font-size: 1.2rem;
+}
+
+p {
+  margin: 0.1rem 0 0.75rem;
+}
+
+ul {
+  margin: 0;
+  padding: 0;
+  list-style: none;
+}
+
+li {
+  margin: 0;
+}
+
+.exhibits {
+  display: grid;
+  grid-template-columns: repeat(6, minmax(0, 1fr));
+  gap: 0.25rem;
+
+  @media (width < 36rem) {
+    grid-template-columns: repeat(3, minmax(0, 1fr));
+  }
+
+  a {
+    display: grid;
+    justify-items: center;
+    gap: 0.3rem;
+    padding: 0.6rem 0 0.35rem;
+    border-radius: var(--radius);
+    color: var(--foreground);
+    font-size: 0.85rem;
+    text-decoration: none;
+
+    &:hover,
+    &[aria-current] {
+      background: var(--line);
+    }
+  }
+
+  svg {
+    width: 4.6rem;
+    padding: 4px 3px 3px 4px;
+    border-radius: 6px;
+    background: var(--felt);
+    fill: var(--socket);
+  }
+}
+
+.black {
+  fill: var(--ink);
+}
+
+.white {
+  fill: var(--ivory);
+}
