@@ -1,4 +1,5 @@
 // A puzzle that's being played: the player's marks, and the moves that change them.
+import json { Json }
 import ./circles { Circle }
 import ./clues { Sketch }
 import ./deduce
@@ -8,10 +9,12 @@ import ./puzzle { Puzzle }
 import ./ties { Relation, Tie }
 
 pub data Link { pair: Pair, relation: Relation }
+Link is Json
 
 // The shades include the givens, and the links are in the order that they were made. `trusted` is
 // the mirror that the player has named as honest.
 pub data Marks { shades: Sketch = [], links: List<Link> = [], trusted: Int? = none }
+Marks is Json
 
 // A none rubs a mark out.
 pub type Move = shade(Cell, Shade?) | link(Pair, Relation?) | trust(Int?)

@@ -1,7 +1,9 @@
 // The square grid, and the two ways of naming a place on it.
+import json { Json }
 
 pub type Side = Int where 2 <= it <= 8
 pub type Shade = black | white
+Shade is Json
 
 // A cell's number, counting along each row from the top left corner.
 pub type Cell = Int

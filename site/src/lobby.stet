@@ -15,7 +15,8 @@ task follow_address {
       toasts.show("There's no puzzle at that address.", kind: :warning)
     }
 
-    router.replace("?puzzle={session.choice.key()}")
+    last = choice.from_key(session.progress.last_played() else "") else Choice.exhibit(1)
+    router.replace("?puzzle={last.key()}")
     return
   }
 

@@ -1,4 +1,5 @@
 // Where a mirror stands, and which cells it pairs up.
+import json { Json }
 import ./grid { Cell, Side, Spot, spot_of }
 
 // The way that a mirror runs from its head. A straight one lies between cells, and a diagonal one
@@ -18,6 +19,7 @@ pub data Mirror { head: Spot, slant: Slant, length: Int, depth: Int }
 
 // A cell in front of a mirror, and its reflection behind.
 pub data Pair { front: Cell, back: Cell }
+Pair is Json
 
 pub fn Pair.has(self, cell: Cell) -> Bool { @front == cell or @back == cell }
 

@@ -46,10 +46,18 @@ li {
 
   svg {
     width: 4.6rem;
-    padding: 4px 3px 3px 4px;
-    border-radius: 6px;
+    padding: 3px;
+    border-radius: 5px;
     background: var(--felt);
     fill: var(--socket);
+    stroke: var(--felt);
+    stroke-width: 0.1;
+  }
+
+  .solved {
+    background: var(--brass);
+    stroke: none;
+    shape-rendering: crispEdges;
   }
 }
 

@@ -5,8 +5,14 @@ import ./session
 import ./sheet { Sheet }
 
 pub view Picker(on.close) {
+  live total = gallery.exhibits.size
+  live solved = List.filled_by(@total, at => Choice.exhibit(at + 1)).count(is_solved)
+
   <Sheet title="Puzzles" on.close={on.close()}>
-    <h3>"The gallery"</h3>
+    <div class="row">
+      <h3>"The gallery"</h3>
+      <span class="solved-count muted end">"{@solved} of {@total} solved"</span>
+    </div>
     <p class="muted">"Each of these hides a picture. They grow larger and harder as they go."</p>
     <ul class="exhibits">
       for at, exhibit in gallery.exhibits key at {
@@ -18,28 +24,37 @@ pub view Picker(on.close) {
 
 view ExhibitLink(number: Int, exhibit: Exhibit, on.open) {
   live choice = Choice.exhibit(number)
-  live rows = exhibit.picture.words().map(row => Text(row))
 
   <a
     href="?puzzle={@choice.key()}"
     aria-current={if session.choice == @choice { "page" }}
     on.click={on.open()}
   >
-    <svg viewBox="0 0 {@rows.size * 10} {@rows.size * 10}" aria-hidden="true">
-      for row, marks in @rows key row {
-        for column, mark in marks.bytes key column {
-          <rect
-            class.black={mark == 'X'}
-            class.white={mark == 'o'}
-            x={column * 10}
-            y={row * 10}
-            width="9"
-            height="9"
-            rx="1.2"
-          />
-        }
-      }
-    </svg>
-    <span>{@choice.title()}</span>
+    <Thumbnail exhibit={exhibit} is_solved={is_solved(@choice)}/>
+    <span>
+      if is_solved(@choice) { {exhibit.title} } else { {@choice.title()} }
+    </span>
   </a>
+}
+
+fn is_solved(choice: Choice) -> Bool { session.progress.solved.has(choice.key()) }
+
+// Until it's solved, a picture shows only its givens.
+view Thumbnail(exhibit: Exhibit, is_solved: Bool) {
+  live rows = exhibit.picture.words().map(row => Text(row))
+
+  <svg class.solved={is_solved} viewBox="0 0 {@rows.size} {@rows.size}" aria-hidden="true">
+    for row, marks in @rows key row {
+      for column, mark in marks.bytes key column {
+        <rect
+          class.black={mark == 'X' or (is_solved and mark == '#')}
+          class.white={mark == 'o' or (is_solved and mark == '.')}
+          x={column}
+          y={row}
+          width="1"
+          height="1"
+        />
+      }
+    }
+  </svg>
 }

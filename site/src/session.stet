@@ -1,4 +1,5 @@
 // The game that's on the board.
+import storage
 import extra/undo { History }
 import ./choice { Choice }
 import ./coach
@@ -6,6 +7,7 @@ import ./gallery
 import ./game { Game, Marks, Move }
 import ./grid { Cell, Shade }
 import ./mirror { Pair }
+import ./progress { Progress }
 import ./puzzle { Puzzle }
 import ./reading
 import ./ties { Relation }
@@ -19,6 +21,9 @@ var history = History<Marks>()
 pub var selected: Int? = none
 var glimpsed: Int? = none
 
+live saved = storage.slot("progress", Progress {}, on.outside_change: take_outside_marks())
+
+pub live progress = @saved.value
 pub live clues = @game.puzzle.clues
 pub live readings = reading.of_mirrors(@game)
 pub live verdict = verdicts.of(@game)
@@ -29,10 +34,24 @@ pub live can_redo = @history.can_redo()
 
 pub fn open(chosen: Choice, take puzzle: Puzzle) {
   @choice = chosen
-  @game = Game(puzzle)
+  @game = Game.resume(puzzle, @progress.marks_for(chosen.key()))
   @history.clear()
   select(none)
   coach.dismiss()
+}
+
+fn save() {
+  (key, marks, is_won) = (@choice.key(), copy @game.marks, @game.is_won())
+  @saved.change(it => it.record(key, marks, is_won))
+}
+
+// Another tab has saved. If it changed this game, Undo here would erase its work.
+fn take_outside_marks() {
+  theirs = Game.resume(@game.puzzle, @progress.marks_for(@choice.key()))
+  if theirs.marks == @game.marks { return }
+  @game = theirs
+  @history.clear()
+  coach.notice_change(is_step_back: true)
 }
 
 pub fn glimpse(at: Int?) { @glimpsed = at }
@@ -69,6 +88,7 @@ fn advance_to(take changed: Game) -> Bool {
   if changed.marks == @game.marks { return false }
   @history.record(@game.marks)
   @game = changed
+  save()
   true
 }
 
@@ -84,6 +104,7 @@ pub fn redo() {
 
 fn return_to(marks: Marks) {
   @game = Game.resume(@game.puzzle, marks)
+  save()
   coach.notice_change(is_step_back: true)
 }
 

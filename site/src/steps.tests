@@ -18,3 +18,9 @@ pub fn shade_stairs(tab: BrowserTab) {
 
   for name in ["C2", "D2", "B3", "D3", "C4", "D4"] { tab.press_in("{name}, blank", "b") }
 }
+
+pub fn win_stairs(tab: BrowserTab) {
+  shade_stairs(tab)
+  choose(tab, "ruby")
+  tab.click("This one is honest")
+}

@@ -2,9 +2,12 @@
 //
 // The things are called nodes. Each cell is one, and a last node stands for the color white, so
 // shading a cell is a tie like any other.
+import json { Json }
 import ./grid { Shade }
 
 pub type Relation = same | opposite
+Relation is Json
+
 pub data Tie { from: Int, to: Int, relation: Relation }
 
 pub fn Relation.other(self) -> Relation {

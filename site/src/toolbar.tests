@@ -1,5 +1,5 @@
 import test_tabs { css, open_tab }
-import ./steps { choose, link, notice, shade_stairs }
+import ./steps { link, notice, win_stairs }
 
 with test_tabs
 
@@ -50,9 +50,7 @@ test "keys go round the mirrors, and Escape lets go" {
 
 test "a stray click can't spoil a game that's won" {
   tab = open_tab("/")
-  shade_stairs(tab)
-  choose(tab, "ruby")
-  tab.click("This one is honest")
+  win_stairs(tab)
   tab.click("B2, white")
   expect notice(tab).starts_with("Ruby is the honest mirror")
 }
