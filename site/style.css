@@ -77,3 +77,13 @@ body {
   gap: 0.75rem;
   padding-top: 1rem;
 }
+
+.waiting {
+  display: flex;
+  align-items: center;
+  justify-content: center;
+  gap: 0.75rem;
+  min-height: 70dvh;
+  color: var(--quiet);
+  font: italic 1.4rem var(--font-heading);
+}

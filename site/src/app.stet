@@ -11,36 +11,49 @@ import ./picker { Picker }
 import ./session
 import ./toolbar { Toolbar }
 
-const config = site.Config { base: "./" }
+const config = site.Config { base: "./", wasm: ["site/src/endless"] }
 
 view Page() {
   var keys = shortcuts.Listener()
   var is_picking = false
 
+  live title = (lobby.awaited else session.choice).title()
+
   fn run_shortcut(event: KeyEvent) {
+    if lobby.awaited is not none { return }
     if @keys.press(event, toolbar.commands) is some(command) { toolbar.run(command) }
   }
 
   <div class="page dark" on.keydown={run_shortcut(event)}>
-    <title>"One Honest Mirror: {session.choice.title()}"</title>
+    <title>"One Honest Mirror: {@title}"</title>
     <header class="masthead">
       <h1>"One " <em>"Honest"</em> " Mirror"</h1>
-      <p class="puzzle-name">{session.choice.title()}</p>
+      <p class="puzzle-name">{@title}</p>
       <button class="ghost" on.click={@is_picking = true}>
         <Icon name={icons.layout_grid}/><span>"Puzzles"</span>
       </button>
     </header>
-    <main class="table" key={session.choice.key()}>
-      <Board/>
-      <div class="sidebar">
-        <Toolbar/>
-        <Notice/>
-        <MirrorRow/>
-        <MirrorCard/>
-      </div>
-    </main>
+    if lobby.awaited is none {
+      <Table key={session.choice.key()}/>
+    } else {
+      <main class="waiting" role="status">
+        <span class="spinner"></span>"Polishing the mirrors…"
+      </main>
+    }
     if @is_picking { <Picker on.close={@is_picking = false}/> }
     <Tooltips/>
     <ToastList/>
   </div>
+}
+
+view Table() {
+  <main class="table">
+    <Board/>
+    <div class="sidebar">
+      <Toolbar/>
+      <Notice/>
+      <MirrorRow/>
+      <MirrorCard/>
+    </div>
+  </main>
 }

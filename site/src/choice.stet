@@ -1,25 +1,40 @@
 // Which puzzle to play, and its name in the page's address.
+import time { Date }
+import ./endless { Level }
 import ./gallery { exhibits }
 
 // An exhibit is numbered from 1.
-pub type Choice = exhibit(Int)
+pub type Choice = exhibit(Int) | daily(Date) | seeded(Level, Int)
 
 pub fn Choice.key(self) -> Text {
   match self {
     :exhibit(number) => "{number}"
+    :daily(date) => "daily-{date}"
+    :seeded(level, seed) => "{level.name}-{seed}"
   }
 }
 
 pub fn from_key(key: Str) -> Choice? {
-  number = try key.parse_digits(10)
-  if 1 <= number <= exhibits.size { :exhibit(number) } else { none }
+  match key.cut('-') {
+    ("daily", some(date)) => :daily(try Date.parse(date))
+    (level, some(seed)) => :seeded(try Level.from_name(level), try seed.parse_digits(10))
+    (digits, none) => {
+      number = try digits.parse_digits(10)
+      if 1 <= number <= exhibits.size { :exhibit(number) } else { none }
+    }
+  }
 }
 
 pub fn Choice.title(self) -> Text {
   match self {
     :exhibit(number) => "No. {number}"
+    :daily(date) => "Daily {date}"
+    :seeded(level, seed) => "{level.title} {seed}"
   }
 }
 
 expect from_key("18") == :exhibit(18)
-expect from_key(each("0", "19", "-1", "", "x")) is none
+expect from_key("tricky-407") == :seeded(:tricky, 407)
+expect from_key("daily-2027-01-09")?.key() == "daily-2027-01-09"
+expect from_key(each("0", "19", "-1", "", "x", "tricky-", "easy-4", "daily-2027-02-30")) is none
+expect from_key("gentle-99999999999999999999") is none

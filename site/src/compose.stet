@@ -1,49 +1,63 @@
 // Makes a puzzle for a pattern. It moves mirrors and givens about, looking for an arrangement that
 // can be reasoned out from few givens. This only proposes, and Puzzle.checked has the last word.
 import random { Rng }
-import ./clues { Clues, Sketch }
+import ./clues { Clues, Lies, Sketch }
 import ./deduce { Foresight }
 import ./grid { Cell, Shade, Side }
+import ./mirror { Pair }
 import ./placement { Placement }
 import ./puzzle { Puzzle }
 
-// `unnumbered` counts the honest mirror, and `effort` is how many changes are tried.
-pub data Recipe { side: Side, mirrors: Int, unnumbered: Int, foresight: Foresight, effort: Int }
-
-data Workshop {
-  recipe: Recipe,
-  pattern: List<Shade>,
-  honest: List<Placement>,
-  liars: List<Placement>,
+// `unnumbered` counts the honest mirror, and `effort` is how many changes are tried. Where the
+// pattern isn't a picture, repainting it to suit the mirrors finds a good puzzle much sooner.
+pub data Recipe {
+  side: Side,
+  mirrors: Int,
+  unnumbered: Int,
+  foresight: Foresight,
+  effort: Int,
+  may_repaint: Bool = false,
 }
 
+// The places that the honest mirror may take, and those that the others may.
+data Workshop { recipe: Recipe, honest: List<Placement>, liars: List<Placement> }
+
 // The first mirror is the honest one, and the others without numbers come next.
-data Draft { placements: List<Placement>, givens: Sketch }
+data Draft { pattern: List<Shade>, placements: List<Placement>, givens: Sketch }
 
 // Returns none if this try came to nothing. Another may succeed.
 pub fn attempt(recipe: Recipe, pattern: [Shade], edit rng: Rng) -> Puzzle? {
-  placements = placement.all(recipe.side, pattern)
-  workshop = Workshop {
-    recipe,
-    pattern,
-    honest: placements.filter(it => it.clue.number is none and it.clue.pairs.size >= 3),
-    liars: placements.filter(it => it.clue.number is not none),
-  }
-
-  var clues = workshop.clues_of(try workshop.anneal(edit rng))
-  if clues.mirrors.size < recipe.mirrors { return none }
+  workshop = Workshop(recipe, pattern)
+  draft = try workshop.anneal(pattern, edit rng)
+  var clues = workshop.clues_of(draft)
+  if clues.mirrors.size < recipe.mirrors or extra_honest(clues, draft.pattern) > 0 { return none }
 
   // In reading order, a mirror's place in the list doesn't give away which one is honest.
   clues.mirrors.sort_by(clue => (clue.mirror.head.row, clue.mirror.head.column))
-  settle_givens(edit clues, pattern, recipe.foresight, edit rng)
+  settle_givens(edit clues, draft.pattern, recipe.foresight, edit rng)
   if not is_worth_playing(clues, recipe.foresight) { return none }
-  Puzzle.checked(clues, pattern)
+  Puzzle.checked(clues, draft.pattern)
+}
+
+fn Workshop.new(recipe: Recipe, pattern: [Shade]) -> Workshop {
+  placements = placement.all(recipe.side)
+  if recipe.may_repaint {
+    large = placements.filter(it => it.clue.pairs.size >= 4)
+    return Workshop { recipe, honest: large, liars: large }
+  }
+
+  Workshop {
+    recipe,
+    honest: placements.filter(it => it.clue.lies(pattern) == 0 and it.clue.pairs.size >= 3),
+    liars: placements.filter(it => it.clue.lies(pattern) > 0),
+  }
 }
 
 // A change for the worse is sometimes kept, though less often as time goes on.
-fn Workshop.anneal(self, edit rng: Rng) -> Draft? {
-  var draft = Draft { placements: [], givens: List.filled(@pattern.size, none) }
+fn Workshop.anneal(self, pattern: [Shade], edit rng: Rng) -> Draft? {
+  var draft = Draft { pattern, placements: [], givens: List.filled(pattern.size, none) }
   draft.placements.push(try rng.choice(@honest))
+  draft.make_first_honest()
   var cost = @cost(draft)
   for round in 0..@recipe.effort {
     changed = @vary(draft, edit rng) else continue
@@ -59,19 +73,53 @@ fn Workshop.anneal(self, edit rng: Rng) -> Draft? {
 }
 
 fn Workshop.vary(self, take draft: Draft, edit rng: Rng) -> Draft? {
-  if rng.chance(0.3) {
-    for _ in 0..rng.between(1, 2) {
-      cell = rng.below(@pattern.size)
-      draft.givens[cell] = if draft.givens[cell] is none { @pattern[cell] } else { none }
-    }
-
-    return draft
+  if @recipe.may_repaint and rng.chance(0.4) {
+    draft.repaint(edit rng)
+  } else if rng.chance(0.35) {
+    draft.change_givens(edit rng)
+  } else {
+    return @move_mirror(draft, edit rng)
   }
 
+  draft
+}
+
+fn Draft.repaint(edit self, edit rng: Rng) {
+  for _ in 0..rng.between(1, 2) {
+    cell = rng.below(@pattern.size)
+    @paint(cell, @pattern[cell].opposite())
+  }
+}
+
+// The cell's reflection in the honest mirror is painted too, so that the mirror stays honest.
+fn Draft.paint(edit self, cell: Cell, shade: Shade) {
+  pair = @placements[0].clue.pairs.first_where(it => it.has(cell))
+    else Pair { front: cell, back: cell }
+  for painted in [pair.front, pair.back] {
+    @pattern[painted] = shade
+    if @givens[painted] is not none { @givens[painted] = shade }
+  }
+}
+
+// This changes nothing in a picture, where only a mirror that's honest already can come first.
+fn Draft.make_first_honest(edit self) {
+  for pair in copy @placements[0].clue.pairs { @paint(pair.front, @pattern[pair.front]) }
+}
+
+fn Draft.change_givens(edit self, edit rng: Rng) {
+  for _ in 0..rng.between(1, 2) {
+    cell = rng.below(@pattern.size)
+    @givens[cell] = if @givens[cell] is none { @pattern[cell] } else { none }
+  }
+}
+
+// This adds a mirror instead, if the draft is short of them.
+fn Workshop.move_mirror(self, take draft: Draft, edit rng: Rng) -> Draft? {
   slot = min(rng.below(@recipe.mirrors), draft.placements.size)
   if slot < draft.placements.size { _ = draft.placements.remove(slot) }
   choices = if slot == 0 { @honest[..] } else { @liars[..] }
   draft.placements.insert(slot, try find_room(choices, draft.placements, edit rng))
+  if slot == 0 { draft.make_first_honest() }
   draft
 }
 
@@ -91,7 +139,9 @@ fn find_room(choices: [Placement], others: [Placement], edit rng: Rng) -> Placem
 
 fn Workshop.clues_of(self, draft: Draft) -> Clues {
   var mirrors = draft.placements.map(it => it.clue)
-  for edit clue in mirrors[..min(@recipe.unnumbered, mirrors.size)] { clue.number = none }
+  for edit clue in mirrors[min(@recipe.unnumbered, mirrors.size)..] {
+    clue.number = Lies.of(clue.lies(draft.pattern))
+  }
 
   Clues { side: @recipe.side, mirrors, givens: draft.givens }
 }
@@ -109,9 +159,15 @@ fn Workshop.cost(self, draft: Draft) -> Int {
   off_target = (suppositions - 2 * @recipe.foresight).abs()
   10 * clues.given_count()
     + 12 * known.count()
-    + 60 * missing_mirrors
+    + 90 * missing_mirrors
     + 12 * off_target
+    + 60 * extra_honest(clues, draft.pattern)
     + dullness(clues)
+}
+
+// How many mirrors besides the first have been left with no lies by a repainting.
+fn extra_honest(clues: Clues, pattern: [Shade]) -> Int {
+  clues.mirrors[1..].count(clue => clue.lies(pattern) == 0)
 }
 
 fn dullness(clues: Clues) -> Int {

@@ -14,7 +14,7 @@ test "the first five exhibits need no supposing" {
 
 test "no exhibit's mirrors crowd each other" {
   puzzle = exhibits[each(0..18)].puzzle()
-  plots = placement.all(puzzle.clues.side, puzzle.answer)
+  plots = placement.all(puzzle.clues.side)
     .filter(it => puzzle.clues.mirrors.any(clue => clue.mirror == it.clue.mirror))
     .flat_map(it => it.plots)
   expect plots.size > 0 and Set.of(plots).size == plots.size

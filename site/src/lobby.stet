@@ -1,26 +1,56 @@
 // Keeps the puzzle on the board in step with the page's address.
 import router
+import worker
 import widgets/toasts
 import ./choice { Choice }
+import ./endless { Level }
 import ./gallery
+import ./notation
+import ./puzzle { Puzzle }
 import ./session
+
+// The puzzle that's being made, while the player waits for it.
+pub var awaited: Choice? = none
 
 live requested = router.query("puzzle")
 
 task follow_address {
   restart on @requested
 
-  wanted = choice.from_key(@requested else "") else {
-    if @requested is not none {
-      toasts.show("There's no puzzle at that address.", kind: :warning)
-    }
-
-    last = choice.from_key(session.progress.last_played() else "") else Choice.exhibit(1)
-    router.replace("?puzzle={last.key()}")
-    return
+  @awaited = choice.from_key(@requested else "")
+  wanted = @awaited else return resume_last_played()
+  if await fetch(wanted) is some(puzzle) {
+    session.open(wanted, puzzle)
+  } else {
+    toasts.show("That puzzle couldn't be made. Please try again.", kind: :error)
+    router.replace("?puzzle={session.choice.key()}")
   }
 
-  match wanted {
-    :exhibit(number) => session.open(wanted, gallery.exhibits[number - 1].puzzle())
+  @awaited = none
+}
+
+fn resume_last_played() {
+  if @requested is not none {
+    toasts.show("There's no puzzle at that address.", kind: :warning)
   }
+
+  last = choice.from_key(session.progress.last_played() else "") else Choice.exhibit(1)
+  router.replace("?puzzle={last.key()}")
+}
+
+// Making a puzzle would freeze the page for a moment, so it's done in a worker. This returns none
+// if the worker can't be started.
+fn fetch(wanted: Choice) -> Puzzle? {
+  (level, seed) = match wanted {
+    :exhibit(number) => return gallery.exhibits[number - 1].puzzle()
+    :daily(date) => (Level.tricky, date.year * 10_000 + date.month * 100 + date.day)
+    :seeded(level, seed) => (level, seed)
+  }
+
+  (picture, mirrors) = try await worker.run(() => endless.design(level, seed))
+  notation.read(picture, mirrors)
+}
+
+pub fn open_fresh(level: Level) {
+  router.push("?puzzle={Choice.seeded(level, 10_000 + Random.below(90_000)).key()}")
 }

@@ -23,6 +23,7 @@ li {
   display: grid;
   grid-template-columns: repeat(6, minmax(0, 1fr));
   gap: 0.25rem;
+  margin-bottom: 1rem;
 
   @media (width < 36rem) {
     grid-template-columns: repeat(3, minmax(0, 1fr));
@@ -67,4 +68,10 @@ li {
 
 .white {
   fill: var(--ivory);
+}
+
+.endless {
+  display: grid;
+  grid-template-columns: repeat(auto-fit, minmax(8.5rem, 1fr));
+  gap: 0.5rem;
 }

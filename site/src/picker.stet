@@ -1,6 +1,10 @@
 // The dialog in which a puzzle is chosen.
+import locale
+import time
 import ./choice { Choice }
+import ./endless { Level }
 import ./gallery { Exhibit }
+import ./lobby
 import ./session
 import ./sheet { Sheet }
 
@@ -19,7 +23,33 @@ pub view Picker(on.close) {
         <li><ExhibitLink number={at + 1} exhibit={exhibit} on.open={on.close()}/></li>
       }
     </ul>
+    <EndlessPuzzles on.open={on.close()}/>
   </Sheet>
+}
+
+view EndlessPuzzles(on.open) {
+  var daily = Choice.daily(locale.local_date(Clock.now()) else time.date(Clock.now()))
+
+  <h3>"Without end"</h3>
+  <p class="muted">
+    "These are made on the spot. Send a friend the address, and they get the same one."
+  </p>
+  <div class="endless">
+    <a class="button" href="?puzzle={@daily.key()}" on.click={on.open()}>
+      "Today's puzzle"
+      if is_solved(@daily) { " ✓" }
+    </a>
+    for level in Level.all {
+      <button
+        on.click={
+          lobby.open_fresh(level)
+          on.open()
+        }
+      >
+        "{level.title} {level.side}×{level.side}"
+      </button>
+    }
+  </div>
 }
 
 view ExhibitLink(number: Int, exhibit: Exhibit, on.open) {

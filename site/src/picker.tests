@@ -1,4 +1,4 @@
-import test_tabs { css, open_tab }
+import test_tabs { BrowserTab, becomes_true, css, open_tab, wait }
 import ./steps { notice }
 
 with test_tabs
@@ -29,4 +29,41 @@ test "nothing from a large puzzle lingers in a small one" {
 test "an address that names no puzzle says so" {
   tab = open_tab("/?puzzle=99")
   expect tab.is_visible("There's no puzzle at that address.") and tab.address() == "/?puzzle=1"
+}
+
+fn wait_for_board(tab: BrowserTab) { expect becomes_true(10s, () => tab.count(css(".tile")) > 0) }
+
+fn givens(tab: BrowserTab) -> List<Bool> {
+  List.filled_by(25, cell => tab.count(css("#cell-{cell}.given")) == 1)
+}
+
+test "a fresh puzzle's address gives a friend the same puzzle" {
+  tab = open_tab("/")
+  tab.click("Puzzles")
+  tab.click("Gentle 5×5")
+  expect tab.is_visible("Polishing the mirrors…") and tab.address().starts_with("/?puzzle=gentle-")
+  wait_for_board(tab)
+  friend = open_tab(tab.address(), browser: "friend")
+  wait_for_board(friend)
+  expect tab.count(css(".tile")) == 25 and givens(friend) == givens(tab)
+  expect friend.texts(css(".number-badge")) == tab.texts(css(".number-badge"))
+}
+
+test "leaving while a puzzle is being made calls it off, and keys do nothing meanwhile" {
+  tab = open_tab("/")
+  tab.click("D4, blank")
+  tab.click("Puzzles")
+  tab.click("Fiendish 7×7")
+  tab.press("ctrl+z")
+  tab.back()
+  wait(5s)
+  expect tab.count(css(".tile")) == 16 and tab.is_visible("D4, black")
+}
+
+test "today's puzzle is named for the date" {
+  tab = open_tab("/")
+  tab.click("Puzzles")
+  tab.click("Today's puzzle")
+  wait_for_board(tab)
+  expect tab.address().starts_with("/?puzzle=daily-20") and tab.count(css(".tile")) == 36
 }

@@ -1,6 +1,6 @@
 // The places where a mirror may stand, and whether two of them would crowd each other.
-import ./clues { Clue, Lies }
-import ./grid { Shade, Side, Spot }
+import ./clues { Clue }
+import ./grid { Side, Spot }
 import ./mirror { Mirror, Slant }
 
 // A mirror, with all that it takes up on the board. Two mirrors that share no plot may cross. But
@@ -17,16 +17,12 @@ const diagonal_sizes = [(3, 1), (3, 2), (4, 1), (4, 2)]
 const corner_plots = 9 * 9 * 4
 pub const plot_count = corner_plots + 8 * 8 * 8
 
-// Every mirror that fits, with its number for this pattern. An honest one has no number.
-pub fn all(side: Side, pattern: [Shade]) -> List<Placement> {
-  var placements = List<Placement>()
-  for mirror in mirrors_within(side) {
-    var clue = Clue(mirror, side, none)
-    clue.number = Lies.of(clue.lies(pattern))
-    placements.push(Placement { plots: plots_of(clue), clue })
-  }
-
-  placements
+// Every mirror that fits, as yet without a number.
+pub fn all(side: Side) -> List<Placement> {
+  mirrors_within(side).map(mirror => {
+    clue = Clue(mirror, side, none)
+    Placement { plots: plots_of(clue), clue }
+  })
 }
 
 fn mirrors_within(side: Side) -> List<Mirror> {
