@@ -20,6 +20,11 @@
   fill: var(--felt);
   stroke: #8a7648;
   stroke-width: 2;
+  transform-box: fill-box;
+  transform-origin: center;
+  transition:
+    fill 0.5s,
+    scale 0.5s;
 }
 
 .coordinates {
@@ -29,6 +34,20 @@
 
   text {
     dominant-baseline: central;
+  }
+}
+
+/* A finished picture is mounted on white card, in a gilt frame. */
+.finished {
+  .felt {
+    fill: var(--ivory);
+    stroke: var(--brass);
+    stroke-width: 8;
+    scale: 1.075;
+  }
+
+  .coordinates {
+    display: none;
   }
 }
 

@@ -1,5 +1,6 @@
 // The board, from the back to the front.
 import ./coach
+import ./finale { Gleam }
 import ./glass { Arrows, Badge, Glass }
 import ./grid { Side }
 import ./knots { Knots }
@@ -17,6 +18,7 @@ pub view Board() {
   <svg
     class="board"
     viewBox="{-margin} {-margin} {@extent} {@extent}"
+    class.finished={session.is_won and session.focus is none}
     data-side={@side}
     role="group"
     aria-label="Board"
@@ -34,6 +36,7 @@ pub view Board() {
       <Patch key={at} at={at} clue={session.clues.mirrors[at]}/>
     }
     <Tiles/>
+    if session.is_won { <Gleam/> }
     <HintedCells side={@side}/>
     for at, clue in session.clues.mirrors key at { <Glass at={at} clue={clue}/> }
     for at, clue in session.clues.mirrors key at { <Arrows at={at} clue={clue}/> }

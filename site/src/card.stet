@@ -1,6 +1,7 @@
 // The row of mirrors beside the board, and the card for the one that's selected.
 import icons { Icon }
 import ./clues { Clue }
+import ./finale { Plaque }
 import ./gems { gem }
 import ./grid { Cell }
 import ./mirror { Pair }
@@ -49,6 +50,8 @@ pub view MirrorCard() {
         for index, pair in clue.pairs key index { <PairRow pair={pair}/> }
       </ul>
     </section>
+  } else if session.is_won {
+    <Plaque/>
   } else {
     <p class="mirror-card vacant">
       "Choose a mirror, here or on the board, to see the cells that it pairs up."
@@ -62,6 +65,7 @@ view TrustButton(at: Int) {
   <button
     class="small"
     aria-pressed={@is_trusted}
+    disabled={session.is_won}
     on.click={session.play([:trust(if @is_trusted { none } else { at })])}
   >
     <Icon name={icons.star}/>
@@ -85,6 +89,7 @@ view LinkButton(pair: Pair, relation: Relation) {
     class.shaded-so={session.game.shading_of(pair) == relation}
     aria-label="Link {words.pair_name(pair, session.clues.side)} as {relation.name}"
     aria-pressed={@is_linked}
+    disabled={session.is_won}
     on.click={session.play([:link(pair, if @is_linked { none } else { relation })])}
   >
     <span>

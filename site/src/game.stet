@@ -58,6 +58,8 @@ pub fn Game.play(edit self, move: Move) {
   }
 }
 
+pub fn Game.clear_links(edit self) { @marks.links.clear() }
+
 pub fn Game.is_untouched(self) -> Bool { @marks == Marks { shades: @puzzle.clues.givens } }
 
 pub fn Game.can_shade(self, cell: Cell) -> Bool {

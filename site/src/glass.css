@@ -44,8 +44,15 @@
   opacity: 0.25;
 }
 
-.arrows.threaded {
+.glass.honest {
+  filter: drop-shadow(0 0 7px currentColor);
+}
+
+.glass.retired,
+.arrows.retired,
+.number-badge.retired {
   opacity: 0;
+  pointer-events: none;
 }
 
 .number-badge {

@@ -12,12 +12,17 @@ fn is_spent(at: Int) -> Bool {
   session.focus != at and session.readings[at].standing is :met | :caught
 }
 
+// Only the honest mirror stays on a finished picture.
+fn is_retired(at: Int) -> Bool {
+  session.is_won and session.focus != at and session.game.marks.trusted != at
+}
+
 pub view Arrows(at: Int, clue: Clue) {
   live side = session.clues.side
 
   <g
     class="arrows"
-    class.threaded={session.focus == at}
+    class.retired={session.focus == at or session.is_won}
     class.dimmed={is_dimmed(at)}
     class.spent={is_spent(at)}
     data-gem={gem(at).name}
@@ -37,6 +42,8 @@ pub view Glass(at: Int, clue: Clue) {
 
   <g
     class="glass"
+    class.honest={session.is_won and session.game.marks.trusted == at}
+    class.retired={is_retired(at)}
     class.dimmed={is_dimmed(at)}
     class.spent={is_spent(at)}
     data-gem={gem(at).name}
@@ -51,6 +58,7 @@ pub view Glass(at: Int, clue: Clue) {
 pub view Badge(at: Int, clue: Clue) {
   <g
     class="number-badge"
+    class.retired={is_retired(at)}
     class.dimmed={is_dimmed(at)}
     data-gem={gem(at).name}
     data-standing={session.readings[at].standing.name}

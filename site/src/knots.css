@@ -34,6 +34,6 @@
 
 @keyframes throb {
   to {
-    stroke-opacity: 0.45;
+    opacity: 0.45;
   }
 }

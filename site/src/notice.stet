@@ -1,5 +1,6 @@
 // The box that says how things stand, or gives a hint.
 import ./coach
+import ./finale { NextButton }
 import ./hint_words
 import ./session
 import ./words
@@ -34,6 +35,8 @@ pub view Notice() {
         <button class="small ghost" on.click={coach.dismiss()}>
           if coach.is_walking_through { "I'll take it from here" } else { "Hide the hint" }
         </button>
+      } else if session.is_won {
+        <NextButton/>
       } else if session.game.is_untouched() {
         <button class="small primary" on.click={coach.walk_through()}>"Walk me through it"</button>
       }

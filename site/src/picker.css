@@ -56,7 +56,9 @@ li {
   }
 
   .solved {
-    background: var(--brass);
+    padding: 6px;
+    background: var(--ivory);
+    box-shadow: inset 0 0 0 2px var(--brass);
     stroke: none;
     shape-rendering: crispEdges;
   }

@@ -27,6 +27,7 @@ pub live progress = @saved.value
 pub live clues = @game.puzzle.clues
 pub live readings = reading.of_mirrors(@game)
 pub live verdict = verdicts.of(@game)
+pub live is_won = @verdict == :won
 pub live focus = if @glimpsed is none { @selected } else { @glimpsed }
 pub live followed_links = @game.followed_links()
 pub live can_undo = @history.can_undo()
@@ -41,8 +42,8 @@ pub fn open(chosen: Choice, take puzzle: Puzzle) {
 }
 
 fn save() {
-  (key, marks, is_won) = (@choice.key(), copy @game.marks, @game.is_won())
-  @saved.change(it => it.record(key, marks, is_won))
+  (key, marks, is_solved) = (@choice.key(), copy @game.marks, @is_won)
+  @saved.change(it => it.record(key, marks, is_solved))
 }
 
 // Another tab has saved. If it changed this game, Undo here would erase its work.
@@ -75,6 +76,12 @@ pub fn play(moves: [Move]) {
   if @game.is_won() { return }
   var changed = copy @game
   for move in moves { changed.play(move) }
+
+  // A win clears away the working, so that the picture can be seen.
+  if changed.is_won() {
+    changed.clear_links()
+    select(none)
+  }
 
   if advance_to(changed) { coach.notice_change() }
 }

@@ -11,7 +11,10 @@
   fill: var(--socket);
   stroke: transparent;
   stroke-width: 5;
-  transition: fill 0.16s;
+  transition:
+    fill 0.16s,
+    scale 0.5s,
+    rx 0.5s;
 }
 
 .black .face {
@@ -37,4 +40,20 @@
   fill: none;
   stroke: #a8946a;
   stroke-width: 2;
+}
+
+.finished {
+  .tile {
+    cursor: default;
+  }
+
+  .face {
+    scale: 1.145;
+    rx: 0;
+    stroke-width: 0;
+  }
+
+  .gilt {
+    display: none;
+  }
 }

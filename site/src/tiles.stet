@@ -14,7 +14,9 @@ pub view Tiles() {
     if there.is_on(side) { Window.focus("cell-{there.cell(side)}") }
   }
 
+  // The gaps close at the end, unless a mirror's patch is being shown in them.
   <g
+    class.finished={session.is_won and session.focus is none}
     on.keydown.left.prevent={move_cursor(0, -1)}
     on.keydown.right.prevent={move_cursor(0, 1)}
     on.keydown.up.prevent={move_cursor(-1, 0)}

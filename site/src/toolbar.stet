@@ -42,7 +42,7 @@ pub view Toolbar() {
     <button
       data-tip="Explain the next step"
       data-tip-keys="H"
-      disabled={session.verdict == :won}
+      disabled={session.is_won}
       on.click={run(:hint)}
     >
       <Icon name={icons.lightbulb}/>

@@ -1,0 +1,39 @@
+import test_tabs { BrowserTab, becomes_true, css, open_tab }
+import ./steps { link, win_stairs }
+
+with test_tabs
+
+fn walk_to_the_end(tab: BrowserTab) {
+  tab.click("Walk me through it")
+  while tab.is_visible("Do it for me") { tab.click("Do it for me") }
+}
+
+test "winning names the picture, counts the lies and leads to the next puzzle" {
+  tab = open_tab("/")
+  expect not tab.is_visible("Next puzzle")
+  win_stairs(tab)
+  expect tab.texts(css(".plaque h2, .plaque p"))
+    == ["Stairs", "You saw through 7 lies, told by 3 mirrors."]
+  expect tab.attribute(css(".glass.honest"), "data-gem") == "ruby"
+  tab.click("Next puzzle")
+  expect tab.address() == "/?puzzle=2" and tab.count(css(".plaque")) == 0
+}
+
+test "a wrong link doesn't stand in the way of a win, or outlast it" {
+  tab = open_tab("/")
+  link(tab, "sky", "A3 and A4 as same")
+  win_stairs(tab)
+  expect tab.is_visible("Stairs") and tab.count(css(".knot, .thread")) == 0
+  tab.click("Choose Sky mirror, 1 lie")
+  expect tab.is_visible("A3 and A4, opposite") and tab.is_disabled("Link A3 and A4 as same")
+  expect tab.texts(css(".standing")) == ["Exactly 1 of its 4 pairs differs, just as you have it."]
+}
+
+test "the last exhibit leads on to a fresh puzzle" {
+  tab = open_tab("/?puzzle=18")
+  walk_to_the_end(tab)
+  expect tab.is_visible("Hand mirror")
+  tab.click("Make me a fiendish one")
+  expect becomes_true(10s, () => tab.is_visible("Walk me through it"))
+  expect tab.address().starts_with("/?puzzle=fiendish-")
+}
