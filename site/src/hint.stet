@@ -52,9 +52,10 @@ pub fn Hint.is_carried_out(self, game: Game) -> Bool {
   })
 }
 
-// The cells to point out on the board.
+// The cells to point out on the board. Several pairs are plain enough from their empty beads.
 pub fn Hint.cells(self) -> List<Cell> {
   if @advice is :chained(links) { return [links[0].from] + links.map(link => link.to) }
+  if @advice is :reasoned(step) and step.pairs.size > 1 { return [] }
   @moves.flat_map(move => match move {
     :shade(cell, _) => List.filled(1, cell)
     :link(pair, _) => [pair.front, pair.back]

@@ -74,5 +74,8 @@ test "a supposition shows its knock-on effect, and a chain is spelled out" {
   expect told[3]
     == "Say D4 and C5 were opposite. Then your marks give C4 ≠ D5. But then every mirror would be "
       + "lying, so D4 and C5 are the same."
+  expect told[0]
+    == "Its number is 2, and you've found 0. It has only 2 unknown pairs left to lie about. Link them "
+      + "as opposite."
   expect told[4].starts_with("Your links run C4 = C5 = D4.")
 }

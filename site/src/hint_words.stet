@@ -57,8 +57,8 @@ fn describe_step(game: Game, step: Step) -> (Text, Text) {
     )
     :all_needed => (
       "{name} must be lying",
-      "Its number is {number} and you've found {number - step.pairs.size}, which it can only make up "
-        + "with its {left}. {outcome}",
+      "Its number is {number}, and you've found {number - step.pairs.size}. It has only {left} left to lie "
+        + "about. {outcome}",
     )
     :last_suspect => (
       "Only {name} can be honest",

@@ -23,12 +23,13 @@ pub fn glass_path(mirror: Mirror) -> Text {
   "M{head.x} {head.y}L{tail.x - 14 * mirror.slant.columns} {tail.y - 14 * mirror.slant.rows}"
 }
 
-// A pair's bead sits on the glass, where the line between its cells crosses. A straight mirror has
-// two pairs on each such line, so the outer one's bead is moved half a cell along.
+// A pair's bead sits on the glass, where the line between its cells crosses. An outer pair's is
+// moved along a little. On a straight mirror it would cover the inner pair's, and on a diagonal one
+// it would cover the middle of a cell, where a click is meant to shade.
 pub fn bead(mirror: Mirror, pair: Pair, side: Side) -> Point {
   (front, back) = (center(pair.front, side), center(pair.back, side))
   (_, away) = mirror.bearing(spot_of(pair.front, side))
-  shift = if mirror.slant.is_diagonal() { 0 } else { (away - 1) * cell_size / 2 }
+  shift = (away - 1) * (if mirror.slant.is_diagonal() { 22 } else { 50 })
   Point {
     x: (front.x + back.x) / 2 + shift * mirror.slant.columns,
     y: (front.y + back.y) / 2 + shift * mirror.slant.rows,
