@@ -31,7 +31,7 @@ body {
   --secondary: #2b3148;
   --accent: #38405d;
   --muted: #242a3e;
-  max-width: 76rem;
+  max-width: 84rem;
   margin-inline: auto;
   padding: 0 1.5rem 1rem;
   background: none;
@@ -42,6 +42,14 @@ body {
   align-items: center;
   gap: 0.5rem;
   min-height: 4rem;
+
+  hgroup {
+    display: flex;
+    flex-direction: row;
+    align-items: center;
+    gap: 1rem;
+    margin-right: auto;
+  }
 
   h1 {
     margin: 0;
@@ -56,7 +64,7 @@ body {
 }
 
 .puzzle-name {
-  margin: 0 auto 0 0.5rem;
+  margin: 0;
   padding-left: 1rem;
   border-left: 1px solid var(--line);
   color: var(--quiet);
@@ -65,7 +73,7 @@ body {
 
 .table {
   display: grid;
-  grid-template-columns: minmax(0, max(30rem, 100dvh - 9rem)) minmax(20rem, 25rem);
+  grid-template-columns: minmax(0, max(30rem, 100dvh - 5.5rem)) 25rem;
   justify-content: center;
   gap: 0 2rem;
 }
@@ -75,7 +83,7 @@ body {
   grid-template-columns: minmax(0, 1fr);
   align-content: start;
   gap: 0.75rem;
-  padding-top: 1rem;
+  padding-top: 2rem;
 }
 
 .waiting {

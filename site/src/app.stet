@@ -5,6 +5,7 @@ import widgets/toasts { ToastList }
 import widgets/tooltips { Tooltips }
 import ./board { Board }
 import ./card { MirrorCard, MirrorRow }
+import ./help { Help }
 import ./lobby
 import ./notice { Notice }
 import ./picker { Picker }
@@ -16,6 +17,7 @@ const config = site.Config { base: "./", wasm: ["site/src/endless"] }
 view Page() {
   var keys = shortcuts.Listener()
   var is_picking = false
+  var shows_help = false
 
   live title = (lobby.awaited else session.choice).title()
 
@@ -27,10 +29,17 @@ view Page() {
   <div class="page dark" on.keydown={run_shortcut(event)}>
     <title>"One Honest Mirror: {@title}"</title>
     <header class="masthead">
-      <h1>"One " <em>"Honest"</em> " Mirror"</h1>
-      <p class="puzzle-name">{@title}</p>
-      <button class="ghost" on.click={@is_picking = true}>
-        <Icon name={icons.layout_grid}/><span>"Puzzles"</span>
+      <hgroup>
+        <h1>"One " <em>"Honest"</em> " Mirror"</h1>
+        <p class="puzzle-name">{@title}</p>
+      </hgroup>
+      <button class="ghost" aria-label="How to play" on.click={@shows_help = true}>
+        <Icon name={icons.book_open}/>
+        <span class="wide-only">"How to play"</span>
+      </button>
+      <button aria-label="Puzzles" on.click={@is_picking = true}>
+        <Icon name={icons.layout_grid}/>
+        <span class="wide-only">"Puzzles"</span>
       </button>
     </header>
     if lobby.awaited is none {
@@ -41,6 +50,7 @@ view Page() {
       </main>
     }
     if @is_picking { <Picker on.close={@is_picking = false}/> }
+    if @shows_help { <Help on.close={@shows_help = false}/> }
     <Tooltips/>
     <ToastList/>
   </div>
