@@ -95,3 +95,37 @@ body {
   color: var(--quiet);
   font: italic 1.4rem var(--font-heading);
 }
+
+@media (width < 56rem) {
+  .page {
+    max-width: 38rem;
+    padding-inline: 0.75rem;
+  }
+
+  .masthead {
+    min-height: 3.5rem;
+
+    hgroup {
+      display: block;
+    }
+
+    h1 {
+      font-size: 1.35rem;
+    }
+  }
+
+  .puzzle-name {
+    padding: 0;
+    border: none;
+    font-size: 0.85rem;
+  }
+
+  .table {
+    grid-template-columns: minmax(0, 1fr);
+  }
+
+  .sidebar {
+    gap: 0.5rem;
+    padding-top: 0;
+  }
+}

@@ -74,3 +74,25 @@ test "a right click goes round the other way" {
   tab.right_click("A1 and B1, unknown")
   expect tab.is_visible("B2, white") and tab.is_visible("A1 and B1, opposite")
 }
+
+test "the largest puzzle and the dialogs fit a small phone" {
+  tab = open_tab("/?puzzle=18")
+  tab.resize(340, 640)
+  tab.click("Hint")
+  expect not tab.overflows_horizontally(css("html"))
+    and not tab.overflows_horizontally(css(".mirror-row"))
+  tab.tap("F6, blank")
+  expect tab.is_visible("F6, black")
+  for name in ["Puzzles", "How to play"] {
+    tab.click(name)
+    expect not tab.overflows_horizontally(css("dialog"))
+    tab.click("Close")
+  }
+}
+
+test "clicking about at random breaks nothing" {
+  set_time_limit(2m)
+  tab = open_tab("/?puzzle=6")
+  tab.run_random_steps(80)
+  expect tab.is_visible("One Honest Mirror")
+}

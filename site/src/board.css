@@ -59,3 +59,12 @@
   pointer-events: none;
   filter: drop-shadow(0 0 1.5px black);
 }
+
+/* On a phone, the drawing's own margin does for the page's. */
+@media (width < 56rem) {
+  .board {
+    width: calc(100% + 1.5rem);
+    max-width: none;
+    margin-inline: -0.75rem;
+  }
+}

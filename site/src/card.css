@@ -21,8 +21,8 @@
 .face {
   display: grid;
   place-items: center;
-  width: 1.85rem;
-  height: 1.85rem;
+  width: min(1.85rem, 8.5vw);
+  aspect-ratio: 1;
   border: 2px solid currentColor;
   border-radius: 50%;
   background: currentColor;

@@ -38,3 +38,9 @@
     color: var(--brass);
   }
 }
+
+@media (width < 56rem) {
+  .notice {
+    min-height: 10rem;
+  }
+}
