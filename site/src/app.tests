@@ -10,6 +10,9 @@ test "the board shows the givens, the mirrors and their numbers" {
   expect tab.texts(css(".number-badge")) == ["?", "?", "5", "1"]
   expect tab.attribute(css(".glass[data-gem=lime] .pane"), "d") == "M400 0L14 386"
   expect tab.count(css(".arrows[data-gem=lime] path")) == 10
+  expect tab.count(css(".arrows[data-gem=sky] [transform='translate(50 283) rotate(90)']")) == 1
+  expect tab.count(css(".arrows[data-gem=sky] [transform='translate(50 317) rotate(270)']")) == 1
+  expect tab.is_visible("An arrow marks each cell that a mirror faces.")
 }
 
 test "a click shades a cell black, then white, then blank, but leaves a given alone" {

@@ -107,16 +107,6 @@
   }
 }
 
-.vacant {
-  display: grid;
-  place-items: center;
-  padding-inline: 3.5rem;
-  border-style: dashed;
-  background: none;
-  color: var(--quiet);
-  text-align: center;
-}
-
 .standing {
   min-height: 2lh;
   margin: 0.25rem 0 0.6rem;

@@ -4,6 +4,7 @@ import ./clues { Clue }
 import ./finale { Plaque }
 import ./gems { gem }
 import ./grid { Cell }
+import ./legend { Legend }
 import ./mirror { Pair }
 import ./session
 import ./ties { Relation }
@@ -53,9 +54,7 @@ pub view MirrorCard() {
   } else if session.is_won {
     <Plaque/>
   } else {
-    <p class="mirror-card vacant">
-      "Choose a mirror, here or on the board, to see the cells that it pairs up."
-    </p>
+    <Legend/>
   }
 }
 

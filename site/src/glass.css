@@ -10,6 +10,7 @@
   stroke-width: 3;
   stroke-linejoin: round;
   paint-order: stroke;
+  scale: calc(0.95 * var(--trim));
 }
 
 .glass {

@@ -35,7 +35,7 @@ pub view Arrows(at: Int, clue: Clue) {
   </g>
 }
 
-view Arrow(transform: Str) { <path d="M-8 -8L9 0L-8 8L-4 0Z" transform={transform}/> }
+view Arrow(transform: Str) { <g transform={transform}><path d={layout.arrow_path}/></g> }
 
 pub view Glass(at: Int, clue: Clue) {
   live path = layout.glass_path(clue.mirror)

@@ -48,7 +48,10 @@ pub fn thread_path(mirror: Mirror, pair: Pair, side: Side) -> Text {
   "M{front.x} {front.y}Q{pull.x} {pull.y} {back.x} {back.y}"
 }
 
-// Places a small arrow, drawn pointing right, at the edge or corner of a cell that faces its twin.
+// A small arrow that points right.
+pub const arrow_path = "M-8 -8L9 0L-8 8L-4 0Z"
+
+// Places an arrow at the edge or corner of a cell that faces its twin.
 pub fn arrow_transform(cell: Cell, twin: Cell, side: Side) -> Text {
   (from, to) = (center(cell, side), center(twin, side))
   (right, down) = ((to.x - from.x).clamp(-1, 1), (to.y - from.y).clamp(-1, 1))

@@ -62,8 +62,8 @@ pub fn describe(game: Game, found: Verdict) -> (Text, Text) {
   match found {
     :playing => (
       "Find the honest mirror",
-      "A mirror's number is how many of its pairs differ. One of the mirrors marked ? has no such "
-        + "pair. Shade every cell, and name that mirror.",
+      "Each mirror pairs up cells that face each other across it, and its number counts the pairs that "
+        + "differ. Just one ? mirror has none. Shade the grid, and name that mirror.",
     )
     :knotted(knots) => (
       if knots.size == 1 { "An impossible circle" } else { "{knots.size} impossible circles" },
