@@ -79,7 +79,11 @@ pub fn Game.has_pattern(self) -> Bool {
   every cell, shade in @marks.shades { shade == @puzzle.answer[cell] }
 }
 
-pub fn Game.is_won(self) -> Bool { @has_pattern() and @marks.trusted == @puzzle.honest }
+pub fn Game.is_won(self) -> Bool {
+  claim if result { @marks.trusted is not none and not @marks.shades.has(none) }
+
+  @has_pattern() and @marks.trusted == @puzzle.honest
+}
 
 // A game is won by any marks that keep the rules and name a mirror with no lies, and by no others.
 pub proof fn is_won_fairly(game: Game, pattern: List<Shade>, trusted: Int) {

@@ -35,7 +35,9 @@ pub view Arrows(at: Int, clue: Clue) {
   </g>
 }
 
-view Arrow(transform: Str) { <g transform={transform}><path d={layout.arrow_path}/></g> }
+view Arrow(transform: Str) {
+  <g transform={transform}><path d={layout.arrow_path}/></g>
+}
 
 pub view Glass(at: Int, clue: Clue) {
   live path = layout.glass_path(clue.mirror)

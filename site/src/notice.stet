@@ -1,6 +1,7 @@
 // The box that says how things stand, or gives a hint.
 import ./coach
 import ./finale { NextButton }
+import ./gems { gem }
 import ./hint_words
 import ./session
 import ./words
@@ -37,9 +38,26 @@ pub view Notice() {
         </button>
       } else if session.is_won {
         <NextButton/>
+      } else if session.game.has_pattern() {
+        <Suspects/>
       } else if session.game.is_untouched() {
         <button class="small primary" on.click={coach.walk_through()}>"Walk me through it"</button>
       }
     </div>
   </section>
+}
+
+view Suspects() {
+  for at, clue in session.clues.mirrors key at {
+    if clue.number is not none { continue }
+    <button
+      class="small"
+      style.color={gem(at).color}
+      on.click={session.play([:trust(at)])}
+      on.pointerenter={if not event.touch { session.glimpse(at) }}
+      on.pointerleave={session.glimpse(none)}
+    >
+      "It's {gem(at).title}"
+    </button>
+  }
 }

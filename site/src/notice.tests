@@ -1,5 +1,5 @@
 import test_tabs { css, open_tab }
-import ./steps { choose, link, notice, shade_stairs }
+import ./steps { link, notice, shade_stairs }
 
 with test_tabs
 
@@ -70,11 +70,23 @@ test "the right pattern asks for the honest mirror, and a liar won't do" {
   expect notice(tab).starts_with("Find the honest mirror")
   shade_stairs(tab)
   expect notice(tab).starts_with("The pattern fits")
-  choose(tab, "amber")
-  tab.click("This one is honest")
+  expect tab.texts(css(".notice button")) == ["It's Ruby", "It's Amber"]
+  tab.click("It's Amber")
   expect notice(tab).starts_with("Amber isn't honest")
-  choose(tab, "ruby")
-  tab.click("This one is honest")
+  tab.click("It's Ruby")
   expect notice(tab).starts_with("Ruby is the honest mirror")
   expect tab.texts(css(".number-badge")) == ["★", "1", "5", "1"]
+}
+
+test "marks that leave no mirror honest, or two, are called out" {
+  tab = open_tab("/")
+  for two in ["B1 and A2", "C1 and A3", "C2 and B3"] { link(tab, "ruby", "{two} as same") }
+
+  for two in ["A1 and B1", "A2 and B2", "A3 and B3"] { link(tab, "amber", "{two} as same") }
+
+  expect notice(tab).starts_with("Too many honest mirrors")
+  link(tab, "amber", "A3 and B3 as opposite")
+  expect notice(tab).starts_with("Find the honest mirror")
+  link(tab, "ruby", "C2 and B3 as opposite")
+  expect notice(tab).starts_with("No honest mirror is left")
 }

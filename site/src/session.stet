@@ -74,6 +74,7 @@ pub fn select_neighbor(offset: Int) {
 // The moves are one step to undo. A game that's won takes no more.
 pub fn play(moves: [Move]) {
   if @game.is_won() { return }
+  @glimpsed = none
   var changed = copy @game
   for move in moves { changed.play(move) }
 

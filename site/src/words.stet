@@ -74,8 +74,7 @@ pub fn describe(game: Game, found: Verdict) -> (Text, Text) {
       "{gem(at).title} isn't honest",
       "You've named it as the honest one, but your marks have it lying about a pair.",
     )
-    :name_the_mirror =>
-      ("The pattern fits", "Now, which mirror tells no lies? Choose it, and say so.")
+    :name_the_mirror => ("The pattern fits", "Now, which mirror tells no lies?")
     :won => (
       "{gem(game.puzzle.honest).title} is the honest mirror",
       "Every cell that it faces matches its reflection, and each of the others lies.",
