@@ -55,3 +55,11 @@ test "a mirror without a number is a suspect until it's caught or cleared" {
   tab.click("Link A3 and B3 as opposite")
   expect standing(tab) == "You've caught it in a lie, so it isn't the honest one."
 }
+
+test "a link button has the right sign, and is outlined when the shades agree with it" {
+  tab = open_tab("/")
+  choose(tab, "amber")
+  expect tab.texts("Link A1 and B1 as same") == ["="] and tab.count(css(".shaded-so")) == 0
+  tab.click("B1, blank")
+  expect tab.attribute(css(".shaded-so"), "aria-label") == "Link A1 and B1 as opposite"
+}

@@ -25,6 +25,8 @@ pub fn from_key(key: Str) -> Choice? {
   }
 }
 
+pub fn daily_seed(date: Date) -> Int { date.year * 10_000 + date.month * 100 + date.day }
+
 pub fn Choice.title(self) -> Text {
   match self {
     :exhibit(number) => "No. {number}"
@@ -38,3 +40,4 @@ expect from_key("tricky-407") == :seeded(:tricky, 407)
 expect from_key("daily-2027-01-09")?.key() == "daily-2027-01-09"
 expect from_key(each("0", "19", "-1", "", "x", "tricky-", "easy-4", "daily-2027-02-30")) is none
 expect from_key("gentle-99999999999999999999") is none
+expect Date.parse("2027-01-09").map(daily_seed) == 20270109

@@ -79,3 +79,9 @@ test "a supposition shows its knock-on effect, and a chain is spelled out" {
       + "as opposite."
   expect told[4].starts_with("Your links run C4 = C5 = D4.")
 }
+
+test "a supposition says which way a number would break" {
+  expect story(11)[3].contains("Lemon would tell too many lies, so A4 and D4 are the same.")
+  expect story(17)
+    .any(told => told.contains("Pearl couldn't reach its number, so E5 and E6 are opposite."))
+}

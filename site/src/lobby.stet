@@ -43,7 +43,7 @@ fn resume_last_played() {
 fn fetch(wanted: Choice) -> Puzzle? {
   (level, seed) = match wanted {
     :exhibit(number) => return gallery.exhibits[number - 1].puzzle()
-    :daily(date) => (Level.tricky, date.year * 10_000 + date.month * 100 + date.day)
+    :daily(date) => (Level.tricky, choice.daily_seed(date))
     :seeded(level, seed) => (level, seed)
   }
 
