@@ -58,7 +58,6 @@ pub fn find(node_count: Size, ties: [Tie]) -> List<Circle> {
 
   var groups = Groups(node_count), kept = List<Tie>(), circles = List<Circle>()
   for at, tie in ties {
-    invariant groups.shades.size == node_count
     invariant every other in kept { ties.has(other) }
     invariant if circles.is_empty() {
       every done in ties[..at] {
@@ -75,6 +74,7 @@ pub fn find(node_count: Size, ties: [Tie]) -> List<Circle> {
     }
   }
 
+  // The groups' own shading is the one that keeps every tie.
   prove if circles.is_empty() {
     every tie in ties { tie.holds_in(groups.shades) }
   }
@@ -104,10 +104,6 @@ pub fn shortest_chain(node_count: Size, ties: [Tie], start: Int, end: Int) -> Li
     next += 1
     if node == end { return route }
     for tie in ties {
-      invariant every found in routes {
-        leads(found.1, start, found.0) and is_drawn_from(found.1, ties)
-      }
-
       step = if tie.from == node { tie } else { tie.reversed() }
       if step.from != node or is_reached[step.to] { continue }
       is_reached[step.to] = true

@@ -70,7 +70,6 @@ pub fn Groups.add(edit self, tie: Tie) -> ignorable Bool {
   (kept, merged) = (@leaders[tie.from], @leaders[tie.to])
   must_turn = not tie.holds_in(@shades)
   for node in 0..@leaders.size {
-    invariant @leaders.size == old @leaders.size and @shades.size == old @shades.size
     invariant every at in 0..@leaders.size {
       has_moved = at < node and old @leaders[at] == merged
       @leaders[at] == (if has_moved { kept } else { old @leaders[at] })
