@@ -78,8 +78,9 @@ view Figure(picture: Str, mirror: Str, gem: Gem, children: view()) {
       }
       <path class="pane" d={layout.glass_path(clue.mirror)}/>
       for index, pair in clue.pairs key index {
-        <path class="cord" d={layout.thread_path(clue.mirror, pair, 3)}/>
-        <g transform={layout.bead(clue.mirror, pair, 3).transform()}>
+        bead = layout.bead(clue.mirror, pair, 3)
+        <path class="cord" d={layout.thread_path(pair, bead, 3)}/>
+        <g transform={bead.transform()}>
           <BeadFace
             relation={relation_of(pattern[pair.front], pattern[pair.back])}
             is_linked={false}

@@ -1,4 +1,5 @@
-.knot {
+.knot,
+.knot-beads {
   color: var(--alarm);
   fill: none;
   stroke-linecap: round;

@@ -21,22 +21,33 @@ pub view Knots(knots: [Knot]) {
           rx="11"
         />
       }
-      for step, link in knot.links key step { <KnottedLink link={link}/> }
+      for step, link in knot.links key step { <Rope link={link}/> }
+    </g>
+  }
+
+  // The beads come last, so that no rope is drawn over a sign.
+  for index, knot in knots key index {
+    <g class="knot-beads">
+      for step, link in knot.links key step { <KnottedBead link={link}/> }
     </g>
   }
 }
 
-view KnottedLink(link: Tie) {
-  (at, pair) = session.clues.pair_between(link.from, link.to) else return
-  mirror = session.clues.mirrors[at].mirror
-  path = layout.thread_path(mirror, pair, session.clues.side)
+view Rope(link: Tie) {
+  (_, pair) = session.clues.pair_between(link.from, link.to) else return
+  path = layout.thread_path(pair, session.beads[pair], session.clues.side)
 
   <path class="glow" d={path}/>
   <path class="rope" d={path}/>
+}
+
+view KnottedBead(link: Tie) {
+  (at, pair) = session.clues.pair_between(link.from, link.to) else return
+
   <g
     class="knotted-bead"
     role="presentation"
-    transform={layout.bead(mirror, pair, session.clues.side).transform()}
+    transform={session.beads[pair].transform()}
     on.click={session.press_bead(at, pair)}
   >
     <BeadFace relation={link.relation} is_linked={true}/>

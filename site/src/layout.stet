@@ -1,4 +1,5 @@
 // Where things go in the board's drawing. A cell is 100 units wide.
+import ./clues { Clues }
 import ./grid { Cell, Side, Spot, spot_of }
 import ./mirror { Mirror, Pair }
 
@@ -36,10 +37,61 @@ pub fn bead(mirror: Mirror, pair: Pair, side: Side) -> Point {
   }
 }
 
-// A curve from one cell to the other, through their bead.
-pub fn thread_path(mirror: Mirror, pair: Pair, side: Side) -> Text {
+// How far a bead keeps from another, from a mirror's number, and from the middle of a cell.
+const bead_gap = 35
+const number_gap = 41
+const middle_gap = 26
+
+// The ways that a bead can be moved, nearest first.
+const nudge = 13
+
+const nudges: List<Point> = List
+  .filled_by(15 * 15, at => Point { x: (at % 15 - 7) * nudge, y: (at / 15 - 7) * nudge })
+  .sorted_by(it => it.x * it.x + it.y * it.y)
+
+// Where each pair's bead goes on a board. Mirrors that cross may want the same corner, where one
+// bead would hide another. A straight mirror's has first call on it, and the rest step aside.
+pub fn beads(clues: Clues) -> Map<Pair, Point> {
+  var places = Map<Pair, Point>(), displaced = List<(Pair, Mirror)>()
+  for clue in clues.mirrors.sorted_by(it => Int(it.mirror.slant)) {
+    for pair in clue.pairs {
+      wanted = bead(clue.mirror, pair, clues.side)
+      if is_clear(wanted, places) {
+        places[pair] = wanted
+      } else {
+        displaced.push((pair, clue.mirror))
+      }
+    }
+  }
+
+  for (pair, mirror) in displaced {
+    wanted = bead(mirror, pair, clues.side)
+    along_glass = Point { x: 2 * nudge * mirror.slant.columns, y: 2 * nudge * mirror.slant.rows }
+    choices = ([along_glass] + nudges).map(it => Point { x: wanted.x + it.x, y: wanted.y + it.y })
+    places[pair] =
+      choices.first_where(it => is_clear(it, places) and not is_in_the_way(it, clues)) else wanted
+  }
+
+  places
+}
+
+fn is_clear(point: Point, places: Map<Pair, Point>) -> Bool {
+  places.all((_, other) => not point.is_near(other, bead_gap))
+}
+
+fn is_in_the_way(point: Point, clues: Clues) -> Bool {
+  clues.mirrors.any(clue => point.is_near(corner(clue.mirror.head), number_gap))
+    or any cell in 0..clues.cell_count() { point.is_near(center(cell, clues.side), middle_gap) }
+}
+
+fn Point.is_near(self, other: Point, gap: Int) -> Bool {
+  (right, down) = (other.x - @x, other.y - @y)
+  right * right + down * down < gap * gap
+}
+
+// A curve from one cell to the other, through their bead in the middle.
+pub fn thread_path(pair: Pair, middle: Point, side: Side) -> Text {
   (front, back) = (center(pair.front, side), center(pair.back, side))
-  middle = bead(mirror, pair, side)
   pull = Point {
     x: 2 * middle.x - (front.x + back.x) / 2,
     y: 2 * middle.y - (front.y + back.y) / 2,
@@ -76,7 +128,7 @@ expect arrow_transform(1, 11, 4) == "translate(179 79) rotate(45)"
 
 test "a deep mirror's beads are spread along its glass" {
   mirror = Mirror { head: Spot { row: 0, column: 2 }, slant: :down, length: 2, depth: 2 }
-  beads = mirror.pairs(4).map(pair => bead(mirror, pair, 4))
-  expect beads.map(it => (it.x, it.y)) == [(200, 100), (200, 50), (200, 200), (200, 150)]
-  expect thread_path(mirror, Pair { front: 0, back: 3 }, 4) == "M50 50Q200 150 350 50"
+  places = mirror.pairs(4).map(pair => bead(mirror, pair, 4))
+  expect places.map(it => (it.x, it.y)) == [(200, 100), (200, 50), (200, 200), (200, 150)]
+  expect thread_path(Pair { front: 0, back: 3 }, places[0], 4) == "M50 50Q200 150 350 50"
 }

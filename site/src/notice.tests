@@ -22,7 +22,7 @@ test "an impossible circle of links is highlighted in full, and nothing else is"
 
   for path in [
     "M50 150Q100 150 150 150",
-    "M150 150Q200 200 250 250",
+    "M150 150Q148 252 250 250",
     "M250 250Q250 300 250 350",
     "M50 150Q106 294 250 350",
   ] {

@@ -6,6 +6,7 @@ import ./coach
 import ./gallery
 import ./game { Game, Marks, Move }
 import ./grid { Cell, Shade }
+import ./layout
 import ./mirror { Pair }
 import ./progress { Progress }
 import ./puzzle { Puzzle }
@@ -25,6 +26,7 @@ live saved = storage.slot("progress", Progress {}, on.outside_change: take_outsi
 
 pub live progress = @saved.value
 pub live clues = @game.puzzle.clues
+pub live beads = layout.beads(@clues)
 pub live readings = reading.of_mirrors(@game)
 pub live verdict = verdicts.of(@game)
 pub live is_won = @verdict == :won

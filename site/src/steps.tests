@@ -1,5 +1,18 @@
 // Things that a player does, for the page tests.
-import test_tabs { BrowserTab, css }
+import json
+import test_tabs { BrowserTab, css, open_blank_tab }
+import ./game { Marks }
+import ./progress { Progress, SavedGame }
+import ./ties { Relation }
+
+// Opens a puzzle that the player left with these marks.
+pub fn open_with_marks(key: Str, marks: Marks) -> BrowserTab {
+  tab = open_blank_tab()
+  saved = Progress { games: [SavedGame { puzzle: key, marks }] }
+  tab.store(:local, "progress", json.encode(saved))
+  tab.visit("/?puzzle={key}")
+  tab
+}
 
 // Chooses a mirror by its number on the board.
 pub fn choose(tab: BrowserTab, gem: Str) { tab.click(css(".number-badge[data-gem={gem}]")) }
@@ -8,6 +21,12 @@ pub fn choose(tab: BrowserTab, gem: Str) { tab.click(css(".number-badge[data-gem
 pub fn link(tab: BrowserTab, gem: Str, how: Str) {
   if tab.count(css(".number-badge[data-gem={gem}][aria-pressed=true]")) == 0 { choose(tab, gem) }
   tab.click("Link {how}")
+}
+
+// The paths that a bead draws.
+pub table sign(relation: Relation) -> Str {
+  :same     => "M-8 -4H8M-8 4H8"
+  :opposite => "M-8 -4H8M-8 4H8M4 -10L-4 10"
 }
 
 pub fn notice(tab: BrowserTab) -> Text { tab.texts(css(".notice h2, .notice p")).join(" | ") }

@@ -23,12 +23,12 @@ pub view PendingLinks(at: Int, clue: Clue) {
     for index, pair in clue.pairs key index {
       relation = session.game.link_on(pair) else continue
       if session.game.shading_of(pair) == relation { continue }
-      <Thread clue={clue} pair={pair} relation={relation}/>
+      <Thread pair={pair} relation={relation}/>
       <g
         class="bead"
         role="presentation"
         on.click={session.press_bead(at, pair)}
-        transform="{layout.bead(clue.mirror, pair, session.clues.side).transform()} scale(0.72)"
+        transform="{session.beads[pair].transform()} scale(0.72)"
       >
         <BeadFace relation={relation} is_linked={true}/>
       </g>
@@ -41,16 +41,16 @@ pub view Pairs(at: Int, clue: Clue) {
 
   <g class="pairs" class.glimpsed={session.selected != at} style.color={gem(at).color}>
     for index, pair in clue.pairs key index {
-      <Thread clue={clue} pair={pair} relation={@relations[index]}/>
+      <Thread pair={pair} relation={@relations[index]}/>
     }
     for index, pair in clue.pairs key index {
-      <Bead clue={clue} pair={pair} relation={@relations[index]}/>
+      <Bead pair={pair} relation={@relations[index]}/>
     }
   </g>
 }
 
-view Thread(clue: Clue, pair: Pair, relation: Relation?) {
-  live path = layout.thread_path(clue.mirror, pair, session.clues.side)
+view Thread(pair: Pair, relation: Relation?) {
+  live path = layout.thread_path(pair, session.beads[pair], session.clues.side)
 
   <g class="thread" class.opposite={relation == :opposite} class.open={relation is none}>
     <path class="casing" d={@path}/>
@@ -63,10 +63,10 @@ view Thread(clue: Clue, pair: Pair, relation: Relation?) {
 }
 
 // The keyboard links pairs from the mirror's card, so a bead isn't a stop for the Tab key.
-view Bead(clue: Clue, pair: Pair, relation: Relation?) {
+view Bead(pair: Pair, relation: Relation?) {
   <g
     class="bead"
-    transform={layout.bead(clue.mirror, pair, session.clues.side).transform()}
+    transform={session.beads[pair].transform()}
     role="button"
     tabindex="-1"
     aria-label="{words.pair_name(pair, session.clues.side)}, {relation?.name else "unknown"}"

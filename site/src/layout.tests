@@ -1,0 +1,37 @@
+import ./gallery
+import ./notation
+
+// A bead's radius is 18, and it takes clicks within 25. A number's radius is 23.
+fn expect_all_to_show(clues: Clues) {
+  places = beads(clues)
+  expect places.size == clues.mirrors.sum(clue => clue.pairs.size)
+  for pair, place in places {
+    expect places.all((other, there) => other == pair or distance(place, there) >= 35.0)
+    expect clues.mirrors.all(clue => distance(place, corner(clue.mirror.head)) >= 36.0)
+    expect every cell in 0..clues.cell_count() { distance(place, center(cell, clues.side)) > 25.0 }
+  }
+}
+
+fn distance(a: Point, b: Point) -> F64 { F64((a.x - b.x).pow(2) + (a.y - b.y).pow(2)).sqrt() }
+
+test "no bead hides another, a number or the middle of a cell, in the gallery" {
+  expect_all_to_show(gallery.exhibits[each(0..18)].puzzle().clues)
+}
+
+test "no bead hides another where four mirrors cross" {
+  blank = "...... ...... ...... ...... ...... ......"
+  mirrors = `B2\4x2? D2|3x2? F2/4x2? B4-3x2?`
+  expect_all_to_show(notation.read_clues(blank, mirrors) else panic("the mirrors fit"))
+}
+
+test "a bead that has to go far keeps off the numbers" {
+  picture = "oo#### ##...X oo##.. .X##o. ###.#. XXX#.."
+  mirrors = `C1|3x2 E1|2x2 B2\4x2? F2/4x2? G3/4x2? A4-2x2 E4|3x2 D5-3x2`
+  expect_all_to_show(notation.read_clues(picture, mirrors) else panic("the mirrors fit"))
+}
+
+test "where two diagonal mirrors cross, one bead moves along its glass" {
+  places = beads(gallery.exhibits[0].puzzle().clues)
+  expect places[Pair { front: 6, back: 9 }] == Point { x: 200, y: 200 }
+  expect places[Pair { front: 5, back: 10 }] == Point { x: 174, y: 226 }
+}
