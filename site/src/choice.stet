@@ -15,6 +15,8 @@ pub fn Choice.key(self) -> Text {
 }
 
 pub fn from_key(key: Str) -> Choice? {
+  claim if result is some(:exhibit(number)) { 1 <= number <= exhibits.size }
+
   match key.cut('-') {
     ("daily", some(date)) => :daily(try Date.parse(date))
     (level, some(seed)) => :seeded(try Level.from_name(level), try seed.parse_digits(10))
@@ -26,6 +28,10 @@ pub fn from_key(key: Str) -> Choice? {
 }
 
 pub fn daily_seed(date: Date) -> Int { date.year * 10_000 + date.month * 100 + date.day }
+
+pub proof fn each_day_has_its_own_seed(a: Date, b: Date) {
+  claim (daily_seed(a) == daily_seed(b)) == (a == b)
+}
 
 pub fn Choice.title(self) -> Text {
   match self {
@@ -41,3 +47,10 @@ expect from_key("daily-2027-01-09")?.key() == "daily-2027-01-09"
 expect from_key(each("0", "19", "-1", "", "x", "tricky-", "easy-4", "daily-2027-02-30")) is none
 expect from_key("gentle-99999999999999999999") is none
 expect Date.parse("2027-01-09").map(daily_seed) == 20270109
+
+// So no two puzzles share an address, or the marks that are saved under it.
+test "a key leads back to its puzzle" (date: Date, level: Level, seed: Size) {
+  for choice in [Choice.exhibit(seed % exhibits.size + 1), :daily(date), :seeded(level, seed)] {
+    expect from_key(choice.key()) == choice
+  }
+}

@@ -1,4 +1,5 @@
 import ./compose { unsolved_cells }
+import ./helpers { fingerprint }
 import ./placement
 
 test "every exhibit can be reasoned out, and starts with most of its cells blank" {
@@ -18,6 +19,11 @@ test "no exhibit's mirrors crowd each other" {
     .filter(it => puzzle.clues.mirrors.any(clue => clue.mirror == it.clue.mirror))
     .flat_map(it => it.plots)
   expect plots.size > 0 and Set.of(plots).size == plots.size
+}
+
+// Saved games and shared addresses rely on this. A new exhibit goes at the end.
+test "an exhibit's number always gives the same puzzle" {
+  expect fingerprint(exhibits[..18].map(it => (it.picture, it.mirrors))) == "d349505c6efb636a"
 }
 
 expect exhibits.size == 18

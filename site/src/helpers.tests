@@ -5,6 +5,8 @@
 //     2  w w b b     Lime   5  B1-D3 C1-D2 A2-C4 B2-C3 A3-B4
 //     3  w b B b     Sky    1  A3-A4 B3-B4 C3-C4 D3-D4         lies about the first
 //     4  B B b b
+import codec
+import sha256
 import ./gallery
 import ./game { Game, Move }
 import ./grid { Cell, Shade }
@@ -29,4 +31,10 @@ pub fn stairs_after(moves: [Move]) -> Game {
 pub fn stairs_pattern() -> List<Move> {
   ["B1", "C1", "A2", "B2", "A3"].map(name => shade(name, :white))
     + ["C2", "D2", "B3", "D3", "C4", "D4"].map(name => shade(name, :black))
+}
+
+// A short text that changes if any of these pictures or lists of mirrors does.
+pub fn fingerprint(designs: [(Text, Text)]) -> Text {
+  written = designs.map(((picture, mirrors)) => "{picture}: {mirrors}").join("\n")
+  codec.hex(sha256.sha256(written)[..8])
 }

@@ -1,7 +1,7 @@
 // Where things go in the board's drawing. A cell is 100 units wide.
 import ./clues { Clues }
 import ./grid { Cell, Side, Spot, spot_of }
-import ./mirror { Mirror, Pair }
+import ./mirror { Mirror, Pair, Slant }
 
 pub const cell_size = 100
 
@@ -65,14 +65,18 @@ pub fn beads(clues: Clues) -> Map<Pair, Point> {
   }
 
   for (pair, mirror) in displaced {
-    wanted = bead(mirror, pair, clues.side)
-    along_glass = Point { x: 2 * nudge * mirror.slant.columns, y: 2 * nudge * mirror.slant.rows }
-    choices = ([along_glass] + nudges).map(it => Point { x: wanted.x + it.x, y: wanted.y + it.y })
-    places[pair] =
-      choices.first_where(it => is_clear(it, places) and not is_in_the_way(it, clues)) else wanted
+    place = step_aside(bead(mirror, pair, clues.side), mirror.slant, clues, places)
+    places[pair] = place
   }
 
   places
+}
+
+// A bead stays on its own glass if it can.
+fn step_aside(wanted: Point, slant: Slant, clues: Clues, places: Map<Pair, Point>) -> Point {
+  along_glass = Point { x: 2 * nudge * slant.columns, y: 2 * nudge * slant.rows }
+  choices = ([along_glass] + nudges).map(it => Point { x: wanted.x + it.x, y: wanted.y + it.y })
+  choices.first_where(it => is_clear(it, places) and not is_in_the_way(it, clues)) else wanted
 }
 
 fn is_clear(point: Point, places: Map<Pair, Point>) -> Bool {

@@ -1,5 +1,5 @@
-import test_tabs { BrowserTab, becomes_true, css, open_tab, wait }
-import ./steps { notice }
+import test_tabs { BrowserTab, css, open_tab, wait }
+import ./steps { notice, wait_for_board }
 
 with test_tabs
 
@@ -30,8 +30,6 @@ test "an address that names no puzzle says so" {
   tab = open_tab("/?puzzle=99")
   expect tab.is_visible("There's no puzzle at that address.") and tab.address() == "/?puzzle=1"
 }
-
-fn wait_for_board(tab: BrowserTab) { expect becomes_true(10s, () => tab.count(css(".tile")) > 0) }
 
 fn givens(tab: BrowserTab) -> List<Bool> {
   List.filled_by(25, cell => tab.count(css("#cell-{cell}.given")) == 1)

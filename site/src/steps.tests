@@ -1,6 +1,6 @@
 // Things that a player does, for the page tests.
 import json
-import test_tabs { BrowserTab, css, open_blank_tab }
+import test_tabs { BrowserTab, becomes_true, css, open_blank_tab }
 import ./game { Marks }
 import ./progress { Progress, SavedGame }
 import ./ties { Relation }
@@ -12,6 +12,10 @@ pub fn open_with_marks(key: Str, marks: Marks) -> BrowserTab {
   tab.store(:local, "progress", json.encode(saved))
   tab.visit("/?puzzle={key}")
   tab
+}
+
+pub fn wait_for_board(tab: BrowserTab) {
+  expect becomes_true(10s, () => tab.count(css(".tile")) > 0)
 }
 
 // Chooses a mirror by its number on the board.

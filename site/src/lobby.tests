@@ -1,0 +1,86 @@
+// The page makes its puzzles in Wasm, and endless.tests pins what the native code makes.
+import test_tabs { BrowserTab, css, open_blank_tab, open_tab, wait }
+import ./gems { gem }
+import ./grid
+import ./layout
+import ./steps { wait_for_board }
+
+with test_tabs
+
+// The board has this puzzle's givens, glass and numbers, and nothing else is shaded.
+fn expect_board(tab: BrowserTab, puzzle: Puzzle) {
+  wait_for_board(tab)
+  clues = puzzle.clues
+  expect tab.count(css(".tile")) == clues.givens.size
+  for cell, given in clues.givens {
+    state = given.map(shade => "{shade.name}, given") else "blank"
+    expect tab.name_of(css("#cell-{cell}")) == "{grid.cell_name(cell, clues.side)}, {state}"
+  }
+
+  faces = clues.mirrors.map(clue => clue.number.map(number => "{number}") else "?")
+  expect tab.texts(css(".number-badge")) == faces
+  for at, clue in clues.mirrors {
+    pane = css(".glass[data-gem={gem(at).name}] .pane")
+    expect tab.attribute(pane, "d") == layout.glass_path(clue.mirror)
+  }
+}
+
+fn designed(level: Level, seed: Int) -> Puzzle {
+  (picture, mirrors) = endless.design(level, seed)
+  notation.read(picture, mirrors) else panic("a design has one answer")
+}
+
+test "an address puts its own level's and seed's puzzle on the board" {
+  set_time_limit(2m)
+  level = each(Level.gentle, Level.tricky, Level.fiendish)
+  seed = each(1, 99_999, Int.max_value())
+  expect_board(open_tab("/?puzzle={level.name}-{seed}"), designed(level, seed))
+}
+
+test "a number puts that exhibit on the board" {
+  number = each(1, 13, 18)
+  expect_board(open_tab("/?puzzle={number}"), gallery.exhibits[number - 1].puzzle())
+}
+
+test "a fresh puzzle is a new one each time" {
+  tab = open_tab("/")
+  var addresses = Set<Text>()
+  for _ in 0..3 {
+    tab.click("Puzzles")
+    tab.click("Gentle 5×5")
+    wait_for_board(tab)
+    addresses.add(tab.address())
+  }
+
+  expect addresses.size == 3
+}
+
+fn open_todays_puzzle(tab: BrowserTab) {
+  tab.click("Puzzles")
+  tab.click("Today's puzzle")
+}
+
+// The clock starts at 09:00 UTC on 2027-03-01.
+test "the daily puzzle changes at midnight, and the last one keeps its address" {
+  (monday, tuesday) = (designed(:tricky, 20270301), designed(:tricky, 20270302))
+  expect monday.answer != tuesday.answer
+  tab = open_tab("/")
+  wait(14h + 50m)
+  open_todays_puzzle(tab)
+  expect_board(tab, monday)
+  wait(20m)
+  open_todays_puzzle(tab)
+  expect_board(tab, tuesday)
+  expect tab.address() == "/?puzzle=daily-2027-03-02"
+  tab.visit("/?puzzle=daily-2027-03-01")
+  expect_board(tab, monday)
+}
+
+test "today is the player's own day" {
+  tab = open_blank_tab()
+  tab.set_time_zone("Pacific/Honolulu")
+  tab.visit("/")
+  open_todays_puzzle(tab)
+  expect tab.address() == "/?puzzle=daily-2027-02-28"
+  expect_board(tab, designed(:tricky, 20270228))
+}
