@@ -79,6 +79,12 @@ pub fn Mirror.fits(self, side: Side) -> Bool {
   }
 }
 
+// So the grid's edge never cuts a patch short.
+pub proof fn keeps_its_patch_on_the_grid(mirror: Mirror, side: Side, spot: Spot) {
+  require mirror.fits(side), mirror.faces(spot)
+  claim spot.is_on(side) and mirror.reflect(spot).is_on(side)
+}
+
 fn is_corner(spot: Spot, side: Side) -> Bool { 0 <= spot.row <= side and 0 <= spot.column <= side }
 
 pub fn Mirror.pairs(self, side: Side) -> List<Pair> {
