@@ -26,25 +26,92 @@ pub type Game { pub readonly puzzle: Puzzle, pub readonly marks: Marks }
   // Only mirrored pairs are linked, and only a mirror without a number is trusted.
   claim every link in @marks.links { @puzzle.clues.has_pair(link.pair) }
   claim if @marks.trusted is some(at) { @puzzle.clues.is_unnumbered(at) }
+  claim has_no_pair_twice(@marks.links)
+
+spec fn has_no_pair_twice(links: [Link]) -> Bool {
+  every later in 0..links.size {
+    every earlier in 0..later { links[earlier].pair != links[later].pair }
+  }
+}
 
 pub fn Game.new(take puzzle: Puzzle) -> Game {
+  claim result.puzzle == puzzle and result.marks == Marks { shades: puzzle.clues.givens }
+
   Game { marks: Marks { shades: puzzle.clues.givens }, puzzle }
 }
 
 // Saved marks may have been edited, or be for another puzzle, so each has to pass as a move.
 pub fn Game.resume(take puzzle: Puzzle, marks: Marks) -> Game {
-  var game = Game(puzzle)
-  for cell, shade in marks.shades { game.play(:shade(cell, shade)) }
+  spec clues = old puzzle.clues
+  spec has_fair_links = has_no_pair_twice(marks.links)
+    and every link in marks.links { clues.has_pair(link.pair) }
+  claim result.puzzle == puzzle
+  claim every cell, given in clues.givens {
+    result.marks.shades[cell]
+      == if given is none and cell < marks.shades.size { marks.shades[cell] } else { given }
+  }
 
-  for link in marks.links { game.play(:link(link.pair, link.relation)) }
+  claim if has_fair_links { result.marks.links == marks.links }
+  claim result.marks.trusted
+    == if marks.trusted is some(at) and clues.is_unnumbered(at) { marks.trusted } else { none }
+
+  var game = Game(puzzle)
+  for cell, shade in marks.shades {
+    invariant every at, given in clues.givens {
+      game.marks.shades[at] == if given is none and at < cell { marks.shades[at] } else { given }
+    }
+
+    game.play(:shade(cell, shade))
+  }
+
+  for at, link in marks.links {
+    invariant if has_fair_links { game.marks.links == marks.links[..at] }
+
+    game.play(:link(link.pair, link.relation))
+  }
 
   game.play(:trust(marks.trusted))
   game
 }
 
+// Undo relies on this, as a saved game does.
+pub proof fn resumes_as_it_was_left(game: Game) {
+  claim Game.resume(game.puzzle, game.marks).marks == game.marks
+}
+
 // A move that isn't allowed, such as one on a given, does nothing.
 pub fn Game.play(edit self, move: Move) {
+  spec mirrors = old @puzzle.clues.mirrors
+  spec before = old @marks
   claim @puzzle == old @puzzle
+
+  // A move that's allowed makes its own mark, and leaves every other as it was.
+  claim every cell, given in @puzzle.clues.givens {
+    @marks.shades[cell] == match move {
+      :shade(at, shade) if at == cell and given is none => shade
+      else => before.shades[cell]
+    }
+  }
+
+  claim match move {
+    :link(pair, relation) if any clue in mirrors { clue.pairs.has(pair) } => {
+      others = before.links.filter(link => link.pair != pair)
+      @marks.links
+        == if relation is some(chosen) {
+          others + [Link { pair, relation: chosen }]
+        } else {
+          others
+        }
+    }
+    else => @marks.links == before.links
+  }
+
+  claim match move {
+    :trust(none) => @marks.trusted is none
+    :trust(some(at)) if 0 <= at < mirrors.size and mirrors[at].number is none =>
+      @marks.trusted == at
+    else => @marks.trusted == before.trusted
+  }
 
   match move {
     :shade(cell, shade) => if @can_shade(cell) { @marks.shades[cell] = shade }
@@ -58,7 +125,11 @@ pub fn Game.play(edit self, move: Move) {
   }
 }
 
-pub fn Game.clear_links(edit self) { @marks.links.clear() }
+pub fn Game.clear_links(edit self) {
+  claim @puzzle == old @puzzle and @marks == Marks { ..old @marks, links: [] }
+
+  @marks.links.clear()
+}
 
 pub fn Game.is_untouched(self) -> Bool { @marks == Marks { shades: @puzzle.clues.givens } }
 
@@ -67,6 +138,10 @@ pub fn Game.can_shade(self, cell: Cell) -> Bool {
 }
 
 pub fn Game.link_on(self, pair: Pair) -> Relation? {
+  claim every relation: Relation {
+    (result == relation) == @marks.links.has(Link { pair, relation })
+  }
+
   @marks.links.first_where(link => link.pair == pair)?.relation
 }
 

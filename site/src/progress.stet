@@ -22,6 +22,16 @@ pub fn Progress.record(edit self, key: Str, marks: Marks, is_won: Bool) {
   // A puzzle stays solved, even if it's started over.
   claim every solved in old @solved { @solved.has(solved) }
   claim @solved.has(key) == (is_won or (old @solved).has(key))
+  claim every solved in @solved { solved == key or (old @solved).has(solved) }
+
+  // This game is kept, and so is every other unless there's no room.
+  claim @marks_for(key) == marks and @last_played() == key
+  claim every at, game in old @games {
+    game.puzzle == key
+      or @games.has(game)
+      or (old @games.size >= most_games
+        and every earlier in (old @games)[..at] { earlier.puzzle == key })
+  }
 
   @games.retain(game => game.puzzle != key)
   if @games.size >= most_games { _ = @games.remove(0) }
