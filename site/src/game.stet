@@ -16,6 +16,34 @@ Link is Json
 pub data Marks { shades: Sketch = [], links: List<Link> = [], trusted: Int? = none }
 Marks is Json
 
+// Whether the pattern has each of these shades, and keeps each of these links.
+pub spec fn Marks.are_kept_by(self, pattern: [Shade]) -> Bool {
+  pattern.size == @shades.size
+    and (every cell, shade in @shades { shade is none or shade == pattern[cell] })
+    and every link in @links {
+      (pattern[link.pair.front] == pattern[link.pair.back]) == (link.relation == :same)
+    }
+}
+
+pub spec fn Marks.can_be_kept(self) -> Bool {
+  any pattern: List<Shade> { @are_kept_by(pattern) }
+}
+
+pub spec fn Marks.has_link(self, tie: Tie) -> Bool {
+  any link in @links {
+    link.pair.front == tie.from and link.pair.back == tie.to and link.relation == tie.relation
+  }
+}
+
+// A shade is a tie to the node after the last cell, which is white.
+pub spec fn Marks.has_shading(self, tie: Tie) -> Bool {
+  0 <= tie.from < @shades.size
+    and tie.to == @shades.size
+    and @shades[tie.from] == if tie.relation == :same { Shade.white } else { Shade.black }
+}
+
+pub spec fn Marks.has_tie(self, tie: Tie) -> Bool { @has_link(tie) or @has_shading(tie) }
+
 // A none rubs a mark out.
 pub type Move = shade(Cell, Shade?) | link(Pair, Relation?) | trust(Int?)
 
@@ -27,6 +55,9 @@ pub type Game { pub readonly puzzle: Puzzle, pub readonly marks: Marks }
   claim every link in @marks.links { @puzzle.clues.has_pair(link.pair) }
   claim if @marks.trusted is some(at) { @puzzle.clues.is_unnumbered(at) }
   claim has_no_pair_twice(@marks.links)
+  claim every link in @marks.links {
+    0 <= link.pair.front < @marks.shades.size and 0 <= link.pair.back < @marks.shades.size
+  }
 
 spec fn has_no_pair_twice(links: [Link]) -> Bool {
   every later in 0..links.size {
@@ -171,15 +202,90 @@ pub proof fn is_won_fairly(game: Game, pattern: List<Shade>, trusted: Int) {
 
 // The links come first, so that a circle made of links alone is found as one, whatever is shaded.
 pub fn Game.ties(self) -> List<Tie> {
+  // These are all of the player's marks, and nothing else.
+  claim every tie: Tie { result.has(tie) == @marks.has_tie(tie) }
+  claim every at, tie in result { @marks.has_link(tie) == (at < @marks.links.size) }
+
   var all = @marks.links.map(link => deduce.link(link.pair, link.relation))
   for cell, shade in @marks.shades {
+    invariant every tie: Tie {
+      all.has(tie) == (@marks.has_link(tie) or (@marks.has_shading(tie) and tie.from < cell))
+    }
+
+    invariant all.size >= @marks.links.size
+    invariant every at, tie in all { @marks.has_link(tie) == (at < @marks.links.size) }
+
     if shade is some(chosen) { all.push(deduce.shading(@puzzle.clues, cell, chosen)) }
   }
 
   all
 }
 
-pub fn Game.circles(self) -> List<Circle> { circles.find(@puzzle.clues.cell_count() + 1, @ties()) }
+pub fn Game.circles(self) -> List<Circle> {
+  claim result.is_empty() == @marks.can_be_kept()
+  claim every circle in result {
+    every step in circle.steps { @marks.has_tie(step) or @marks.has_tie(step.reversed()) }
+  }
+
+  found = circles.find(@puzzle.clues.cell_count() + 1, @ties())
+  prove every shades: List<Shade> {
+    if shades.size == @marks.shades.size + 1 and every tie in @ties() { tie.holds_in(shades) } {
+      @marks.can_be_kept()
+    }
+  } by {
+    gives_a_pattern(self, shades)
+  }
+
+  prove every pattern: List<Shade> {
+    if @marks.are_kept_by(pattern) { found.is_empty() }
+  } by {
+    keeps_each_tie(self, pattern)
+    if found.first() is some(circle) { circles.is_impossible(circle, pattern + [Shade.white]) }
+  }
+
+  found
+}
+
+// The shades may have the white node black, so the pattern is read against that node.
+proof fn gives_a_pattern(game: Game, shades: [Shade]) {
+  require shades.size == game.marks.shades.size + 1
+  require every tie: Tie {
+    if game.marks.has_tie(tie) { tie.holds_in(shades) }
+  }
+
+  claim game.marks.can_be_kept()
+
+  spec white = shades.size - 1
+  spec pattern =
+    shades[..white].map(shade => if shade == shades[white] { Shade.white } else { :black })
+  prove every link in game.marks.links {
+    tie = Tie { from: link.pair.front, to: link.pair.back, relation: link.relation }
+    game.marks.has_tie(tie) and tie.holds_in(shades)
+  }
+
+  prove every cell, shade in game.marks.shades {
+    tie = Tie {
+      from: cell,
+      to: white,
+      relation: if shade == Shade.white { :same } else { :opposite },
+    }
+
+    shade is none or (game.marks.has_tie(tie) and tie.holds_in(shades))
+  }
+
+  prove game.marks.are_kept_by(pattern)
+}
+
+proof fn keeps_each_tie(game: Game, pattern: [Shade]) {
+  require game.marks.are_kept_by(pattern)
+  claim every tie: Tie {
+    if game.marks.has_tie(tie) {
+      0 <= tie.from < pattern.size
+        and 0 <= tie.to <= pattern.size
+        and tie.holds_in(pattern + [Shade.white])
+    }
+  }
+}
 
 pub fn Game.knowledge(self) -> ties.Groups {
   var known = ties.Groups(@puzzle.clues.cell_count() + 1)

@@ -18,7 +18,11 @@ pub fn relation_of(a: Shade, b: Shade) -> Relation {
   if a == b { :same } else { :opposite }
 }
 
-pub fn Tie.reversed(self) -> Tie { Tie { from: @to, to: @from, relation: @relation } }
+pub fn Tie.reversed(self) -> Tie {
+  claim result.from == @to and result.to == @from and result.relation == @relation
+
+  Tie { from: @to, to: @from, relation: @relation }
+}
 
 pub fn Tie.holds_in(self, shades: [Shade]) -> Bool {
   relation_of(shades[@from], shades[@to]) == @relation
