@@ -3,7 +3,7 @@ import ./grid { Shade }
 import ./ties { Groups, Tie }
 
 // Whether the steps lead from one node to another, each starting where the last one ended.
-spec fn leads(steps: [Tie], start: Int, end: Int) -> Bool {
+pub spec fn leads(steps: [Tie], start: Int, end: Int) -> Bool {
   if steps.is_empty() { return start == end }
   steps[0].from == start
     and steps[steps.size - 1].to == end
@@ -18,12 +18,19 @@ spec fn are_among(steps: [Tie], node_count: Int) -> Bool {
   every step in steps { 0 <= step.from < node_count and 0 <= step.to < node_count }
 }
 
-fn opposites(steps: [Tie]) -> Int { steps.count(step => step.relation == :opposite) }
+spec fn has_no_node_twice(steps: [Tie]) -> Bool {
+  every later in 0..steps.size {
+    every earlier in 0..later { steps[earlier].to != steps[later].to }
+  }
+}
+
+pub fn opposites(steps: [Tie]) -> Int { steps.count(step => step.relation == :opposite) }
 
 // A whole circle, with no gap, that comes back to its start after an odd number of opposites.
 pub type Circle { pub readonly steps: List<Tie> }
   claim @steps.size > 0 and leads(@steps, @steps[0].from, @steps[0].from)
   claim opposites(@steps) % 2 == 1
+  claim has_no_node_twice(@steps)
 
 // Nobody is accused unfairly: whatever the shading, some tie in a circle is false.
 pub proof fn is_impossible(circle: Circle, shades: [Shade]) {
@@ -91,6 +98,9 @@ fn circle_through(tie: Tie, node_count: Size, others: [Tie]) -> Circle? {
 
 pub fn shortest_chain(node_count: Size, ties: [Tie], start: Int, end: Int) -> List<Tie>? {
   claim if result is some(steps) { leads(steps, start, end) and is_drawn_from(steps, ties) }
+  claim if result is some(steps) {
+    has_no_node_twice(steps) and every step in steps { step.to != start }
+  }
 
   var is_reached = List.filled(node_count, false)
   is_reached[start] = true
@@ -100,10 +110,24 @@ pub fn shortest_chain(node_count: Size, ties: [Tie], start: Int, end: Int) -> Li
       leads(found.1, start, found.0) and is_drawn_from(found.1, ties)
     }
 
+    invariant is_reached[start]
+    invariant every found in routes {
+      has_no_node_twice(found.1) and every step in found.1 {
+        step.to != start and 0 <= step.to < node_count and is_reached[step.to]
+      }
+    }
+
     (node, route) = copy routes[next]
     next += 1
     if node == end { return route }
     for tie in ties {
+      invariant is_reached[start] and every step in route { is_reached[step.to] }
+      invariant every found in routes {
+        has_no_node_twice(found.1) and every step in found.1 {
+          step.to != start and 0 <= step.to < node_count and is_reached[step.to]
+        }
+      }
+
       step = if tie.from == node { tie } else { tie.reversed() }
       if step.from != node or is_reached[step.to] { continue }
       is_reached[step.to] = true

@@ -42,3 +42,37 @@ test "circles are found just when no shading keeps the ties" (drawn: List<(Node,
     expect Set.of(circle.steps.map(step => step.from)).size == circle.steps.size
   }
 }
+
+fn can_keep(ties: [Tie]) -> Bool {
+  any bits in 0..64 {
+    ties.all(tie => ((bits >> tie.from) & 1 == (bits >> tie.to) & 1) == (tie.relation == :same))
+  }
+}
+
+fn distance(ties: [Tie], start: Int, end: Int) -> Int {
+  var near: List<Int> = [start], steps = 0
+  while not near.has(end) {
+    touching = ties.filter(tie => near.has(tie.from) or near.has(tie.to))
+    near = touching.flat_map(tie => [tie.from, tie.to])
+    steps += 1
+  }
+
+  steps
+}
+
+test "each tie that goes against those kept before it gets its shortest circle" (
+  drawn: List<(Node, Node, Relation)>,
+) {
+  ties = drawn.map(((from, to, relation)) => Tie { from, to, relation })
+  var kept = List<Tie>(), expected = List<(Tie, Int)>()
+  for tie in ties {
+    if can_keep(kept + [tie]) {
+      kept.push(tie)
+    } else {
+      expected.push((tie, distance(kept, tie.from, tie.to) + 1))
+    }
+  }
+
+  expect find(6, ties).map(circle => (circle.steps[circle.steps.size - 1], circle.steps.size))
+    == expected
+}

@@ -32,6 +32,13 @@ pub fn Clues.has_pair(self, pair: Pair) -> Bool { @mirrors.any(clue => clue.pair
 
 // The mirror that pairs these two cells, and the pair as that mirror has it.
 pub fn Clues.pair_between(self, a: Cell, b: Cell) -> (Int, Pair)? {
+  claim match result {
+    some((at, found)) => 0 <= at < @mirrors.size
+      and @mirrors[at].pairs.has(found)
+      and (a == b or found == Pair { front: a, back: b } or found == Pair { front: b, back: a })
+    none => not @has_pair(Pair { front: a, back: b }) and not @has_pair(Pair { front: b, back: a })
+  }
+
   for at, clue in @mirrors {
     if clue.pairs.first_where(pair => pair.has(a) and pair.has(b)) is some(found) {
       return (at, found)
