@@ -15,6 +15,18 @@ test "the board shows the givens, the mirrors and their numbers" {
   expect tab.is_visible("An arrow marks each cell that a mirror faces.")
 }
 
+test "nothing on the board singles out the honest mirror" {
+  tab = open_tab("/")
+  for part in [".glass", ".arrows", ".number-badge"] {
+    (honest, liar) = (css("{part}[data-gem=ruby]"), css("{part}[data-gem=amber]"))
+    for name in ["class", "data-standing", "aria-pressed"] {
+      expect tab.attribute(honest, name) == tab.attribute(liar, name)
+    }
+  }
+
+  expect tab.is_visible("Ruby mirror, no number") and tab.is_visible("Amber mirror, no number")
+}
+
 test "a click shades a cell black, then white, then blank, but leaves a given alone" {
   tab = open_tab("/")
   tab.click("B2, blank")

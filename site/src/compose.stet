@@ -27,6 +27,29 @@ data Draft { pattern: List<Shade>, placements: List<Placement>, givens: Sketch }
 
 // Returns none if this try came to nothing. Another may succeed.
 pub fn attempt(recipe: Recipe, pattern: [Shade], edit rng: Rng) -> Puzzle? {
+  // A mirror's gem depends only on where it stands.
+  claim if result is some(puzzle) {
+    heads = puzzle.clues.mirrors.map(clue => clue.mirror.head)
+    every at in 1..heads.size {
+      (heads[at - 1].row, heads[at - 1].column) < (heads[at].row, heads[at].column)
+    }
+  }
+
+  // The givens alone catch no suspect lying.
+  claim if result is some(puzzle) {
+    givens = puzzle.clues.givens
+    every clue in puzzle.clues.mirrors {
+      clue.number is not none or every pair in clue.pairs {
+        givens[pair.front] is none
+          or givens[pair.back] is none
+          or givens[pair.front] == givens[pair.back]
+      }
+    }
+  }
+
+  // Reasoning settles every cell, with no more foresight than was asked for.
+  claim if result is some(puzzle) { unsolved_cells(puzzle.clues, recipe.foresight).is_empty() }
+
   workshop = Workshop(recipe, pattern)
   draft = try workshop.anneal(pattern, edit rng)
   var clues = workshop.clues_of(draft)
@@ -197,6 +220,9 @@ fn suspects_given_away(clues: Clues) -> Int {
 
 // Adds givens until the puzzle can be solved, and then takes away all that it can do without.
 fn settle_givens(edit clues: Clues, pattern: [Shade], foresight: Foresight, edit rng: Rng) {
+  claim clues.mirrors == old clues.mirrors
+  claim unsolved_cells(clues, foresight).is_empty()
+
   while rng.choice(unsolved_cells(clues, foresight)) is some(cell) {
     clues.givens[cell] = pattern[cell]
   }
@@ -204,9 +230,11 @@ fn settle_givens(edit clues: Clues, pattern: [Shade], foresight: Foresight, edit
   var cells = List.filled_by(pattern.size, cell => cell)
   rng.shuffle(edit cells)
   for cell in cells {
-    if clues.givens[cell] is none { continue }
+    invariant unsolved_cells(clues, foresight).is_empty()
+
+    given = clues.givens[cell] else continue
     clues.givens[cell] = none
-    if not unsolved_cells(clues, foresight).is_empty() { clues.givens[cell] = pattern[cell] }
+    if not unsolved_cells(clues, foresight).is_empty() { clues.givens[cell] = given }
   }
 }
 

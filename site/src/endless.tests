@@ -1,5 +1,5 @@
 import ./compose { unsolved_cells }
-import ./helpers { fingerprint }
+import ./helpers { designed, expect_mystery, expect_no_habit, fingerprint }
 
 test "each level gives puzzles of its size that can be reasoned out" {
   set_time_limit(2m)
@@ -8,6 +8,21 @@ test "each level gives puzzles of its size that can be reasoned out" {
   clues = notation.read(picture, mirrors)?.clues else panic("a design has one answer")
   expect clues.side == level.side and clues.mirrors.size == level.mirrors
   expect unsolved_cells(clues, level.foresight).is_empty()
+}
+
+test "the honest mirror starts as a mystery, at every level" {
+  set_time_limit(2m)
+  (level, side, mirrors, suspects) =
+    each((Level.gentle, 5, 6, 2), (Level.tricky, 6, 8, 3), (Level.fiendish, 7, 10, 3))
+  puzzles = List.filled_by(20, at => designed(level, 10_000 + at))
+  expect_no_habit(puzzles)
+  for puzzle in puzzles {
+    expect_mystery(puzzle)
+    clues = puzzle.clues
+    expect clues.side == side and clues.mirrors.size == mirrors
+    expect clues.mirrors.count(clue => clue.number is none) == suspects
+    expect clues.given_count() * 2 < clues.cell_count()
+  }
 }
 
 // Saved games and shared addresses rely on these. If they have to change, give the levels new

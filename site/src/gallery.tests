@@ -1,5 +1,5 @@
 import ./compose { unsolved_cells }
-import ./helpers { fingerprint }
+import ./helpers { expect_mystery, expect_no_habit, fingerprint }
 import ./placement
 
 test "every exhibit can be reasoned out, and starts with most of its cells blank" {
@@ -7,6 +7,12 @@ test "every exhibit can be reasoned out, and starts with most of its cells blank
   expect unsolved_cells(clues, 2).is_empty()
   expect clues.given_count() * 5 <= clues.cell_count() * 2
   expect clues.mirrors.count(clue => clue.number is none) >= 2
+}
+
+test "the honest mirror starts as a mystery in the gallery" {
+  puzzles = exhibits.map(it => it.puzzle())
+  expect_no_habit(puzzles)
+  for puzzle in puzzles { expect_mystery(puzzle) }
 }
 
 test "the first five exhibits need no supposing" {

@@ -7,10 +7,14 @@
 //     4  B B b b
 import codec
 import sha256
+import ./endless { Level }
 import ./gallery
 import ./game { Game, Move }
 import ./grid { Cell, Shade }
 import ./mirror { Pair }
+import ./notation
+import ./puzzle { Puzzle }
+import ./reading
 import ./ties { Relation }
 
 pub fn cell(name: Str) -> Cell { (Int(name[1]) - Int('1')) * 4 + Int(name[0]) - Int('A') }
@@ -37,4 +41,28 @@ pub fn stairs_pattern() -> List<Move> {
 pub fn fingerprint(designs: [(Text, Text)]) -> Text {
   written = designs.map(((picture, mirrors)) => "{picture}: {mirrors}").join("\n")
   codec.hex(sha256.sha256(written)[..8])
+}
+
+pub fn designed(level: Level, seed: Int) -> Puzzle {
+  (picture, mirrors) = endless.design(level, seed)
+  notation.read(picture, mirrors) else panic("a design has one answer")
+}
+
+// At the start there are several suspects, and the givens have neither caught nor cleared any.
+pub fn expect_mystery(puzzle: Puzzle) {
+  suspects = reading.of_mirrors(Game(puzzle)).count(it => it.standing == :suspect)
+  expect suspects >= 2 and suspects == puzzle.clues.mirrors.count(clue => clue.number is none)
+}
+
+// Nobody could learn to pick the honest mirror by its gem, or as the first or last suspect.
+pub fn expect_no_habit(puzzles: [Puzzle]) {
+  for at in 0..10 {
+    expect puzzles.count(it => it.honest == at) * 2 < puzzles.size
+  }
+
+  firsts =
+    puzzles.count(it => it.clues.mirrors.find_where(clue => clue.number is none) == it.honest)
+  lasts =
+    puzzles.count(it => it.clues.mirrors.find_last_where(clue => clue.number is none) == it.honest)
+  expect firsts * 4 <= puzzles.size * 3 and lasts * 4 <= puzzles.size * 3
 }

@@ -2,6 +2,7 @@
 import test_tabs { BrowserTab, css, open_blank_tab, open_tab, wait }
 import ./gems { gem }
 import ./grid
+import ./helpers { designed }
 import ./layout
 import ./steps { wait_for_board }
 
@@ -23,11 +24,6 @@ fn expect_board(tab: BrowserTab, puzzle: Puzzle) {
     pane = css(".glass[data-gem={gem(at).name}] .pane")
     expect tab.attribute(pane, "d") == layout.glass_path(clue.mirror)
   }
-}
-
-fn designed(level: Level, seed: Int) -> Puzzle {
-  (picture, mirrors) = endless.design(level, seed)
-  notation.read(picture, mirrors) else panic("a design has one answer")
 }
 
 test "an address puts its own level's and seed's puzzle on the board" {
