@@ -1,5 +1,5 @@
 import test_tabs { BrowserTab, becomes_true, css, open_tab }
-import ./steps { link, win_stairs }
+import ./steps { link, wait_for_board, win_stairs }
 
 with test_tabs
 
@@ -36,4 +36,19 @@ test "the last exhibit leads on to a fresh puzzle" {
   tab.click("Make me a fiendish one")
   expect becomes_true(10s, () => tab.is_visible("Walk me through it"))
   expect tab.address().starts_with("/?puzzle=fiendish-")
+}
+
+test "the walkthrough wins a daily or an endless puzzle, which leads on to another of its level" {
+  set_time_limit(2m)
+  (key, level) = each(("daily-2027-03-01", "tricky"), ("gentle-1", "gentle"))
+  tab = open_tab("/?puzzle={key}")
+  wait_for_board(tab)
+  walk_to_the_end(tab)
+  expect tab.texts(css(".plaque h2")) == ["Solved"]
+  tab.click("Puzzles")
+  expect tab.is_visible("Today's puzzle ✓") == (level == "tricky")
+  expect tab.texts(css(".solved-count")) == ["0 of 18 solved"]
+  tab.click("Close")
+  tab.click("Make me a {level} one")
+  expect tab.address().starts_with("/?puzzle={level}-") and tab.address() != "/?puzzle={key}"
 }

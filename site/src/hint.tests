@@ -1,6 +1,10 @@
+import random
+import time { Date }
+import ./choice
+import ./endless { Level }
 import ./gallery
 import ./grid { Shade }
-import ./helpers { link, shade, stairs_after, stairs_pattern }
+import ./helpers { designed, link, shade, stairs_after, stairs_pattern }
 import ./hint_words
 import ./ties { Relation }
 
@@ -27,6 +31,34 @@ fn wins_by_hints(take game: Game) -> Bool {
 
 test "hints alone win every exhibit, and never give a wrong move" {
   expect wins_by_hints(Game(gallery.exhibits[each(0..18)].puzzle()))
+}
+
+test "hints alone win endless puzzles at every level" {
+  set_time_limit(2m)
+  level = each(Level.gentle, Level.tricky, Level.fiendish)
+  expect wins_by_hints(Game(designed(level, each(50_000..50_008))))
+}
+
+test "hints alone win the daily puzzle, whatever the date" (date: Date) {
+  set_time_limit(2m)
+  expect wins_by_hints(Game(designed(:tricky, choice.daily_seed(date))))
+}
+
+// Marks that are right stay on the board, so the reasoning has to go on from an unusual place.
+test "hints finish an endless puzzle that was begun in any order" {
+  set_time_limit(2m)
+  puzzle = designed(each(Level.gentle, Level.tricky, Level.fiendish), 7)
+  pairs = puzzle.clues.mirrors.flat_map(clue => clue.pairs)
+  var rng = random.new(1)
+  for count in 0..12 {
+    var game = Game(puzzle)
+    for _ in 0..count {
+      game.play(:shade(rng.below(puzzle.answer.size), Shade.all[rng.below(2)]))
+      game.play(:link(pairs[rng.below(pairs.size)], Relation.all[rng.below(2)]))
+    }
+
+    expect wins_by_hints(game)
+  }
 }
 
 test "hints rescue a game from any marks" (shades: List<(u8, Shade)>, links: List<(u8, Relation)>) {
