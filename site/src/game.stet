@@ -288,19 +288,48 @@ proof fn keeps_each_tie(game: Game, pattern: [Shade]) {
 }
 
 pub fn Game.knowledge(self) -> ties.Groups {
+  claim every pattern: List<Shade> {
+    if @marks.are_kept_by(pattern) { result.allows(pattern) }
+  }
+
   var known = ties.Groups(@puzzle.clues.cell_count() + 1)
-  for tie in @ties() { known.add(tie) }
+  for tie in @ties() {
+    invariant every pattern: List<Shade> {
+      if @marks.are_kept_by(pattern) { known.allows(pattern) }
+    }
+
+    prove @marks.has_tie(tie)
+    prove every pattern: List<Shade> {
+      if @marks.are_kept_by(pattern) { tie.is_true_of(pattern) }
+    }
+
+    known.add(tie)
+  }
 
   known
+}
+
+spec fn Marks.force(self, move: Move) -> Bool {
+  :shade(cell, some(shade)) = move else return false
+  0 <= cell < @shades.size and @shades[cell] is none and every pattern: List<Shade> {
+    if @are_kept_by(pattern) { pattern[cell] == shade }
+  }
 }
 
 // The moves that shade every blank cell that links join to a shaded one. While there's an
 // impossible circle the links can't be believed, so there are none.
 pub fn Game.followed_links(self) -> List<Move> {
+  claim if not @marks.can_be_kept() { result.is_empty() }
+
+  // Only a blank cell is shaded, and only as the marks force it to be.
+  claim every move in result { @marks.force(move) }
+
   var moves = List<Move>()
   if not @circles().is_empty() { return moves }
   known = @knowledge()
   for cell, shade in @marks.shades {
+    invariant every move in moves { @marks.force(move) }
+
     implied = deduce.known_shade(@puzzle.clues, known, cell)
     if shade is none and implied is not none { moves.push(:shade(cell, implied)) }
   }

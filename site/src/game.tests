@@ -42,3 +42,24 @@ test "a game is resumed as it was left" (moves: List<Move>) {
   game = stairs_after(moves + [link("A3-B4", :same), shade("B2", :black), :trust(1)])
   expect Game.resume(game.puzzle, game.marks).marks == game.marks
 }
+
+test "following links does what copying shades across one link at a time would" (chosen: u16) {
+  puzzle = stairs_after([]).puzzle
+  var game = Game(puzzle)
+  for at, two in puzzle.clues.mirrors.flat_map(clue => clue.pairs) {
+    relation = ties.relation_of(puzzle.answer[two.front], puzzle.answer[two.back])
+    if (chosen >> at) & 1 == 1 { game.play(:link(two, relation)) }
+  }
+
+  var expected = copy game.marks.shades
+  for _ in game.marks.links {
+    for Link { pair: two, .. } in game.marks.links {
+      if expected[two.front] is none and expected[two.back] is none { continue }
+      for at in [two.front, two.back] { expected[at] = puzzle.answer[at] }
+    }
+  }
+
+  for move in game.followed_links() { game.play(move) }
+
+  expect game.marks.shades == expected
+}

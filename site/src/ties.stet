@@ -28,6 +28,14 @@ pub fn Tie.holds_in(self, shades: [Shade]) -> Bool {
   relation_of(shades[@from], shades[@to]) == @relation
 }
 
+pub spec fn shade_of(node: Int, pattern: [Shade]) -> Shade {
+  if 0 <= node < pattern.size { pattern[node] } else { :white }
+}
+
+pub spec fn Tie.is_true_of(self, pattern: [Shade]) -> Bool {
+  (shade_of(@from, pattern) == shade_of(@to, pattern)) == (@relation == :same)
+}
+
 // The nodes, in groups that are tied together directly or by a chain.
 pub type Groups {
   leaders: List<Int>,
@@ -36,8 +44,22 @@ pub type Groups {
 }
   claim @leaders.size == @shades.size
 
+// Whether all that's known is true of this pattern of the cells.
+pub spec fn Groups.allows(self, pattern: [Shade]) -> Bool {
+  @shades.size == pattern.size + 1 and every a in 0..@shades.size {
+    every b in 0..@shades.size {
+      if @leaders[a] == @leaders[b] {
+        (@shades[a] == @shades[b]) == (shade_of(a, pattern) == shade_of(b, pattern))
+      }
+    }
+  }
+}
+
 pub fn Groups.new(node_count: Size) -> Groups {
   claim result.shades.size == node_count
+  claim every pattern: List<Shade> {
+    if node_count == pattern.size + 1 { result.allows(pattern) }
+  }
 
   Groups {
     leaders: List.filled_by(node_count, node => node),
@@ -68,6 +90,11 @@ pub fn Groups.add(edit self, tie: Tie) -> ignorable Bool {
     every b in 0..@shades.size {
       old @relation(a, b) is none or @relation(a, b) == old @relation(a, b)
     }
+  }
+
+  // Nothing is learned that doesn't follow.
+  claim every pattern: List<Shade> {
+    if (old self).allows(pattern) and tie.is_true_of(pattern) { @allows(pattern) }
   }
 
   if @relation(tie.from, tie.to) is some(known) { return known == tie.relation }
