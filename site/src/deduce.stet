@@ -21,6 +21,39 @@ pub type Reason = all_found | all_needed | last_suspect | must_lie | refuted(Ref
 // These pairs of this mirror must all have the relation.
 pub data Step { mirror: Int, pairs: List<Pair>, relation: Relation, reason: Reason }
 
+pub spec fn Step.is_true_of(self, pattern: [Shade]) -> Bool {
+  every pair in @pairs { differs(pair, pattern) == (@relation == :opposite) }
+}
+
+spec fn differs(pair: Pair, pattern: [Shade]) -> Bool {
+  ties.shade_of(pair.front, pattern) != ties.shade_of(pair.back, pattern)
+}
+
+spec fn is_within(clue: Clue, cell_count: Int) -> Bool {
+  every pair in clue.pairs { 0 <= pair.front < cell_count and 0 <= pair.back < cell_count }
+}
+
+// Whether the pattern answers the clues, and agrees with all that's known.
+pub spec fn is_possible(pattern: [Shade], clues: Clues, known: Groups) -> Bool {
+  known.allows(pattern)
+    and (every clue in clues.mirrors { is_within(clue, pattern.size) })
+    and clues.is_answer(pattern)
+}
+
+// Whether the step is true of every answer that's still possible.
+pub spec fn Step.follows(self, clues: Clues, known: Groups) -> Bool {
+  0 <= @mirror < clues.mirrors.size and every pattern: List<Shade> {
+    if is_possible(pattern, clues, known) {
+      @is_true_of(pattern)
+        and (@reason != :last_suspect or clues.mirrors[@mirror].lies(pattern) == 0)
+    }
+  }
+}
+
+spec fn is_hopeless(clues: Clues, known: Groups) -> Bool {
+  every pattern: List<Shade> { not is_possible(pattern, clues, known) }
+}
+
 pub fn link(pair: Pair, relation: Relation) -> Tie {
   Tie { from: pair.front, to: pair.back, relation }
 }
@@ -57,6 +90,8 @@ pub fn solve(clues: Clues, edit known: Groups, foresight: Foresight) -> List<Ste
 
 // Returns the step that takes the least foresight.
 pub fn next_step(clues: Clues, known: Groups, foresight: Foresight) -> Step? {
+  claim if result is some(step) { step.follows(clues, known) }
+
   survey = Survey(clues, known)
   for at in 0..clues.mirrors.size {
     if direct_step(clues, known, survey, at) is some(step) { return step }
@@ -70,6 +105,10 @@ pub fn next_step(clues: Clues, known: Groups, foresight: Foresight) -> Step? {
 }
 
 fn Step.apply(self, edit known: Groups) {
+  claim every pattern: List<Shade> {
+    if (old known).allows(pattern) and @is_true_of(pattern) { known.allows(pattern) }
+  }
+
   for pair in @pairs { known.add(link(pair, @relation)) }
 }
 
@@ -79,7 +118,79 @@ data Tally { differing: Int = 0, open: Int = 0 }
 // pairs are known to match.
 data Survey { tallies: List<Tally> = [], suspects: Int = 0, proven: Int = 0 }
 
+spec fn Survey.is_of(self, clues: Clues, known: Groups) -> Bool {
+  @tallies.size == clues.mirrors.size
+    and (every at, clue in clues.mirrors {
+      @tallies[at].differing == differing_in(clue, known)
+        and @tallies[at].open == open_in(clue, known)
+    })
+    and @suspects == clues.mirrors.count(clue => is_suspect(clue, known))
+    and @proven == clues.mirrors.count(clue => is_proven(clue, known))
+}
+
+spec fn differing_in(clue: Clue, known: Groups) -> Int {
+  clue.pairs.count(pair => known.says(pair.front, pair.back) == Relation.opposite)
+}
+
+spec fn open_in(clue: Clue, known: Groups) -> Int {
+  clue.pairs.count(pair => known.says(pair.front, pair.back) is none)
+}
+
+spec fn is_suspect(clue: Clue, known: Groups) -> Bool {
+  clue.number is none and differing_in(clue, known) == 0
+}
+
+spec fn is_proven(clue: Clue, known: Groups) -> Bool {
+  is_suspect(clue, known) and open_in(clue, known) == 0
+}
+
+// A mirror's lies are those that are known, and some of its open pairs.
+proof fn lies_are_bounded(clue: Clue, known: Groups, pattern: [Shade]) {
+  require known.allows(pattern), is_within(clue, pattern.size)
+
+  spec hidden =
+    clue.pairs.count(pair => known.says(pair.front, pair.back) is none and differs(pair, pattern))
+  claim if clue.lies(pattern) returns lies { lies == differing_in(clue, known) + hidden }
+  claim hidden <= open_in(clue, known)
+  claim every pair in clue.pairs {
+    if known.says(pair.front, pair.back) is none {
+      if differs(pair, pattern) { hidden > 0 } else { hidden < open_in(clue, known) }
+    }
+  }
+}
+
+// The honest mirror is always a suspect, and a proven one is always honest.
+proof fn honest_is_a_suspect(clues: Clues, known: Groups, pattern: [Shade]) {
+  require is_possible(pattern, clues, known)
+  claim every clue in clues.mirrors {
+    if clue.lies(pattern) == 0 { is_suspect(clue, known) }
+  }
+
+  claim every clue in clues.mirrors {
+    if is_proven(clue, known) { clue.lies(pattern) == 0 }
+  }
+
+  claim every clue in clues.mirrors {
+    differing_in(clue, known)
+      <= clue.lies(pattern)
+      <= differing_in(clue, known) + open_in(clue, known)
+  }
+
+  claim clues.mirrors.count(clue => is_suspect(clue, known)) >= 1
+  claim clues.mirrors.count(clue => is_proven(clue, known)) <= 1
+
+  prove every clue in clues.mirrors {
+    differing_in(clue, known)
+      <= clue.lies(pattern)
+      <= differing_in(clue, known) + open_in(clue, known)
+  } by {
+    lies_are_bounded(clue, known, pattern)
+  }
+}
+
 fn Survey.new(clues: Clues, known: Groups) -> Survey {
+  claim result.is_of(clues, known)
+
   var survey = Survey {}
   for clue in clues.mirrors {
     counted = tally(clue, known)
@@ -94,6 +205,8 @@ fn Survey.new(clues: Clues, known: Groups) -> Survey {
 }
 
 fn tally(clue: Clue, known: Groups) -> Tally {
+  claim result.differing == differing_in(clue, known) and result.open == open_in(clue, known)
+
   var counted = Tally {}
   for pair in clue.pairs {
     relation = known.relation(pair.front, pair.back)
@@ -112,6 +225,9 @@ fn open_pairs(clue: Clue, known: Groups) -> List<Pair> {
 }
 
 fn direct_step(clues: Clues, known: Groups, survey: Survey, at: Int) -> Step? {
+  proved require survey.is_of(clues, known)
+  claim if result is some(step) { step.follows(clues, known) }
+
   Tally { differing, open } = survey.tallies[at]
   if open == 0 { return none }
   (relation, reason) = match clues.mirrors[at].number {
@@ -122,10 +238,23 @@ fn direct_step(clues: Clues, known: Groups, survey: Survey, at: Int) -> Step? {
     else => return none
   }
 
-  Step { mirror: at, pairs: open_pairs(clues.mirrors[at], known), relation, reason }
+  step = Step { mirror: at, pairs: open_pairs(clues.mirrors[at], known), relation, reason }
+  prove every pattern: List<Shade> {
+    if is_possible(pattern, clues, known) {
+      step.is_true_of(pattern)
+        and (step.reason != :last_suspect or clues.mirrors[at].lies(pattern) == 0)
+    }
+  } by {
+    lies_are_bounded(clues.mirrors[at], known, pattern)
+    honest_is_a_suspect(clues, known, pattern)
+  }
+
+  step
 }
 
 fn supposed_step(clues: Clues, known: Groups, depth: Int) -> Step? {
+  claim if result is some(step) { step.follows(clues, known) }
+
   for at, clue in clues.mirrors {
     for pair in open_pairs(clue, known) {
       for supposed in Relation.all {
@@ -146,8 +275,19 @@ fn supposed_step(clues: Clues, known: Groups, depth: Int) -> Step? {
 }
 
 fn refute(clues: Clues, known: Groups, depth: Int) -> Refutation? {
+  claim result is none or is_hopeless(clues, known)
+
   survey = Survey(clues, known)
-  if find_breach(clues, survey) is some(breach) { return Refutation { followed: [], breach } }
+  if find_breach(clues, survey) is some(breach) {
+    prove every pattern: List<Shade> {
+      if is_possible(pattern, clues, known) { false }
+    } by {
+      honest_is_a_suspect(clues, known, pattern)
+    }
+
+    return Refutation { followed: [], breach }
+  }
+
   if depth == 0 { return none }
 
   for at in 0..clues.mirrors.size {

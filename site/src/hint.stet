@@ -19,8 +19,33 @@ pub type Advice =
 // The moves act on the advice, and the mirror is the one to look at meanwhile.
 pub data Hint { advice: Advice, mirror: Int?, moves: List<Move> }
 
+// The move makes a mark that's true of the answer, or rubs out one that isn't.
+spec fn helps(move: Move, game: Game) -> Bool {
+  answer = game.puzzle.answer
+  match move {
+    :shade(cell, some(shade)) => 0 <= cell < answer.size and shade == answer[cell]
+    :shade(cell, none) => 0 <= cell < answer.size
+      and game.marks.shades[cell] is not none
+      and game.marks.shades[cell] != answer[cell]
+    :link(pair, some(relation)) =>
+      Tie { from: pair.front, to: pair.back, relation }.is_true_of(answer)
+    :link(pair, none) => any link in game.marks.links {
+      link.pair == pair
+        and not Tie { from: pair.front, to: pair.back, relation: link.relation }.is_true_of(answer)
+    }
+    :trust(some(at)) => at == game.puzzle.honest
+    :trust(none) => game.marks.trusted is not none and game.marks.trusted != game.puzzle.honest
+  }
+}
+
+spec fn Hint.is_right(self, game: Game) -> Bool {
+  every move in @moves { helps(move, game) }
+}
+
 // Returns none once the game is won.
 pub fn next(game: Game) -> Hint? {
+  claim if result is some(given) { given.is_right(game) }
+
   if game.is_won() { return none }
   if mistake(game) is some(found) { return found }
   if link_to_follow(game) is some(found) { return found }
@@ -33,7 +58,10 @@ pub fn next(game: Game) -> Hint? {
     }
   }
 
-  step = try deduce.next_step(game.puzzle.clues, game.knowledge(), deduce.most_foresight)
+  known = game.knowledge()
+  step = try deduce.next_step(game.puzzle.clues, known, deduce.most_foresight)
+  prove deduce.is_possible(game.puzzle.answer, game.puzzle.clues, known)
+  prove step.is_true_of(game.puzzle.answer)
   var moves = step.pairs.map(pair => Move.link(pair, step.relation))
   if step.reason == :last_suspect { moves.push(:trust(step.mirror)) }
   Hint { mirror: step.mirror, moves, advice: :reasoned(step) }
@@ -64,6 +92,12 @@ pub fn Hint.cells(self) -> List<Cell> {
 }
 
 fn mistake(game: Game) -> Hint? {
+  claim if result is some(given) {
+    given.is_right(game)
+  } else {
+    game.marks.are_kept_by(game.puzzle.answer)
+  }
+
   answer = game.puzzle.answer
   for link in game.marks.links {
     if deduce.link(link.pair, link.relation).holds_in(answer) { continue }
@@ -83,6 +117,9 @@ fn mistake(game: Game) -> Hint? {
 }
 
 fn link_to_follow(game: Game) -> Hint? {
+  proved require game.marks.are_kept_by(game.puzzle.answer)
+  claim if result is some(given) { given.is_right(game) }
+
   for at, clue in game.puzzle.clues.mirrors {
     moves = clue.pairs.filter_map(pair => shade_across(game, pair))
     if not moves.is_empty() { return Hint { advice: :follow, mirror: at, moves } }
@@ -92,6 +129,9 @@ fn link_to_follow(game: Game) -> Hint? {
 }
 
 fn shade_across(game: Game, pair: Pair) -> Move? {
+  proved require game.marks.are_kept_by(game.puzzle.answer)
+  claim if result is some(move) { helps(move, game) }
+
   relation = try game.link_on(pair)
   (blank, shade) = match (game.marks.shades[pair.front], game.marks.shades[pair.back]) {
     (some(front), none) => (pair.back, front)
@@ -104,6 +144,9 @@ fn shade_across(game: Game, pair: Pair) -> Move? {
 
 // A pair that the player's other links settle, though its bead doesn't show it yet.
 fn chained_pair(game: Game) -> Hint? {
+  proved require game.marks.are_kept_by(game.puzzle.answer)
+  claim if result is some(given) { given.is_right(game) }
+
   known = game.knowledge()
   for at, clue in game.puzzle.clues.mirrors {
     for pair in clue.pairs {

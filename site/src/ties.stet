@@ -67,7 +67,18 @@ pub fn Groups.new(node_count: Size) -> Groups {
   }
 }
 
+// This is `relation` for claims, where it mustn't panic.
+pub spec fn Groups.says(self, a: Int, b: Int) -> Relation? {
+  if not (0 <= a < @shades.size and 0 <= b < @shades.size) or @leaders[a] != @leaders[b] {
+    return none
+  }
+
+  if @shades[a] == @shades[b] { :same } else { :opposite }
+}
+
 pub fn Groups.relation(self, a: Int, b: Int) -> Relation? {
+  claim result == @says(a, b)
+
   if @leaders[a] != @leaders[b] { return none }
   relation_of(@shades[a], @shades[b])
 }
