@@ -15,12 +15,40 @@ pub fn relation_shown(game: Game, pair: Pair) -> Relation? {
 }
 
 pub fn of_mirrors(game: Game) -> List<Reading> {
+  // Each pair is counted once, though it's both linked and shaded.
+  claim result.size == game.puzzle.clues.mirrors.size
+  claim every at, clue in game.puzzle.clues.mirrors {
+    result[at].differing
+        == clue.pairs.count(pair => relation_shown(game, pair) == Relation.opposite)
+      and result[at].open == clue.pairs.count(pair => relation_shown(game, pair) is none)
+  }
+
   game.puzzle.clues.mirrors.map(clue => {
     relations = clue.pairs.map(pair => relation_shown(game, pair))
     differing = relations.count(relation => relation == :opposite)
     open = relations.count(relation => relation is none)
     Reading { relations, differing, open, standing: standing(clue.number, differing, open) }
   })
+}
+
+// Marks that are right break no number, never catch the honest mirror, and clear no other.
+pub proof fn right_marks_read_well(game: Game, at: Int) {
+  require game.marks.are_kept_by(game.puzzle.answer), 0 <= at < game.puzzle.clues.mirrors.size
+
+  spec found = of_mirrors(game)[at].standing
+  claim found is not :too_many | :too_few
+  claim if at == game.puzzle.honest { found is :suspect | :spotless } else { found != :spotless }
+
+  spec answer = game.puzzle.answer
+  spec clue = game.puzzle.clues.mirrors[at]
+  spec counts = of_mirrors(game)[at]
+  prove every pair in clue.pairs {
+    if relation_shown(game, pair) is some(shown) {
+      (shown == :opposite) == (answer[pair.front] != answer[pair.back])
+    }
+  }
+
+  prove counts.differing <= clue.lies(answer) <= counts.differing + counts.open
 }
 
 fn standing(number: Int?, differing: Int, open: Int) -> Standing {

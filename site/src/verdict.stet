@@ -54,6 +54,12 @@ pub type Verdict =
 pub fn of(game: Game) -> Verdict {
   claim (result == :won) == game.is_won()
   claim (result is :knotted(_)) == (not game.is_won() and not game.marks.can_be_kept())
+
+  // A player whose marks are right is never told otherwise.
+  claim if game.marks.are_kept_by(game.puzzle.answer) {
+    result is not :knotted(_) | :breached(_) and result != :trusts_liar(game.puzzle.honest)
+  }
+
   claim if result is :knotted(knots) {
     found = game.circles()
     knots.size == found.size and every at, knot in knots {
@@ -65,6 +71,19 @@ pub fn of(game: Game) -> Verdict {
   knots = game.circles().map(circle => knot_of(circle, game))
   if not knots.is_empty() { return :knotted(knots) }
   readings = reading.of_mirrors(game)
+  prove every at in 0..readings.size {
+    if game.marks.are_kept_by(game.puzzle.answer) {
+      readings[at].standing is not :too_many | :too_few
+        and if at == game.puzzle.honest {
+          readings[at].standing is :suspect | :spotless
+        } else {
+          readings[at].standing != :spotless
+        }
+    }
+  } by {
+    reading.right_marks_read_well(game, at)
+  }
+
   if reading.breach(readings) is some(breach) { return :breached(breach) }
   if game.marks.trusted is some(at) and readings[at].standing == :caught { return :trusts_liar(at) }
   if game.has_pattern() { :name_the_mirror } else { :playing }
