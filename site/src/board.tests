@@ -1,5 +1,7 @@
 // These read the drawing back, and compare it with positions that were worked out by hand.
 import test_tabs { BrowserTab, css, open_tab }
+import ./gallery
+import ./gems { Gem }
 import ./steps { choose, link, sign }
 import ./ties { Relation }
 
@@ -68,4 +70,59 @@ test "links that cross each keep a bead of their own, in a circle or out of one"
   }
 
   expect tab.count(css(".knot ~ .knot-beads")) == 2 and tab.count(css(".knot-beads ~ .knot")) == 0
+}
+
+// A cell's center on a grid of seven.
+fn middle(cell: Int) -> (Int, Int) { (cell % 7 * 100 + 50, cell / 7 * 100 + 50) }
+
+// The cell is in the patch that's showing, and has an arrow that points at its twin.
+fn expect_marked(tab: BrowserTab, gem: Str, cell: Int, twin: Int) {
+  ((x, y), (twin_x, twin_y)) = (middle(cell), middle(twin))
+  expect has_one(tab, ".patch rect[x='{x - 50}'][y='{y - 50}']")
+
+  compass = [(1, 0), (1, 1), (0, 1), (-1, 1), (-1, 0), (-1, -1), (0, -1), (1, -1)]
+  (right, down) = ((twin_x - x).clamp(-1, 1), (twin_y - y).clamp(-1, 1))
+  eighths = compass.find((right, down)) else panic("a cell isn't its own twin")
+  reach = if eighths % 2 == 0 { 33 } else { 29 }
+  place = "translate({x + right * reach} {y + down * reach}) rotate({eighths * 45})"
+  expect has_one(tab, ".arrows[data-gem={gem}] [transform='{place}']")
+}
+
+// No. 13 has ten mirrors, of all four slants and with up to six pairs.
+test "every pair of a large puzzle has its patch, its arrows, its bead and its row on the card" {
+  tab = open_tab("/?puzzle=13")
+  for at, clue in gallery.exhibits[12].puzzle().clues.mirrors {
+    gem = Gem.all[at].name
+    choose(tab, gem)
+    cells = clue.pairs.flat_map(pair => [pair.front, pair.back])
+    expect tab.texts(css(".swatch")) == cells.map(cell => grid.cell_name(cell, 7))
+    expect tab.count(css(".patch rect")) == cells.size
+    expect tab.count(css(".arrows[data-gem={gem}] path")) == cells.size
+    expect tab.count(css(".pairs .bead")) == clue.pairs.size
+    expect tab.count(css(".pairs .thread")) == clue.pairs.size
+    for pair in clue.pairs {
+      expect_marked(tab, gem, pair.front, pair.back)
+      expect_marked(tab, gem, pair.back, pair.front)
+    }
+  }
+}
+
+test "a glass of each slant runs for its own length" {
+  tab = open_tab("/?puzzle=13")
+  for (gem, path) in [
+    ("ruby", "M200 0L486 286"),
+    ("amber", "M500 0L500 286"),
+    ("sky", "M400 100L686 100"),
+    ("cobalt", "M700 300L414 586"),
+  ] {
+    expect tab.attribute(css(".glass[data-gem={gem}] .pane"), "d") == path
+  }
+}
+
+test "the columns and rows are labeled as the sentences name them" {
+  tab = open_tab("/")
+  expect tab.texts(css(".coordinates text[y='-32']")) == ["A", "B", "C", "D"]
+  expect tab.texts(css(".coordinates text[x='-32']")) == ["1", "2", "3", "4"]
+  expect tab.texts(css(".coordinates text[x='250'], .coordinates text[y='150']")) == ["2", "C"]
+  expect tab.attribute("C2, blank", "transform") == "translate(250 150)"
 }

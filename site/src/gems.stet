@@ -15,3 +15,6 @@ pub table Gem | title: Str | color: Literal {
 
 // The gem of the mirror at this place in a puzzle's list.
 pub fn gem(at: Int) -> Gem { Gem.all[at] }
+
+expect Set.of(Gem.all.map(it => Text(it.title))).size == Gem.all.size
+expect Set.of(Gem.all.map(it => Text(it.color))).size == Gem.all.size

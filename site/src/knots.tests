@@ -28,8 +28,8 @@ fn expect_circle(tab: BrowserTab, at: Int, cells: [Text], links: [Drawn]) {
   }
 
   for drawn in links {
-    expect tab.count(css("{knot} .glow[d='{drawn.rope}']")) == 1
-    expect tab.count(css("{knot} .rope[d='{drawn.rope}']")) == 1
+    expect tab.is_visible(css("{knot} .glow[d='{drawn.rope}']"))
+    expect tab.is_visible(css("{knot} .rope[d='{drawn.rope}']"))
     face = css("{beads} .knotted-bead[transform='{drawn.bead}'] .sign")
     expect tab.attribute(face, "d") == sign(drawn.relation)
   }
