@@ -63,3 +63,13 @@ test "a link button has the right sign, and is outlined when the shades agree wi
   tab.click("B1, blank")
   expect tab.attribute(css(".shaded-so"), "aria-label") == "Link A1 and B1 as opposite"
 }
+
+test "the card gives a mirror's number out of its pairs, and says when there are too many" {
+  tab = open_tab("/?puzzle=4")
+  choose(tab, "sky")
+  expect standing(tab) == "Exactly 3 of its 4 pairs differ. You've found 0, with 4 unknown."
+  choose(tab, "violet")
+  tab.click("Link A3 and A4 as opposite")
+  tab.click("Link B3 and B4 as opposite")
+  expect standing(tab) == "Exactly 1 of its 6 pairs differs, but you have 2."
+}

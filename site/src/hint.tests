@@ -1,6 +1,7 @@
 import random
 import time { Date }
 import ./choice
+import ./deduce { Reason }
 import ./endless { Level }
 import ./gallery
 import ./grid { Shade }
@@ -116,4 +117,62 @@ test "a supposition says which way a number would break" {
   expect story(11)[3].contains("Lemon would tell too many lies, so A4 and D4 are the same.")
   expect story(17)
     .any(told => told.contains("Pearl couldn't reach its number, so E5 and E6 are opposite."))
+}
+
+// In Dog, Amber is honest. Sky pairs D2 to D5 with E2 to E5, and lies about all but D3.
+test "a step is told with its own mirror, counts and relation" {
+  game = Game(gallery.exhibits[3].puzzle())
+  (mirror, count, relation, reason, said) = each(
+    (
+      3,
+      2,
+      Relation.opposite,
+      Reason.all_needed,
+      "Sky must be lying | Its number is 3, and you've found 1. It has only 2 unknown pairs left to lie about. Link them as opposite.",
+    ),
+    (
+      3,
+      1,
+      Relation.same,
+      Reason.all_found,
+      "Sky has told all its lies | Its number is 3, and you've found that many. So there's no lie in its one unknown pair. Link it as same.",
+    ),
+    (
+      1,
+      4,
+      Relation.same,
+      Reason.last_suspect,
+      "Only Amber can be honest | Every other mirror has a number or has been caught lying. Name Amber as honest, and link its 4 unknown pairs as same.",
+    ),
+    (
+      0,
+      1,
+      Relation.opposite,
+      Reason.must_lie,
+      "Ruby must be lying | Another mirror has turned out honest, so this one lies about its one unknown pair. Link it as opposite.",
+    ),
+  )
+  step = Step { mirror, pairs: game.puzzle.clues.mirrors[mirror].pairs[..count], relation, reason }
+  (heading, detail) = hint_words.describe(game, Hint { advice: :reasoned(step), mirror, moves: [] })
+  expect "{heading} | {detail}" == said
+}
+
+test "a supposition names the mirror that it follows" {
+  expect story(16).has(
+    "Say D4 and F6 were opposite. That settles the rest of Lime's pairs. But then Lemon couldn't reach its number, so D4 and F6 are the same."
+  )
+}
+
+test "the last hint names the honest mirror, whichever that is" {
+  var game = Game(gallery.exhibits[3].puzzle())
+  for at, color in copy game.puzzle.answer { game.play(:shade(at, color)) }
+
+  given = next(game) else panic("the game isn't won")
+  expect hint_words.describe(game, given).1
+    == "Every one of Amber's pairs matches, so it's the honest one."
+}
+
+test "a chain is pointed out from end to end" {
+  chain = [Tie { from: 1, to: 4, relation: :same }, Tie { from: 4, to: 14, relation: :opposite }]
+  expect Hint { advice: :chained(chain), mirror: none, moves: [] }.cells() == [1, 4, 14]
 }

@@ -1,5 +1,7 @@
 import test_tabs { css, open_tab }
-import ./steps { link, notice, shade_stairs }
+import ./gallery
+import ./game { Marks }
+import ./steps { choose, link, notice, open_with_marks, shade_stairs }
 
 with test_tabs
 
@@ -89,4 +91,31 @@ test "marks that leave no mirror honest, or two, are called out" {
   expect notice(tab).starts_with("Find the honest mirror")
   link(tab, "ruby", "C2 and B3 as opposite")
   expect notice(tab).starts_with("No honest mirror is left")
+}
+
+test "a clash between a black and a white end is told the right way round" {
+  tab = open_tab("/")
+  link(tab, "amber", "A1 and B1 as same")
+  tab.click("B1, blank")
+  expect notice(tab)
+    == "An impossible circle | A1 is white and A1 = B1, which makes B1 white. But it's black. A link or a shade is wrong."
+}
+
+test "naming a liar gives nothing away until the marks catch it" {
+  tab = open_tab("/")
+  choose(tab, "amber")
+  tab.click("This one is honest")
+  expect notice(tab).starts_with("Find the honest mirror")
+  tab.click("Link A3 and B3 as opposite")
+  expect notice(tab).starts_with("Amber isn't honest")
+}
+
+test "every suspect is offered, and the win names the one that's honest" {
+  answer = gallery.exhibits[8].puzzle().answer
+  tab = open_with_marks("9", Marks { shades: answer.map(shade => some(shade)) })
+  expect tab.texts(css(".notice button")) == ["It's Sky", "It's Violet", "It's Lemon"]
+  tab.click("It's Lemon")
+  expect notice(tab).starts_with("Lemon is the honest mirror")
+  expect tab.attribute(css(".glass.honest"), "data-gem") == "lemon"
+  expect tab.texts(css(".plaque h2")) == ["Cat"]
 }

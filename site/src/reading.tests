@@ -25,3 +25,8 @@ test "each broken rule is noticed" {
   all_same = ["B1-A2", "C1-A3", "C2-B3", "A1-B1", "A2-B2", "A3-B3"].map(name => link(name, :same))
   expect breach_after(all_same) == :two_honest
 }
+
+test "a link counts ahead of shades that disagree with it" {
+  sky = of_mirrors(stairs_after([link("A3-A4", :same), shade("A3", :white)]))[3]
+  expect sky.relations == [:same, none, none, none]
+}
