@@ -49,6 +49,12 @@ test "the keyboard moves over the cells, stops at the edge and shades them" {
   expect tab.is_focused("C2, blank")
 }
 
+test "a key that's meant for the browser shades nothing" {
+  tab = open_tab("/")
+  tab.press_in("B2, blank", each("ctrl+b", "alt+b", "meta+b"))
+  expect tab.is_visible("B2, blank")
+}
+
 test "choosing a mirror shows its patch and a bead for each pair" {
   tab = open_tab("/")
   expect tab.count(css(".bead")) == 0

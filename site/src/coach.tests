@@ -37,6 +37,16 @@ test "a hint goes when its reason is undone" {
   expect notice(tab).starts_with("Find the honest mirror")
 }
 
+test "a hint goes when the game is started over, here or in another tab" {
+  tab = open_tab("/")
+  link(tab, "lime", "A3 and B4 as opposite")
+  tab.click("Hint")
+  expect notice(tab).starts_with("Follow Lime's links")
+  starter = if each(false, true) { open_tab("/") } else { tab }
+  starter.click("Start over")
+  expect notice(tab).starts_with("Find the honest mirror")
+}
+
 test "an alarm is shown over a hint, and the next hint finds the slip" {
   tab = open_tab("/")
   tab.click("Hint")

@@ -29,8 +29,7 @@ pub fn Progress.record(edit self, key: Str, marks: Marks, is_won: Bool) {
   claim every at, game in old @games {
     game.puzzle == key
       or @games.has(game)
-      or (old @games.size >= most_games
-        and every earlier in (old @games)[..at] { earlier.puzzle == key })
+      or (old @games.size >= 100 and every earlier in (old @games)[..at] { earlier.puzzle == key })
   }
 
   @games.retain(game => game.puzzle != key)
@@ -42,10 +41,10 @@ pub fn Progress.record(edit self, key: Str, marks: Marks, is_won: Bool) {
 test "the game that was played longest ago makes way for a new one" {
   var progress = Progress {}
   marks = Marks { trusted: 1 }
-  for number in 0..most_games { progress.record("{number}", marks, false) }
+  for number in 0..100 { progress.record("{number}", marks, false) }
 
   progress.record("0", marks, false)
   progress.record("new", marks, false)
-  expect progress.games.size == most_games and progress.last_played() == "new"
+  expect progress.games.size == 100 and progress.last_played() == "new"
   expect progress.marks_for("0") == marks and progress.marks_for("1") == Marks {}
 }

@@ -1,5 +1,5 @@
-import test_tabs { css, open_blank_tab, open_tab }
-import ./steps { choose, link, notice, win_stairs }
+import test_tabs { BrowserTab, css, open_blank_tab, open_tab }
+import ./steps { choose, link, notice, shade_stairs, win_stairs }
 
 with test_tabs
 
@@ -59,6 +59,7 @@ test "the gallery shows a picture only once it's been solved" {
   tab = open_tab("/")
   tab.click("Puzzles")
   expect tab.count(css(".exhibits li:first-child .black")) == 4 and not tab.is_visible("Stairs")
+  expect tab.count(css(".exhibits li:first-child .white")) == 1
   tab.click("Close")
   win_stairs(tab)
   tab.click("Start over")
@@ -66,4 +67,65 @@ test "the gallery shows a picture only once it's been solved" {
   tab.click("Puzzles")
   expect tab.count(css(".exhibits li:first-child .black")) == 10 and tab.is_visible("Stairs")
   expect tab.texts(css(".solved-count")) == ["1 of 18 solved"]
+}
+
+test "the pattern alone doesn't count as solving a puzzle" {
+  tab = open_tab("/")
+  shade_stairs(tab)
+  tab.click("Puzzles")
+  expect tab.texts(css(".solved-count")) == ["0 of 18 solved"]
+}
+
+type Deed = click_b2 | click_d4 | undo | redo | start_over | reload
+type Deeds = List<(Bool, Deed)> where it.size <= 14
+
+// B2 and D4, as how far each is round from blank to black to white.
+data Position { b2: Int = 0, d4: Int = 0 }
+data Memory { past: List<Position> = [], future: List<Position> = [] }
+
+fn Memory.act(edit self, deed: Deed, now: Position) -> Position {
+  next = match deed {
+    :click_b2 => Position { ..now, b2: (now.b2 + 1) % 3 }
+    :click_d4 => Position { ..now, d4: (now.d4 + 1) % 3 }
+    :start_over => Position {}
+    :undo => @past.pop() else now
+    :redo => @future.pop() else now
+    :reload => now
+  }
+
+  if deed == :reload { self = Memory {} }
+  if next == now { return now }
+  if deed == :undo { @future.push(now) } else { @past.push(now) }
+  if deed is not :undo | :redo { @future.clear() }
+  next
+}
+
+fn perform(tab: BrowserTab, deed: Deed) {
+  match deed {
+    :click_b2 => tab.click(css("#cell-5"))
+    :click_d4 => tab.click(css("#cell-15"))
+    :undo => if tab.is_enabled("Undo") { tab.click("Undo") }
+    :redo => if tab.is_enabled("Redo") { tab.click("Redo") }
+    :start_over => if tab.is_enabled("Start over") { tab.click("Start over") }
+    :reload => tab.reload()
+  }
+}
+
+test "two tabs that take turns agree with a plain model of undo and saving" (deeds: Deeds) {
+  set_time_limit(4m)
+  tabs = [open_tab("/?puzzle=1"), open_tab("/?puzzle=1")]
+  states = ["blank", "black", "white"]
+  var now = Position {}, memories = [Memory {}, Memory {}]
+  for (is_second, deed) in deeds {
+    actor = if is_second { 1 } else { 0 }
+    perform(tabs[actor], deed)
+    next = memories[actor].act(deed, now)
+    if next != now { memories[1 - actor] = Memory {} }
+    now = next
+    for at, tab in tabs {
+      expect tab.is_visible("B2, {states[now.b2]}") and tab.is_visible("D4, {states[now.d4]}")
+      expect tab.is_disabled("Undo") == memories[at].past.is_empty()
+      expect tab.is_disabled("Redo") == memories[at].future.is_empty()
+    }
+  }
 }
