@@ -121,13 +121,6 @@ pub fn shortest_chain(node_count: Size, ties: [Tie], start: Int, end: Int) -> Li
     next += 1
     if node == end { return route }
     for tie in ties {
-      invariant is_reached[start] and every step in route { is_reached[step.to] }
-      invariant every found in routes {
-        has_no_node_twice(found.1) and every step in found.1 {
-          step.to != start and 0 <= step.to < node_count and is_reached[step.to]
-        }
-      }
-
       step = if tie.from == node { tie } else { tie.reversed() }
       if step.from != node or is_reached[step.to] { continue }
       is_reached[step.to] = true

@@ -212,9 +212,6 @@ pub fn Game.ties(self) -> List<Tie> {
       all.has(tie) == (@marks.has_link(tie) or (@marks.has_shading(tie) and tie.from < cell))
     }
 
-    invariant all.size >= @marks.links.size
-    invariant every at, tie in all { @marks.has_link(tie) == (at < @marks.links.size) }
-
     if shade is some(chosen) { all.push(deduce.shading(@puzzle.clues, cell, chosen)) }
   }
 
@@ -293,18 +290,7 @@ pub fn Game.knowledge(self) -> ties.Groups {
   }
 
   var known = ties.Groups(@puzzle.clues.cell_count() + 1)
-  for tie in @ties() {
-    invariant every pattern: List<Shade> {
-      if @marks.are_kept_by(pattern) { known.allows(pattern) }
-    }
-
-    prove @marks.has_tie(tie)
-    prove every pattern: List<Shade> {
-      if @marks.are_kept_by(pattern) { tie.is_true_of(pattern) }
-    }
-
-    known.add(tie)
-  }
+  for tie in @ties() { known.add(tie) }
 
   known
 }

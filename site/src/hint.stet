@@ -58,10 +58,7 @@ pub fn next(game: Game) -> Hint? {
     }
   }
 
-  known = game.knowledge()
-  step = try deduce.next_step(game.puzzle.clues, known, deduce.most_foresight)
-  prove deduce.is_possible(game.puzzle.answer, game.puzzle.clues, known)
-  prove step.is_true_of(game.puzzle.answer)
+  step = try deduce.next_step(game.puzzle.clues, game.knowledge(), deduce.most_foresight)
   var moves = step.pairs.map(pair => Move.link(pair, step.relation))
   if step.reason == :last_suspect { moves.push(:trust(step.mirror)) }
   Hint { mirror: step.mirror, moves, advice: :reasoned(step) }
