@@ -27,30 +27,64 @@ It can all be done from the keyboard, and *How to play* lists the keys.
 
 ## The rules that it keeps
 
-These are proved, for calls that return.
+### Proved
+
+These hold for calls that return. No proof says that a call ends, or that it doesn't panic, and none
+reaches what the page draws or the handlers that pass moves to the game.
 
 - **Each mirrored pair is counted once.** A mirror pairs each cell of its patch with that cell's true
-  reflection, and no cell is in two of its pairs (mirror.stet).
+  reflection, and no cell is in two of its pairs (mirror.stet). Its tally counts a pair once, though
+  it's both linked and shaded (reading.stet). The shape of a patch is only tested.
+- **A puzzle fits its board.** Its cells fill the grid, and each mirror has just its own pairs on
+  that grid, and at least one. There are no more mirrors than gems, and no two share a pair or a
+  place for their numbers (puzzle.stet).
 - **A puzzle has one answer, and exactly one mirror has no mismatches in it.** That mirror's number is
-  missing. Each puzzle is checked as it's opened, by a search that's proved to miss no second answer,
-  and there's no other way to get one onto the board (puzzle.stet, rivals.stet). That the check lets
-  good puzzles through is only tested.
+  missing, and the other numbers and the givens are true. Each puzzle is checked for this and for its
+  fit as it's opened, by a search that's proved to miss no second answer, and there's no other way to
+  get one onto the board (puzzle.stet, rivals.stet). That the check lets good puzzles through is only
+  tested.
 - **Some cells are always given, so swapping black and white never makes a second answer.** No move,
   and no saved game, can change a given (puzzle.stet, game.stet).
-- **A circle that's reported is whole, and really impossible.** It's made of the ties that the finder
-  was given, has no gap, and can't be kept by any shading. If none is reported, some shading keeps
-  every tie (circles.stet). That a clash can always be traced to a circle is checked on every call.
-  Turning the player's marks into ties, and drawing the circle, are only tested.
+- **A move that's allowed makes its own mark, and changes no other.** Any other move does nothing. A
+  game that's resumed from its marks is as it was left (game.stet). Recording a game keeps its marks,
+  loses no other until there are a hundred, and then only the oldest. A solved puzzle stays solved
+  (progress.stet). Writing to the browser's storage, and reading it back, are only tested.
+- **An impossible circle is reported just when no pattern keeps all of the player's marks,** unless
+  the game is won. Each one that's handed to the board is whole: it has every link of the circle that
+  was found and each of their cells, its links are the player's own, it has no gap, and it can't be
+  kept (circles.stet, game.stet, verdict.stet). That a clash can always be traced to a circle is
+  checked on every call. Which circles are chosen, and drawing them, are only tested.
+- **Right marks set off no alarm.** They make no circle and break no number, and the honest mirror
+  isn't called a liar (verdict.stet). That a broken number is noticed is only tested.
+- **A hint never makes a wrong mark, or rubs out a right one** (hint.stet, deduce.stet). *Follow links*
+  shades only blank cells, and only as the marks force them (game.stet). That there's always a hint,
+  what it says, and that *Follow links* misses no cell, are only tested.
 - **A game is won just when** every cell is shaded, the shading keeps the rules, and the mirror that's
-  named tells no lies (game.stet).
+  named tells no lies (game.stet, verdict.stet).
+- **In a puzzle that's composed, a mirror's gem follows from where it stands.** The givens alone catch
+  no suspect lying, and the solver settles every cell with the foresight that was asked for
+  (compose.stet). Its way from there to the board, as text, is only tested, and so is the gallery.
+- **Each date has its own seed** (choice.stet). That the page uses it is only tested.
 
-These are only tested.
+### Only tested
 
-- Every puzzle can be solved without a guess, supposing at most one link at a time.
-- A hint never suggests a wrong mark, and hints alone finish a puzzle.
-- No two mirrors share a pair, or a place for their numbers.
-- All that the page shows: its drawings, counts and sentences, undo, saving, two tabs at once, and
-  the fit on a phone.
+- **A circle is highlighted in full.** Every cell, rope and sign is read back, for long circles and
+  for many at once. No bead hides another in the gallery, or where four mirrors cross.
+- **The honest mirror starts as a mystery.** There are at least two suspects, the givens clear none,
+  and no gem is the honest one in half of a level's puzzles. This is tried on the gallery, and on
+  twenty puzzles of each level. There is a lean: in about two gentle puzzles of three, it's the later
+  of the two suspects.
+- **An address always gives the same puzzle.** The gallery and thirteen seeds of each level are
+  pinned, and the page's Wasm is compared with the native code. A change that touched only other
+  seeds would get by.
+- **The daily puzzle changes each day,** at the player's own midnight.
+- **Hints alone finish a puzzle,** so none needs a guess, or more than one supposed link at a time.
+  This is tried on the gallery, on endless puzzles of each level and on daily ones, and from wrong
+  marks too.
+- The rest of what the page shows: its drawings, counts and sentences, undo, saving, two tabs at
+  once, and the fit on a phone.
+
+Nothing checks the page's colors, or the message that it shows if its worker can't start.
 
 ## Choices where the brief is silent
 
@@ -59,7 +93,8 @@ These are only tested.
   circle, since the shades close it.
 - Each mark that contradicts the ones before it gets its shortest circle highlighted. So a second way
   round the same mistake shows only once the first is mended.
-- Mirrors may cross. When they couldn't, more than half of the cells had to be given.
+- Mirrors may cross. When they couldn't, more than half of the cells had to be given. Where two of
+  their beads would meet, one steps aside.
 - A wrong link doesn't stop a win, and a win clears the links away.
 
 ## The code
