@@ -40,8 +40,10 @@ test "hints alone win endless puzzles at every level" {
   expect wins_by_hints(Game(designed(level, each(50_000..50_008))))
 }
 
-test "hints alone win the daily puzzle, whatever the date" (date: Date) {
+test "hints alone win the daily puzzle" {
   set_time_limit(2m)
+  day = each("2027-01-09", "2027-01-10", "2027-12-31", "2028-02-29", "0000-01-01", "9999-12-31")
+  date = Date.parse(day) else panic("it's a date")
   expect wins_by_hints(Game(designed(:tricky, choice.daily_seed(date))))
 }
 

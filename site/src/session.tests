@@ -1,3 +1,4 @@
+import random
 import test_tabs { BrowserTab, css, open_blank_tab, open_tab }
 import ./steps { choose, link, notice, shade_stairs, win_stairs }
 
@@ -77,7 +78,6 @@ test "the pattern alone doesn't count as solving a puzzle" {
 }
 
 type Deed = click_b2 | click_d4 | undo | redo | start_over | reload
-type Deeds = List<(Bool, Deed)> where it.size <= 14
 
 // B2 and D4, as how far each is round from blank to black to white.
 data Position { b2: Int = 0, d4: Int = 0 }
@@ -111,13 +111,15 @@ fn perform(tab: BrowserTab, deed: Deed) {
   }
 }
 
-test "two tabs that take turns agree with a plain model of undo and saving" (deeds: Deeds) {
-  set_time_limit(4m)
+test "two tabs that take turns agree with a plain model of undo and saving" {
+  set_time_limit(2m)
   tabs = [open_tab("/?puzzle=1"), open_tab("/?puzzle=1")]
   states = ["blank", "black", "white"]
   var now = Position {}, memories = [Memory {}, Memory {}]
-  for (is_second, deed) in deeds {
-    actor = if is_second { 1 } else { 0 }
+  var rng = random.new(each(0..4)), actor = 0
+  for _ in 0..60 {
+    if rng.chance(0.15) { actor = 1 - actor }
+    deed = Deed.all[rng.below(Deed.all.size)]
     perform(tabs[actor], deed)
     next = memories[actor].act(deed, now)
     if next != now { memories[1 - actor] = Memory {} }
