@@ -37,6 +37,27 @@ test "a hint goes when its reason is undone" {
   expect notice(tab).starts_with("Find the honest mirror")
 }
 
+test "a hint goes when its reason is rubbed out" {
+  tab = open_tab("/")
+  link(tab, "lime", "A3 and B4 as opposite")
+  tab.click("Hint")
+  expect notice(tab).starts_with("Follow Lime's links")
+  tab.click("Link A3 and B4 as opposite")
+  expect notice(tab).starts_with("Find the honest mirror") and tab.count(css(".pointed")) == 0
+}
+
+// In Hourglass, the fourth hint's argument goes by way of C4 and D5.
+test "a hint keeps its whole argument while the player works on it" {
+  tab = open_tab("/?puzzle=6")
+  tab.click("Walk me through it")
+  for _ in 0..3 { tab.click("Do it for me") }
+
+  said = notice(tab)
+  expect said.contains("Then your marks give C4 ≠ D5.")
+  link(tab, "violet", "C4 and D5 as same")
+  expect notice(tab) == said
+}
+
 test "a hint goes when the game is started over, here or in another tab" {
   tab = open_tab("/")
   link(tab, "lime", "A3 and B4 as opposite")
