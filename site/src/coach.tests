@@ -1,5 +1,14 @@
-import test_tabs { css, open_tab }
-import ./steps { link, notice }
+import random { Rng }
+import test_tabs { BrowserTab, css, open_tab }
+import ./gallery
+import ./game { Game, Move }
+import ./gems { gem }
+import ./grid { Shade }
+import ./hint
+import ./hint_words
+import ./steps { link, notice, open_with_marks }
+import ./ties { Relation }
+import ./words
 
 with test_tabs
 
@@ -93,4 +102,64 @@ test "the walkthrough can be left" {
   tab.click("I'll take it from here")
   tab.click("D4, blank")
   expect notice(tab).starts_with("Find the honest mirror")
+}
+
+// Half of these rub out or turn over a mark, and the rest mark anything in any way.
+fn any_move(game: Game, edit rng: Rng) -> Move {
+  links = game.marks.links
+  pairs = game.puzzle.clues.mirrors.flat_map(clue => clue.pairs)
+  cell = rng.below(game.marks.shades.size)
+  match rng.below(4) {
+    0 if rng.choice(links) is some(made) => :link(made.pair, made.relation.other())
+    0 | 1 => :shade(cell, none)
+    2 => :shade(cell, Shade.all[rng.below(2)])
+    else => :link(pairs[rng.below(pairs.size)], Relation.all[rng.below(2)])
+  }
+}
+
+fn make(tab: BrowserTab, edit game: Game, move: Move) {
+  clues = game.puzzle.clues
+  match move {
+    :shade(cell, shade) =>
+      tab.press_in(css("#cell-{cell}"), shade.map(it => it.name[..1]) else "backspace")
+    :link(pair, some(relation)) if game.link_on(pair) != relation => {
+      (at, _) = clues.pair_between(pair.front, pair.back) else panic("it's a mirrored pair")
+      link(tab, gem(at).name, "{words.pair_name(pair, clues.side)} as {relation.name}")
+    }
+    else => {}
+  }
+
+  game.play(move)
+}
+
+fn hint_for(game: Game) -> Text {
+  (heading, detail) = hint_words.describe(game, hint.next(game) else panic("the game isn't won"))
+  "{heading} | {detail}"
+}
+
+fn is_still_on(board: Game, earlier: Game) -> Bool {
+  earlier.marks.links.all(made => board.marks.links.has(made))
+    and every cell, shade in earlier.marks.shades {
+      shade is none or board.marks.shades[cell] == shade
+    }
+}
+
+// Hourglass's hints count, follow, chain and suppose. This starts from each of them in turn.
+test "a hint that's showing is always the hint for marks that are still on the board" {
+  set_time_limit(2m)
+  var rng = random.new(each(0..3)), start = Game(gallery.exhibits[5].puzzle())
+  while hint.next(start) is some(given) {
+    tab = open_with_marks("6", start.marks)
+    tab.press("h")
+    expect notice(tab) == hint_for(start)
+    var game = copy start, boards: List<Game> = [start]
+    while tab.is_visible("Do it for me") {
+      expect boards.any(board => is_still_on(game, board) and notice(tab) == hint_for(board))
+      make(tab, edit game, any_move(game, edit rng))
+      boards.push(game)
+    }
+
+    tab.close()
+    for move in given.moves { start.play(move) }
+  }
 }
