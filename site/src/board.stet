@@ -62,9 +62,9 @@ view Coordinates(side: Side) {
 }
 
 view HintedCells(side: Side) {
-  given = coach.current else return
+  lesson = coach.current else return
 
-  for index, cell in given.cells() key index {
+  for index, cell in lesson.hint.cells() key index {
     <rect
       class="pointed"
       x="-44"

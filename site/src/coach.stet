@@ -1,13 +1,18 @@
 // The hint that's showing. A walkthrough gives one hint after another.
+import ./game { Game }
 import ./hint { Hint }
 import ./session
 
-pub var current: Hint? = none
+// A hint speaks of the game as it stood when the player asked.
+pub data Lesson { hint: Hint, game: Game }
+
+pub var current: Lesson? = none
 pub var is_walking_through = false
 
 pub fn ask() {
-  @current = hint.next(session.game)
-  if @current is some(given) { session.select(given.mirror) } else { @is_walking_through = false }
+  given = hint.next(session.game) else return dismiss()
+  @current = Lesson { hint: given, game: session.game }
+  session.select(given.mirror)
 }
 
 pub fn walk_through() {
@@ -21,17 +26,13 @@ pub fn dismiss() {
 }
 
 pub fn carry_out() {
-  given = @current else return
-  session.play(copy given.moves)
+  lesson = @current else return
+  session.play(copy lesson.hint.moves)
 }
 
-// A hint stays while the player works on it. After an undo its reasons may be gone, so it goes too.
-pub fn notice_change(is_step_back: Bool = false) {
-  given = @current else return
-  is_over = is_step_back
-    or given.is_about_mistake()
-    or given.is_carried_out(session.game)
-    or session.game.is_won()
-  if not is_over { return }
+// A hint stays while the player works on it, until a mark that it may rest on is taken away.
+pub fn notice_change() {
+  lesson = @current else return
+  if lesson.hint.still_applies(lesson.game, session.game) { return }
   if @is_walking_through { ask() } else { @current = none }
 }

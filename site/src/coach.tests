@@ -6,7 +6,7 @@ import ./gems { gem }
 import ./grid { Shade }
 import ./hint
 import ./hint_words
-import ./steps { link, notice, open_with_marks }
+import ./steps { link, notice, save_marks }
 import ./ties { Relation }
 import ./words
 
@@ -148,8 +148,9 @@ fn is_still_on(board: Game, earlier: Game) -> Bool {
 test "a hint that's showing is always the hint for marks that are still on the board" {
   set_time_limit(2m)
   var rng = random.new(each(0..3)), start = Game(gallery.exhibits[5].puzzle())
+  tab = open_tab("/?puzzle=6")
   while hint.next(start) is some(given) {
-    tab = open_with_marks("6", start.marks)
+    save_marks(tab, "6", start.marks)
     tab.press("h")
     expect notice(tab) == hint_for(start)
     var game = copy start, boards: List<Game> = [start]
@@ -159,7 +160,6 @@ test "a hint that's showing is always the hint for marks that are still on the b
       boards.push(game)
     }
 
-    tab.close()
     for move in given.moves { start.play(move) }
   }
 }

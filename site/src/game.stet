@@ -44,6 +44,14 @@ pub spec fn Marks.has_shading(self, tie: Tie) -> Bool {
 
 pub spec fn Marks.has_tie(self, tie: Tie) -> Bool { @has_link(tie) or @has_shading(tie) }
 
+// Whether each of the earlier marks is still here, whatever has been added.
+pub fn Marks.include(self, earlier: Marks) -> Bool {
+  @shades.size == earlier.shades.size
+    and (every cell, shade in earlier.shades { shade is none or shade == @shades[cell] })
+    and earlier.links.all(link => @links.has(link))
+    and (earlier.trusted is none or earlier.trusted == @trusted)
+}
+
 // A none rubs a mark out.
 pub type Move = shade(Cell, Shade?) | link(Pair, Relation?) | trust(Int?)
 

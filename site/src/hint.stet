@@ -2,7 +2,7 @@
 import ./circles
 import ./deduce { Step }
 import ./game { Game, Move }
-import ./grid { Cell }
+import ./grid { Cell, Shade }
 import ./mirror { Pair }
 import ./reading
 import ./ties { Tie }
@@ -68,8 +68,22 @@ pub fn Hint.is_about_mistake(self) -> Bool {
   @advice is :wrong_shade(_) | :wrong_link(_) | :wrong_trust
 }
 
+// Whether a hint that was given in one position is still worth showing in another.
+pub fn Hint.still_applies(self, given_in: Game, now: Game) -> Bool {
+  // Whatever followed from the marks then follows from them now.
+  claim every pattern: List<Shade> {
+    if result and now.marks.are_kept_by(pattern) { given_in.marks.are_kept_by(pattern) }
+  }
+
+  // So it's still safe to carry out.
+  claim if result and now.puzzle == given_in.puzzle and @is_right(given_in) { @is_right(now) }
+
+  now.marks.include(given_in.marks)
+    and not (@is_about_mistake() or @is_carried_out(now) or now.is_won())
+}
+
 // Shading both cells of a pair does as well as linking them.
-pub fn Hint.is_carried_out(self, game: Game) -> Bool {
+fn Hint.is_carried_out(self, game: Game) -> Bool {
   @moves.all(move => match move {
     :shade(cell, shade) => game.marks.shades[cell] == shade
     :link(pair, relation) => reading.relation_shown(game, pair) == relation

@@ -10,7 +10,7 @@ pub view Notice() {
   live is_alarm = session.verdict is :knotted(_) | :breached(_) | :trusts_liar(_)
 
   // An alarm matters more than a hint, unless the hint is about the mistake that set it off.
-  live hint = if @is_alarm and coach.current?.is_about_mistake() != true {
+  live lesson = if @is_alarm and coach.current?.hint.is_about_mistake() != true {
     none
   } else {
     coach.current
@@ -18,20 +18,20 @@ pub view Notice() {
 
   <section
     class="notice"
-    class.alarm={@is_alarm and @hint is none}
-    class.hinting={@hint is not none}
+    class.alarm={@is_alarm and @lesson is none}
+    class.hinting={@lesson is not none}
     tabindex="-1"
   >
     <div role="status">
-      (heading, detail) = match @hint {
-        some(given) => hint_words.describe(session.game, given)
+      (heading, detail) = match @lesson {
+        some(given) => hint_words.describe(given.game, given.hint)
         none => words.describe(session.game, session.verdict)
       }
       <h2>{heading}</h2>
       <p>{detail}</p>
     </div>
     <div class="row">
-      if @hint is not none {
+      if @lesson is not none {
         <button class="small" on.click={coach.carry_out()}>"Do it for me"</button>
         <button class="small ghost" on.click={coach.dismiss()}>
           if coach.is_walking_through { "I'll take it from here" } else { "Hide the hint" }

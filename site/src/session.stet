@@ -54,7 +54,7 @@ fn take_outside_marks() {
   if theirs.marks == @game.marks { return }
   @game = theirs
   @history.clear()
-  coach.notice_change(is_step_back: true)
+  coach.notice_change()
 }
 
 pub fn glimpse(at: Int?) { @glimpsed = at }
@@ -90,7 +90,7 @@ pub fn play(moves: [Move]) {
 }
 
 pub fn start_over() {
-  if advance_to(Game(@game.puzzle)) { coach.notice_change(is_step_back: true) }
+  if advance_to(Game(@game.puzzle)) { coach.notice_change() }
 }
 
 // Returns false if nothing has changed.
@@ -115,7 +115,7 @@ pub fn redo() {
 fn return_to(marks: Marks) {
   @game = Game.resume(@game.puzzle, marks)
   save()
-  coach.notice_change(is_step_back: true)
+  coach.notice_change()
 }
 
 // A cell goes from blank to `first`, then to the other shade, and then back to blank.

@@ -8,10 +8,15 @@ import ./ties { Relation }
 // Opens a puzzle that the player left with these marks.
 pub fn open_with_marks(key: Str, marks: Marks) -> BrowserTab {
   tab = open_blank_tab()
-  saved = Progress { games: [SavedGame { puzzle: key, marks }] }
-  tab.store(:local, "progress", json.encode(saved))
+  save_marks(tab, key, marks)
   tab.visit("/?puzzle={key}")
   tab
+}
+
+// A page that's open takes this as another tab's doing.
+pub fn save_marks(tab: BrowserTab, key: Str, marks: Marks) {
+  saved = Progress { games: [SavedGame { puzzle: key, marks }] }
+  tab.store(:local, "progress", json.encode(saved))
 }
 
 pub fn wait_for_board(tab: BrowserTab) {
