@@ -1,5 +1,7 @@
+import json
 import random
 import test_tabs { BrowserTab, css, open_blank_tab, open_tab }
+import ./game { Marks }
 import ./steps { choose, link, notice, shade_stairs, win_stairs }
 
 with test_tabs
@@ -43,6 +45,22 @@ test "a move in another puzzle's tab leaves this one's history alone" {
   first.click("D4, blank")
   open_tab("/?puzzle=2").click("A1, blank")
   expect not first.is_disabled("Undo") and first.is_visible("D4, black")
+}
+
+// Another tab has played these puzzles since the last save.
+fn play_elsewhere(tab: BrowserTab, count: Int) {
+  var kept = json.decode<Progress>(tab.stored(:local, "progress") else "\{}")
+  for seed in 0..count { kept.record("gentle-{seed}", Marks { trusted: 1 }, false) }
+
+  tab.store(:local, "progress", json.encode(kept))
+}
+
+test "an open board keeps its marks when another tab's game takes its place in storage" {
+  first = open_tab("/")
+  first.click("D4, blank")
+  play_elsewhere(first, 99)
+  open_tab("/?puzzle=2").click("A1, blank")
+  expect first.is_visible("D4, black") and first.is_enabled("Undo")
 }
 
 test "saved marks that break the rules are dropped" {
