@@ -63,6 +63,32 @@ test "an open board keeps its marks when another tab's game takes its place in s
   expect first.is_visible("D4, black") and first.is_enabled("Undo")
 }
 
+test "only a move in the same puzzle, whatever else befalls the storage, changes an open board" {
+  set_time_limit(2m)
+  tab = open_tab("/?puzzle=1")
+  var rng = random.new(each(0..3)), boards: List<Text> = []
+  for _ in 0..8 {
+    boards.push(board_of(tab))
+    tab.click(css("#cell-{[1, 5, 15][rng.below(3)]}"))
+    before = board_of(tab)
+    play_elsewhere(tab, rng.below(150))
+    if rng.chance(0.5) {
+      tab.store(:local, "progress", [none, some("\{}"), "torn"][rng.below(3)])
+    }
+
+    expect board_of(tab) == before
+  }
+
+  for earlier in reverse boards {
+    tab.click("Undo")
+    expect board_of(tab) == earlier
+  }
+}
+
+fn board_of(tab: BrowserTab) -> Text {
+  List.filled_by(16, cell => tab.name_of(css("#cell-{cell}"))).join("; ")
+}
+
 test "saved marks that break the rules are dropped" {
   tab = open_blank_tab()
   link_text = `{"pair":{"front":0,"back":99},"relation":"same"}`
