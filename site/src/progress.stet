@@ -12,8 +12,11 @@ SavedGame is Json
 pub data Progress { games: List<SavedGame> = [], solved: List<Text> = [] }
 Progress is Json
 
-pub fn Progress.marks_for(self, key: Str) -> Marks {
-  @games.first_where(game => game.puzzle == key)?.marks else Marks {}
+// A game that isn't kept is told apart from one that was started over.
+pub fn Progress.marks_for(self, key: Str) -> Marks? {
+  claim (result is none) == every game in @games { game.puzzle != key }
+
+  @games.first_where(game => game.puzzle == key)?.marks
 }
 
 pub fn Progress.last_played(self) -> Text? { @games.last()?.puzzle }
@@ -46,5 +49,5 @@ test "the game that was played longest ago makes way for a new one" {
   progress.record("0", marks, false)
   progress.record("new", marks, false)
   expect progress.games.size == 100 and progress.last_played() == "new"
-  expect progress.marks_for("0") == marks and progress.marks_for("1") == Marks {}
+  expect progress.marks_for("0") == marks and progress.marks_for("1") is none
 }

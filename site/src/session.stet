@@ -37,7 +37,7 @@ pub live can_redo = @history.can_redo()
 
 pub fn open(chosen: Choice, take puzzle: Puzzle) {
   @choice = chosen
-  @game = Game.resume(puzzle, @progress.marks_for(chosen.key()))
+  @game = Game.resume(puzzle, @progress.marks_for(chosen.key()) else Marks {})
   @history.clear()
   select(none)
   coach.dismiss()
@@ -48,9 +48,11 @@ fn save() {
   @saved.change(it => it.record(key, marks, is_solved))
 }
 
-// Another tab has saved. If it changed this game, Undo here would erase its work.
+// Another tab has saved. If it changed this game, Undo here would erase its work. If the game has
+// gone from storage, the board has the only copy, which the next move saves again.
 fn take_outside_marks() {
-  theirs = Game.resume(@game.puzzle, @progress.marks_for(@choice.key()))
+  marks = @progress.marks_for(@choice.key()) else return
+  theirs = Game.resume(@game.puzzle, marks)
   if theirs.marks == @game.marks { return }
   @game = theirs
   @history.clear()
