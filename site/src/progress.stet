@@ -35,6 +35,10 @@ pub fn Progress.record(edit self, key: Str, marks: Marks, is_won: Bool) {
       or (old @games.size >= 100 and every earlier in (old @games)[..at] { earlier.puzzle == key })
   }
 
+  // The others keep their order, so the one that goes next is still the one played longest ago.
+  spec others = (old @games).filter(game => game.puzzle != key)
+  claim @games[..@games.size - 1] == if others.size < 100 { others[..] } else { others[1..] }
+
   @games.retain(game => game.puzzle != key)
   if @games.size >= most_games { _ = @games.remove(0) }
   @games.push(SavedGame { puzzle: key, marks })
