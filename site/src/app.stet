@@ -14,6 +14,8 @@ import ./toolbar { Toolbar }
 
 const config = site.Config { base: "./", wasm: ["site/src/endless"] }
 
+with lobby.Designer = lobby.InWorker {}
+
 view Page() {
   var keys = shortcuts.Listener()
   var is_picking = false

@@ -9,6 +9,22 @@ import ./notation
 import ./puzzle { Puzzle }
 import ./session
 
+// Makes a puzzle, in notation. It's unavailable if the code that makes them can't be fetched.
+pub port Designer {
+  design(level: Level, seed: Int) within forever -> made(picture: Text, mirrors: Text) | unavailable
+}
+
+// Making a puzzle would freeze the page for a moment, so it's done in a worker.
+pub data InWorker {}
+
+pub InWorker is Designer {
+  fn design(self, level: Level, seed: Int) -> Designer.design {
+    (picture, mirrors) =
+      await worker.run(() => endless.design(level, seed)) else return :unavailable
+    :made(picture, mirrors)
+  }
+}
+
 // The puzzle that's being made, while the player waits for it.
 pub var awaited: Choice? = none
 
@@ -38,8 +54,6 @@ fn resume_last_played() {
   router.replace("?puzzle={last.key()}")
 }
 
-// Making a puzzle would freeze the page for a moment, so it's done in a worker. This returns none
-// if the worker can't be started.
 fn fetch(wanted: Choice) -> Puzzle? {
   (level, seed) = match wanted {
     :exhibit(number) => return gallery.exhibits[number - 1].puzzle()
@@ -47,7 +61,7 @@ fn fetch(wanted: Choice) -> Puzzle? {
     :seeded(level, seed) => (level, seed)
   }
 
-  (picture, mirrors) = try await worker.run(() => endless.design(level, seed))
+  :made(picture, mirrors) = await Designer.design(level, seed) else return none
   notation.read(picture, mirrors)
 }
 

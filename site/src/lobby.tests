@@ -80,3 +80,20 @@ test "today is the player's own day" {
   expect tab.address() == "/?puzzle=daily-2027-02-28"
   expect_board(tab, designed(:tricky, 20270228))
 }
+
+// The worker's script fails to load this many times.
+type Flaky { failures: Int }
+
+Flaky is Designer {
+  fn design(edit self, level: Level, seed: Int) -> Designer.design {
+    @failures -= 1
+    if @failures >= 0 { return :unavailable }
+    (picture, mirrors) = endless.design(level, seed)
+    :made(picture, mirrors)
+  }
+}
+
+test "a puzzle that can't be made says so" with Designer = Flaky { failures: 1 } {
+  tab = open_tab("/?puzzle=gentle-5")
+  expect tab.screen().contains("That puzzle couldn't be made.")
+}
