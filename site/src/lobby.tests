@@ -97,3 +97,22 @@ test "a puzzle that can't be made says so" with Designer = Flaky { failures: 1 }
   tab = open_tab("/?puzzle=gentle-5")
   expect tab.screen().contains("That puzzle couldn't be made.")
 }
+
+test "a puzzle that can't be made keeps its address, so it can be tried again"
+    with Designer = Flaky { failures: 1 } {
+  tab = open_tab("/?puzzle=gentle-5")
+  expect tab.address() == "/?puzzle=gentle-5"
+  tab.click("Try again")
+  expect_board(tab, designed(:gentle, 5))
+}
+
+test "Start over can still be undone after backing out of a puzzle that's being made" {
+  tab = open_tab("/")
+  tab.click("D4, blank")
+  tab.click("Start over")
+  tab.click("Puzzles")
+  tab.click("Fiendish 7×7")
+  tab.back()
+  tab.press("ctrl+z")
+  expect tab.is_visible("D4, black")
+}
