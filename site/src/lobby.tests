@@ -116,3 +116,33 @@ test "Start over can still be undone after backing out of a puzzle that's being 
   tab.press("ctrl+z")
   expect tab.is_visible("D4, black")
 }
+
+// The connection is lost once this puzzle has been made.
+type Dropping { first: Int, has_made_it: Bool = false }
+
+Dropping is Designer {
+  fn design(edit self, level: Level, seed: Int) -> Designer.design {
+    if @has_made_it or seed != @first { return :unavailable }
+    @has_made_it = true
+    (picture, mirrors) = endless.design(level, seed)
+    :made(picture, mirrors)
+  }
+}
+
+test "asking for a puzzle that never comes loses neither its address nor the game in hand"
+    with Designer = Dropping { first: 20270109 } {
+  set_time_limit(2m)
+  tab = open_tab("/?puzzle={each("1", "13", "gentle-20270109", "daily-2027-01-09")}")
+  wait_for_board(tab)
+  untouched = tab.screen()
+  tab.click(css(".tile:nth-child(1 of :not(.given))"))
+  marked = tab.screen()
+  tab.click("Puzzles")
+  (button, key) = each(("Today's puzzle", "daily-2027-03-01"), ("Fiendish 7×7", "fiendish-"))
+  tab.click(button)
+  expect tab.address().starts_with("/?puzzle={key}")
+  tab.back()
+  expect tab.screen() == marked
+  tab.click("Undo")
+  expect tab.screen() == untouched.replace("[Redo, disabled]", "[Redo]")
+}
