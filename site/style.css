@@ -88,12 +88,18 @@ body {
 
 .waiting {
   display: flex;
+  flex-wrap: wrap;
   align-items: center;
-  justify-content: center;
+  place-content: center;
   gap: 0.75rem;
   min-height: 70dvh;
+  outline: none;
   color: var(--quiet);
-  font: italic 1.4rem var(--font-heading);
+  text-align: center;
+
+  span {
+    font: italic 1.4rem var(--font-heading);
+  }
 }
 
 @media (width < 56rem) {

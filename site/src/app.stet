@@ -47,15 +47,25 @@ view Page() {
     if lobby.awaited is none {
       <Table key={session.choice.key()}/>
     } else {
-      <main class="waiting" role="status">
-        <span class="spinner"></span>"Polishing the mirrors…"
-      </main>
+      <Waiting/>
     }
     if @is_picking { <Picker on.close={@is_picking = false}/> }
     if @shows_help { <Help on.close={@shows_help = false}/> }
     <Tooltips/>
     <ToastList/>
   </div>
+}
+
+view Waiting() {
+  <main class="waiting" role="status" tabindex="-1">
+    if lobby.has_failed {
+      <span>"That puzzle couldn't be made. Are you online?"</span>
+      <button class="primary" on.click={lobby.try_again()}>"Try again"</button>
+    } else {
+      <span class="spinner"></span>
+      <span>"Polishing the mirrors…"</span>
+    }
+  </main>
 }
 
 view Table() {

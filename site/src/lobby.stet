@@ -25,25 +25,28 @@ pub InWorker is Designer {
   }
 }
 
-// The puzzle that's being made, while the player waits for it.
+// The puzzle that the player is waiting for, and whether the last try to make it failed.
 pub var awaited: Choice? = none
+pub var has_failed = false
+var retries = 0
 
 live requested = router.query("puzzle")
 
 task follow_address {
-  restart on @requested
+  restart on @requested, @retries
 
+  @has_failed = false
   @awaited = choice.from_key(@requested else "")
   wanted = @awaited else return resume_last_played()
   if await fetch(wanted) is some(puzzle) {
     session.open(wanted, puzzle)
+    @awaited = none
   } else {
-    toasts.show("That puzzle couldn't be made. Please try again.", kind: :error)
-    router.replace("?puzzle={session.choice.key()}")
+    @has_failed = true
   }
-
-  @awaited = none
 }
+
+pub fn try_again() { @retries += 1 }
 
 fn resume_last_played() {
   if @requested is not none {
@@ -54,7 +57,9 @@ fn resume_last_played() {
   router.replace("?puzzle={last.key()}")
 }
 
+// Returns none if the puzzle has to be made, and can't be just now.
 fn fetch(wanted: Choice) -> Puzzle? {
+  if wanted == session.choice { return session.game.puzzle }
   (level, seed) = match wanted {
     :exhibit(number) => return gallery.exhibits[number - 1].puzzle()
     :daily(date) => (Level.tricky, choice.daily_seed(date))

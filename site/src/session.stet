@@ -22,7 +22,7 @@ var history = History<Marks>()
 pub var selected: Int? = none
 var glimpsed: Int? = none
 
-live saved = storage.slot("progress", Progress {}, on.outside_change: take_outside_marks())
+live saved = storage.slot("progress", Progress {}, on.outside_change: take_saved_marks())
 
 pub live progress = @saved.value
 pub live clues = @game.puzzle.clues
@@ -35,12 +35,17 @@ pub live followed_links = @game.followed_links()
 pub live can_undo = @history.can_undo()
 pub live can_redo = @history.can_redo()
 
+// Coming back to the puzzle that's in hand keeps its steps to undo.
 pub fn open(chosen: Choice, take puzzle: Puzzle) {
-  @choice = chosen
-  @game = Game.resume(puzzle, @progress.marks_for(chosen.key()) else Marks {})
-  @history.clear()
   select(none)
   coach.dismiss()
+  if chosen != @choice {
+    @choice = chosen
+    @game = Game(puzzle)
+    @history.clear()
+  }
+
+  take_saved_marks()
 }
 
 fn save() {
@@ -48,9 +53,9 @@ fn save() {
   @saved.change(it => it.record(key, marks, is_solved))
 }
 
-// Another tab has saved. If it changed this game, Undo here would erase its work. If the game has
-// gone from storage, the board has the only copy, which the next move saves again.
-fn take_outside_marks() {
+// If another tab has changed this game, Undo here would erase its work. If the game has gone from
+// storage, the board has the only copy, which the next move saves again.
+fn take_saved_marks() {
   marks = @progress.marks_for(@choice.key()) else return
   theirs = Game.resume(@game.puzzle, marks)
   if theirs.marks == @game.marks { return }
