@@ -72,6 +72,15 @@ test "the daily puzzle changes at midnight, and the last one keeps its address" 
   expect_board(tab, monday)
 }
 
+test "the daily puzzle changes though the list of puzzles was left open" {
+  tab = open_tab("/")
+  wait(14h + 58m)
+  tab.click("Puzzles")
+  wait(4m)
+  tab.click("Today's puzzle")
+  expect tab.address() == "/?puzzle=daily-2027-03-02"
+}
+
 test "today is the player's own day" {
   tab = open_blank_tab()
   tab.set_time_zone("Pacific/Honolulu")
