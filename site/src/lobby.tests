@@ -81,6 +81,26 @@ test "the daily puzzle changes though the list of puzzles was left open" {
   expect tab.address() == "/?puzzle=daily-2027-03-02"
 }
 
+test "Today's puzzle follows the player's calendar, in any zone and whenever the list was opened" {
+  set_time_limit(2m)
+  (zone, until_midnight, before, after) = each(
+    ("UTC", 15h, "03-01", "03-02"),
+    ("Pacific/Honolulu", 1h, "02-28", "03-01"),
+    ("Pacific/Kiritimati", 1h, "03-01", "03-02"),
+    ("Asia/Kolkata", 9h + 30m, "03-01", "03-02"),
+  )
+  open_for = each(10s, 47s, 2m)
+  tab = open_blank_tab()
+  tab.set_time_zone(zone)
+  tab.visit("/")
+  wait(until_midnight - open_for)
+  tab.click("Puzzles")
+  wait(open_for - 3s)
+  expect tab.attribute("Today's puzzle", "href") == "?puzzle=daily-2027-{before}"
+  wait(6s)
+  expect tab.attribute("Today's puzzle", "href") == "?puzzle=daily-2027-{after}"
+}
+
 test "today is the player's own day" {
   tab = open_blank_tab()
   tab.set_time_zone("Pacific/Honolulu")
