@@ -27,8 +27,20 @@ pub view Picker(on.close) {
   </Sheet>
 }
 
+fn todays_puzzle() -> Choice {
+  Choice.daily(locale.local_date(Clock.now()) else time.date(Clock.now()))
+}
+
 view EndlessPuzzles(on.open) {
-  var daily = Choice.daily(locale.local_date(Clock.now()) else time.date(Clock.now()))
+  var daily = todays_puzzle()
+
+  // One long wait until midnight would be late if the device slept meanwhile.
+  task follow_calendar {
+    loop {
+      await sleep(1s)
+      @daily = todays_puzzle()
+    }
+  }
 
   <h3>"Without end"</h3>
   <p class="muted">
