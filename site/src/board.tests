@@ -43,6 +43,14 @@ test "a bead in an impossible circle keeps its sign" {
   expect tab.attribute(css(".knotted-bead .sign"), "d") == sign(:same)
 }
 
+test "a right click still turns a bead that's in an impossible circle" {
+  tab = open_tab("/")
+  tab.click("B1, blank")
+  link(tab, "amber", "A1 and B1 as same")
+  tab.right_click(css(".knotted-bead"))
+  expect tab.count(css(".knot")) == 0
+}
+
 test "resting on a number shows that mirror, without selecting it" {
   tab = open_tab("/")
   choose(tab, "amber")
