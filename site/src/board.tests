@@ -1,8 +1,11 @@
 // These read the drawing back, and compare it with positions that were worked out by hand.
 import test_tabs { BrowserTab, css, open_tab }
 import ./gallery
+import ./game { Move }
 import ./gems { Gem }
-import ./steps { choose, link, sign }
+import ./grid { Shade }
+import ./helpers { pair, stairs_after }
+import ./steps { choose, link, open_with_marks, sign }
 import ./ties { Relation }
 
 with test_tabs
@@ -49,6 +52,28 @@ test "a right click still turns a bead that's in an impossible circle" {
   link(tab, "amber", "A1 and B1 as same")
   tab.right_click(css(".knotted-bead"))
   expect tab.count(css(".knot")) == 0
+}
+
+// A1 is given as white, so B1's shade decides whether a link is pending, borne out or in a circle.
+test "a bead answers either button in the same way, however it's drawn" {
+  set_time_limit(2m)
+  round: List<Relation?> = [none, :same, :opposite]
+  (at, is_selected, is_right) = (each(0..3), each(true, false), each(true, false))
+  shade = each(none, some(Shade.black), some(Shade.white))
+  moves: List<Move> = [:shade(1, shade), :link(pair("A1-B1"), round[at])]
+  tab = open_with_marks("1", stairs_after(moves).marks)
+  if is_selected { choose(tab, "amber") }
+
+  // These are from the front to the back. A link that's borne out shows only with its mirror.
+  layers = [".knotted-bead", ".bead"].map(it => css("{it}[transform^='translate(100 50)']"))
+  bead = layers.first_where(it => tab.count(it) == 1) else return
+  if is_right { tab.right_click(bead) } else { tab.click(bead) }
+
+  steps_round = if not is_selected { 0 } else if is_right { 2 } else { 1 }
+  for relation in Relation.all {
+    expect tab.attribute("Link A1 and B1 as {relation.name}", "aria-pressed")
+      == "{round[(at + steps_round) % 3] == relation}"
+  }
 }
 
 test "resting on a number shows that mirror, without selecting it" {
