@@ -48,7 +48,8 @@ view KnottedBead(link: Tie) {
     class="knotted-bead"
     role="presentation"
     transform={session.beads[pair].transform()}
-    on.click={session.press_bead(at, pair)}
+    on.click={session.press_bead(at, pair, :same)}
+    on.contextmenu.prevent={session.press_bead(at, pair, :opposite)}
   >
     <BeadFace relation={link.relation} is_linked={true}/>
   </g>

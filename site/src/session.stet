@@ -145,6 +145,6 @@ pub fn cycle_link(pair: Pair, first: Relation) {
 }
 
 // A bead that shows while its mirror isn't selected first leads to that mirror.
-pub fn press_bead(at: Int, pair: Pair) {
-  if @selected == at { cycle_link(pair, :same) } else { toggle_selected(at) }
+pub fn press_bead(at: Int, pair: Pair, first: Relation) {
+  if @selected == at { cycle_link(pair, first) } else { toggle_selected(at) }
 }

@@ -27,7 +27,8 @@ pub view PendingLinks(at: Int, clue: Clue) {
       <g
         class="bead"
         role="presentation"
-        on.click={session.press_bead(at, pair)}
+        on.click={session.press_bead(at, pair, :same)}
+        on.contextmenu.prevent={session.press_bead(at, pair, :opposite)}
         transform="{session.beads[pair].transform()} scale(0.72)"
       >
         <BeadFace relation={relation} is_linked={true}/>
