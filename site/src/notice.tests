@@ -119,3 +119,13 @@ test "every suspect is offered, and the win names the one that's honest" {
   expect tab.attribute(css(".glass.honest"), "data-gem") == "lemon"
   expect tab.texts(css(".plaque h2")) == ["Cat"]
 }
+
+test "a suspect isn't left showing when its button goes from under the pointer" {
+  tab = open_tab("/")
+  shade_stairs(tab)
+  tab.hover("It's Ruby")
+  expect tab.count(css(".patch")) == 1
+  tab.press("ctrl+z")
+  tab.hover("How to play")
+  expect tab.count(css(".patch")) == 0
+}
