@@ -1,7 +1,7 @@
 import test_tabs { css, open_tab }
 import ./gallery
 import ./game { Marks }
-import ./steps { choose, link, notice, open_with_marks, shade_stairs }
+import ./steps { choose, link, notice, open_with_marks, save_marks, shade_stairs }
 
 with test_tabs
 
@@ -128,4 +128,28 @@ test "a suspect isn't left showing when its button goes from under the pointer" 
   tab.press("ctrl+z")
   tab.hover("How to play")
   expect tab.count(css(".patch")) == 0
+}
+
+type Change = rub_out | undo | redo | start_over | other_tab
+
+test "however the game changes, only a mirror that's chosen or pointed at is shown" {
+  set_time_limit(2m)
+  answer = gallery.exhibits[0].puzzle().answer
+  tab = open_with_marks("1", Marks { shades: answer.map(shade => some(shade)) })
+
+  // There's now a step to undo and one to redo, and either leaves a cell blank.
+  for key in ["backspace", "b", "backspace", "ctrl+z"] { tab.press_in(css("#cell-15"), key) }
+
+  tab.hover(each("It's Ruby", css(".number-badge[data-gem=sky]"), "Choose Sky mirror, 1 lie"))
+  expect tab.count(css(".patch")) == 1
+  match each(Change.all) {
+    :rub_out => tab.press("backspace")
+    :undo => tab.press("ctrl+z")
+    :redo => tab.press("ctrl+shift+z")
+    :start_over => tab.press_in("Start over", "enter")
+    :other_tab => save_marks(tab, "1", Marks {})
+  }
+
+  tab.hover("How to play")
+  expect tab.is_visible("D4, blank") and tab.count(css(".patch")) == 0
 }
