@@ -59,8 +59,15 @@ fn take_saved_marks() {
   marks = @progress.marks_for(@choice.key()) else return
   theirs = Game.resume(@game.puzzle, marks)
   if theirs.marks == @game.marks { return }
-  @game = theirs
   @history.clear()
+  show(theirs)
+}
+
+// Every change to the marks comes through here. It may take away the button that the pointer is
+// resting on, which then never hears the pointer leave.
+fn show(take changed: Game) {
+  @game = changed
+  @glimpsed = none
   coach.notice_change()
 }
 
@@ -83,7 +90,6 @@ pub fn select_neighbor(offset: Int) {
 // The moves are one step to undo. A game that's won takes no more.
 pub fn play(moves: [Move]) {
   if @game.is_won() { return }
-  @glimpsed = none
   var changed = copy @game
   for move in moves { changed.play(move) }
 
@@ -93,20 +99,16 @@ pub fn play(moves: [Move]) {
     select(none)
   }
 
-  if advance_to(changed) { coach.notice_change() }
+  advance_to(changed)
 }
 
-pub fn start_over() {
-  if advance_to(Game(@game.puzzle)) { coach.notice_change() }
-}
+pub fn start_over() { advance_to(Game(@game.puzzle)) }
 
-// Returns false if nothing has changed.
-fn advance_to(take changed: Game) -> Bool {
-  if changed.marks == @game.marks { return false }
+fn advance_to(take changed: Game) {
+  if changed.marks == @game.marks { return }
   @history.record(@game.marks)
-  @game = changed
+  show(changed)
   save()
-  true
 }
 
 pub fn undo() {
@@ -120,9 +122,8 @@ pub fn redo() {
 }
 
 fn return_to(marks: Marks) {
-  @game = Game.resume(@game.puzzle, marks)
+  show(Game.resume(@game.puzzle, marks))
   save()
-  coach.notice_change()
 }
 
 // A cell goes from blank to `first`, then to the other shade, and then back to blank.
