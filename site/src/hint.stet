@@ -42,8 +42,8 @@ spec fn Hint.is_right(self, game: Game) -> Bool {
   every move in @moves { helps(move, game) }
 }
 
-// Returns none once the game is won.
 pub fn next(game: Game) -> Hint? {
+  claim (result is none) == game.is_won()
   claim if result is some(given) { given.is_right(game) }
 
   if game.is_won() { return none }
@@ -58,7 +58,8 @@ pub fn next(game: Game) -> Hint? {
     }
   }
 
-  step = try deduce.next_step(game.puzzle.clues, game.knowledge(), deduce.most_foresight)
+  step = deduce.next_step(game.puzzle.clues, game.knowledge(), deduce.most_foresight)
+    else panic("every puzzle yields to reasoning")
   var moves = step.pairs.map(pair => Move.link(pair, step.relation))
   if step.reason == :last_suspect { moves.push(:trust(step.mirror)) }
   Hint { mirror: step.mirror, moves, advice: :reasoned(step) }
@@ -163,7 +164,8 @@ fn chained_pair(game: Game) -> Hint? {
     for pair in clue.pairs {
       if reading.relation_shown(game, pair) is not none { continue }
       relation = known.relation(pair.front, pair.back) else continue
-      links = try circles.shortest_chain(known.shades.size, game.ties(), pair.front, pair.back)
+      links = circles.shortest_chain(known.shades.size, game.ties(), pair.front, pair.back)
+        else panic("related cells have a chain between them")
       return Hint { advice: :chained(links), mirror: at, moves: [:link(pair, relation)] }
     }
   }

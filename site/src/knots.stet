@@ -1,6 +1,7 @@
 // Impossible circles, drawn in full over the board.
 import ./grid
 import ./layout
+import ./mirror { Pair }
 import ./session
 import ./threads { BeadFace }
 import ./ties { Tie }
@@ -33,8 +34,12 @@ pub view Knots(knots: [Knot]) {
   }
 }
 
+fn place_of(link: Tie) -> (Int, Pair) {
+  session.clues.pair_between(link.from, link.to) else panic("only mirrored pairs are linked")
+}
+
 view Rope(link: Tie) {
-  (_, pair) = session.clues.pair_between(link.from, link.to) else return
+  (_, pair) = place_of(link)
   path = layout.thread_path(pair, session.beads[pair], session.clues.side)
 
   <path class="glow" d={path}/>
@@ -42,7 +47,7 @@ view Rope(link: Tie) {
 }
 
 view KnottedBead(link: Tie) {
-  (at, pair) = session.clues.pair_between(link.from, link.to) else return
+  (at, pair) = place_of(link)
 
   <g
     class="knotted-bead"

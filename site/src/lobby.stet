@@ -67,7 +67,7 @@ fn fetch(wanted: Choice) -> Puzzle? {
   }
 
   :made(picture, mirrors) = await Designer.design(level, seed) else return none
-  notation.read(picture, mirrors)
+  notation.read(picture, mirrors) else panic("a design has one answer")
 }
 
 pub fn open_fresh(level: Level) {
