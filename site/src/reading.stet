@@ -23,6 +23,11 @@ pub fn of_mirrors(game: Game) -> List<Reading> {
       and result[at].open == clue.pairs.count(pair => relation_shown(game, pair) is none)
   }
 
+  // The beads and the tally's ticks are drawn from these, one for each pair and in its order.
+  claim every at, clue in game.puzzle.clues.mirrors {
+    result[at].relations == clue.pairs.map(pair => relation_shown(game, pair))
+  }
+
   game.puzzle.clues.mirrors.map(clue => {
     relations = clue.pairs.map(pair => relation_shown(game, pair))
     differing = relations.count(relation => relation == :opposite)
