@@ -19,11 +19,34 @@ fn is_right(game: Game, move: Move) -> Bool {
   }
 }
 
+// The claims would let a hint peek at the answer and make up a reason. So each reason is held
+// against the marks, as the mirrors' cards count them.
+fn has_true_reason(game: Game, given: Hint) -> Bool {
+  if given.advice is :chained(links) {
+    return links.all(tie => game.ties().has(tie) or game.ties().has(tie.reversed()))
+  }
+
+  :reasoned(step) = given.advice else return true
+  cards = reading.of_mirrors(game)
+  (card, number) = (cards[step.mirror], game.puzzle.clues.mirrors[step.mirror].number)
+  is_only_suspect =
+    card.standing == :suspect and cards.count(it => it.standing is :suspect | :spotless) == 1
+  takes_the_rest = step.pairs.size == card.open
+  match step.reason {
+    :all_found => takes_the_rest and number == card.differing
+    :all_needed => takes_the_rest and number == card.differing + card.open
+    :last_suspect => takes_the_rest and is_only_suspect
+    :must_lie =>
+      card.open == 1 and card.standing == :suspect and cards.any(it => it.standing == :spotless)
+    :refuted(_) => step.pairs.size == 1
+  }
+}
+
 fn wins_by_hints(take game: Game) -> Bool {
   for _ in 0..300 {
     given = next(game) else break
     expect given.moves.all(move => is_right(game, move)) and not given.is_carried_out(game)
-    expect not hint_words.describe(game, given).1.is_empty()
+    expect has_true_reason(game, given) and not hint_words.describe(game, given).1.is_empty()
     for move in given.moves { game.play(move) }
   }
 
