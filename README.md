@@ -12,16 +12,34 @@ It's written in Stet, whose pages are experimental. It has been tried only in Ch
     stet prove          # proves its claims
     stet release        # writes the site to site/dist, which works in any folder
 
+## Questions for the owner
+
+1. **Should the honest mirror be harder to guess?** In 5,000 puzzles of each level, it was the last
+   suspect in reading order in 62% of the gentle ones, where 50% would be fair, and in 43% to 45% of
+   the others, where 33% would. Picking the suspect that faces the fewest givens does a little
+   better: 67%, and 45% to 47%. A guess doesn't win without the pattern. Evening this out would
+   change the puzzle at every endless and daily address, unless the new ones got new names.
+2. **Should a half-done game outlast finished ones?** Only the last hundred games are kept, solved or
+   not, so a hundred daily puzzles erase the marks on a picture that was put aside. Solved games
+   could make way first, and would then reopen blank, though still counted as solved.
+3. **Should circles that share a link all be red at once?** Each mark that contradicts the ones before
+   it gets its shortest circle, so a second way round the same mistake isn't shown. Lighting every
+   link that's on any impossible circle would show them all, but on a fully linked fiendish board one
+   wrong link could then turn about 18 of its 49 red.
+
 ## How to play
 
 - **Shade** a cell by clicking it: black, white, and then blank. A right click goes the other way.
 - **Link** a pair by clicking a mirror's number, and then one of its beads: same (=), opposite (≠),
-  and then unlinked. *Follow links* shades every cell that your links settle.
+  and then unlinked, or the other way by a right click. *Follow links* shades every cell that your
+  links settle.
 - **Name** the honest mirror on its card, whenever you like. You win with that and the pattern.
-- **Hint** explains the next step from your own marks, or points out a wrong one. *Walk me through
-  it* gives one hint after another.
+- **Hint** explains the next step from your own marks, or points out a wrong one. It stays until
+  you've taken that step, or changed a mark that was there when you asked. *Walk me through it* gives
+  one hint after another.
 - **Puzzles** has eighteen pictures, a daily puzzle, and endless ones in three sizes. Each has its
-  own address. The browser keeps your marks for the last hundred that you played.
+  own address. The browser keeps your marks for the last hundred that you played. Undo lasts until
+  you reload, open another puzzle, or play the same one in another tab.
 
 It can all be done from the keyboard, and *How to play* lists the keys.
 
@@ -47,8 +65,9 @@ reaches what the page draws or the handlers that pass moves to the game.
   and no saved game, can change a given (puzzle.stet, game.stet).
 - **A move that's allowed makes its own mark, and changes no other.** Any other move does nothing. A
   game that's resumed from its marks is as it was left (game.stet). Recording a game keeps its marks,
-  loses no other until there are a hundred, and then only the oldest. A solved puzzle stays solved
-  (progress.stet). Writing to the browser's storage, and reading it back, are only tested.
+  loses no other until there are a hundred, and then only the one that was recorded longest ago. A
+  solved puzzle stays solved (progress.stet). Writing to the browser's storage, and reading it back,
+  are only tested.
 - **An impossible circle is reported just when no pattern keeps all of the player's marks,** unless
   the game is won. Each one that's handed to the board is whole: it has every link of the circle that
   was found and each of their cells, its links are the player's own, it has no gap, and it can't be
@@ -56,9 +75,12 @@ reaches what the page draws or the handlers that pass moves to the game.
   checked on every call. Which circles are chosen, and drawing them, are only tested.
 - **Right marks set off no alarm.** They make no circle and break no number, and the honest mirror
   isn't called a liar (verdict.stet). That a broken number is noticed is only tested.
-- **A hint never makes a wrong mark, or rubs out a right one** (hint.stet, deduce.stet). *Follow links*
-  shades only blank cells, and only as the marks force them (game.stet). That there's always a hint,
-  what it says, and that *Follow links* misses no cell, are only tested.
+- **A hint never makes a wrong mark, or rubs out a right one** (hint.stet, deduce.stet). One
+  that's judged to still apply after a move is still right, and whatever followed from the marks that
+  it was given for still follows. *Follow links* shades only blank cells, and only as the marks force
+  them (game.stet). That there's a hint until the game is won is checked on every call. A hint's
+  reason and its words, that the page drops one that no longer applies, and that *Follow links* misses
+  no cell, are only tested.
 - **A game is won just when** every cell is shaded, the shading keeps the rules, and the mirror that's
   named tells no lies (game.stet, verdict.stet).
 - **In a puzzle that's composed, a mirror's gem follows from where it stands.** The givens alone catch
@@ -72,29 +94,29 @@ reaches what the page draws or the handlers that pass moves to the game.
   for many at once. No bead hides another in the gallery, or where four mirrors cross.
 - **The honest mirror starts as a mystery.** There are at least two suspects, the givens clear none,
   and no gem is the honest one in half of a level's puzzles. This is tried on the gallery, and on
-  twenty puzzles of each level. There is a lean: in about two gentle puzzles of three, it's the later
-  of the two suspects.
+  twenty puzzles of each level. It does lean, as the first question above says.
 - **An address always gives the same puzzle.** The gallery and thirteen seeds of each level are
   pinned, and the page's Wasm is compared with the native code. A change that touched only other
   seeds would get by.
-- **The daily puzzle changes each day,** at the player's own midnight.
+- **The daily puzzle changes each day,** at the player's own midnight, even in a list that's open.
+- **The game in hand isn't lost** when other tabs save other puzzles, when the storage is emptied, or
+  when a puzzle that was asked for never comes. That one keeps its address, to be tried again.
 - **Hints alone finish a puzzle,** so none needs a guess, or more than one supposed link at a time.
   This is tried on the gallery, on endless puzzles of each level and on daily ones, and from wrong
   marks too.
 - The rest of what the page shows: its drawings, counts and sentences, undo, saving, two tabs at
   once, and the fit on a phone.
 
-Nothing checks the page's colors, or the message that it shows if its worker can't start.
+Nothing checks the page's colors.
 
 ## Choices where the brief is silent
 
 - Only mirrored pairs can be linked.
 - A chain of links between two shaded cells that contradicts their shades counts as an impossible
   circle, since the shades close it.
-- Each mark that contradicts the ones before it gets its shortest circle highlighted. So a second way
-  round the same mistake shows only once the first is mended.
 - Mirrors may cross. When they couldn't, more than half of the cells had to be given. Where two of
-  their beads would meet, one steps aside.
+  their beads would meet, one steps aside. In about one endless puzzle in 150 that's by most of a
+  cell, and its thread still runs through it.
 - A wrong link doesn't stop a win, and a win clears the links away.
 
 ## The code

@@ -54,7 +54,8 @@ pub fn expect_mystery(puzzle: Puzzle) {
   expect suspects >= 2 and suspects == puzzle.clues.mirrors.count(clue => clue.number is none)
 }
 
-// Nobody could learn to pick the honest mirror by its gem, or as the first or last suspect.
+// No gem is honest half of the time, nor the first or last suspect more than three times in four.
+// That lets by the leans that README.md gives.
 pub fn expect_no_habit(puzzles: [Puzzle]) {
   for at in 0..10 {
     expect puzzles.count(it => it.honest == at) * 2 < puzzles.size
