@@ -14,18 +14,9 @@ It's written in Stet, whose pages are experimental. It has been tried only in Ch
 
 ## Questions for the owner
 
-1. **Should the honest mirror be harder to guess?** In 5,000 puzzles of each level, it was the last
-   suspect in reading order in 62% of the gentle ones, where 50% would be fair, and in 43% to 45% of
-   the others, where 33% would. Picking the suspect that faces the fewest givens does a little
-   better: 67%, and 45% to 47%. A guess doesn't win without the pattern. Evening this out would
-   change the puzzle at every endless and daily address, unless the new ones got new names.
-2. **Should a half-done game outlast finished ones?** Only the last hundred games are kept, solved or
+1. **Should a half-done game outlast finished ones?** Only the last hundred games are kept, solved or
    not, so a hundred daily puzzles erase the marks on a picture that was put aside. Solved games
    could make way first, and would then reopen blank, though still counted as solved.
-3. **Should circles that share a link all be red at once?** Each mark that contradicts the ones before
-   it gets its shortest circle, so a second way round the same mistake isn't shown. Lighting every
-   link that's on any impossible circle would show them all, but on a fully linked fiendish board one
-   wrong link could then turn about 18 of its 49 red.
 
 ## How to play
 
@@ -94,7 +85,7 @@ reaches what the page draws or the handlers that pass moves to the game.
   for many at once. No bead hides another in the gallery, or where four mirrors cross.
 - **The honest mirror starts as a mystery.** There are at least two suspects, the givens clear none,
   and no gem is the honest one in half of a level's puzzles. This is tried on the gallery, and on
-  twenty puzzles of each level. It does lean, as the first question above says.
+  twenty puzzles of each level. It does lean, as *A known limit* says.
 - **An address always gives the same puzzle.** The gallery and thirteen seeds of each level are
   pinned, and the page's Wasm is compared with the native code. A change that touched only other
   seeds would get by.
@@ -109,11 +100,22 @@ reaches what the page draws or the handlers that pass moves to the game.
 
 Nothing checks the page's colors.
 
+## A known limit
+
+**The honest mirror can be guessed a little too often.** In 5,000 puzzles of each level, it was the
+last suspect in reading order in 62% of the gentle ones, where 50% would be fair, and in 43% to 45%
+of the others, where 33% would. Picking the suspect that faces the fewest givens does a little
+better: 67%, and 45% to 47%. The owner has chosen to leave this, since every address has to keep its
+puzzle, and a guess wins nothing without the pattern.
+
 ## Choices where the brief is silent
 
 - Only mirrored pairs can be linked.
 - A chain of links between two shaded cells that contradicts their shades counts as an impossible
   circle, since the shades close it.
+- Each mark that contradicts the ones before it gets its shortest circle, drawn whole, so a second
+  way round the same mistake isn't shown. That's the owner's choice: lighting every circle could turn
+  about 18 of a fiendish board's 49 links red, which would hide the slip.
 - Mirrors may cross. When they couldn't, more than half of the cells had to be given. Where two of
   their beads would meet, one steps aside. In about one endless puzzle in 150 that's by most of a
   cell, and its thread still runs through it.
