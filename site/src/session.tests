@@ -2,7 +2,9 @@ import json
 import random
 import test_tabs { BrowserTab, css, open_blank_tab, open_tab }
 import ./game { Marks }
-import ./steps { choose, link, notice, shade_stairs, win_stairs }
+import ./helpers { designed }
+import ./progress { SavedGame }
+import ./steps { choose, link, notice, shade_stairs, wait_for_board, win_stairs }
 
 with test_tabs
 
@@ -47,9 +49,50 @@ test "a move in another puzzle's tab leaves this one's history alone" {
   expect not first.is_disabled("Undo") and first.is_visible("D4, black")
 }
 
+fn stored_progress(tab: BrowserTab) -> Progress {
+  json.decode<Progress>(tab.stored(:local, "progress") else "\{}")
+}
+
+fn gentle_keys() -> List<Text> { List.filled_by(99, at => "gentle-{at + 1}") }
+
+fn won_marks(seed: Int) -> Marks {
+  puzzle = designed(:gentle, seed)
+  Marks { shades: puzzle.answer.map(shade => some(shade)), trusted: puzzle.honest }
+}
+
+test "a half-done game outlasts the solved ones that were played after it" {
+  set_time_limit(2m)
+  tab = open_tab("/?puzzle=18")
+  tab.click("A1, blank")
+  var kept = stored_progress(tab)
+  for at, key in gentle_keys() {
+    // Only the first two are opened again, so the rest needn't be made.
+    kept.games.push(SavedGame {
+      puzzle: key,
+      marks: if at < 2 { won_marks(at + 1) } else { Marks {} },
+    })
+
+    kept.solved.push(key)
+  }
+
+  tab.store(:local, "progress", json.encode(kept))
+  tab.visit("/?puzzle=1")
+  tab.click("D4, blank")
+
+  tab.visit("/?puzzle=18")
+  expect tab.is_visible("A1, black")
+  tab.visit("/?puzzle=gentle-1")
+  wait_for_board(tab)
+  expect tab.count(css(".tile:is(.black, .white):not(.given)")) == 0
+  expect tab.is_visible("Walk me through it") and stored_progress(tab).solved == gentle_keys()
+  tab.visit("/?puzzle=gentle-2")
+  wait_for_board(tab)
+  expect notice(tab).contains("is the honest mirror")
+}
+
 // Another tab has played these puzzles since the last save.
 fn play_elsewhere(tab: BrowserTab, count: Int) {
-  var kept = json.decode<Progress>(tab.stored(:local, "progress") else "\{}")
+  var kept = stored_progress(tab)
   for seed in 0..count { kept.record("gentle-{seed}", Marks { trusted: 1 }, false) }
 
   tab.store(:local, "progress", json.encode(kept))
