@@ -27,17 +27,26 @@ pub fn Progress.record(edit self, key: Str, marks: Marks, is_won: Bool) {
   claim @solved.has(key) == (is_won or (old @solved).has(key))
   claim every solved in @solved { solved == key or (old @solved).has(solved) }
 
-  // This game is kept, and so is every other unless there's no room.
+  // This game is kept, and so is every other unless there's no room. Unsolved work is never lost
+  // while a solved game could go instead.
+  spec others = (old @games).filter(game => game.puzzle != key)
+  spec finished = old @solved
+  spec has_solved_other = any game in others { finished.has(game.puzzle) }
   claim @marks_for(key) == marks and @last_played() == key
-  claim every at, game in old @games {
-    game.puzzle == key
-      or @games.has(game)
-      or (old @games.size >= 100 and every earlier in (old @games)[..at] { earlier.puzzle == key })
+  claim every game in others {
+    @games.has(game) or (others.size >= 100 and (finished.has(game.puzzle) or not has_solved_other))
   }
 
-  // The others keep their order, so the one that goes next is still the one played longest ago.
-  spec others = (old @games).filter(game => game.puzzle != key)
-  claim @games[..@games.size - 1] == if others.size < 100 { others[..] } else { others[1..] }
+  // Just one goes: the oldest that's solved, or else the oldest of all. The rest keep their order.
+  claim if others.size < 100 { @games[..@games.size - 1] == others }
+  claim if others.size >= 100 and not has_solved_other { @games[..@games.size - 1] == others[1..] }
+  claim every at, game in others {
+    is_oldest_solved = finished.has(game.puzzle)
+      and every earlier in others[..at] { not finished.has(earlier.puzzle) }
+    if others.size >= 100 and is_oldest_solved {
+      @games[..@games.size - 1] == others[..at] + others[at + 1..]
+    }
+  }
 
   @games.retain(game => game.puzzle != key)
   if @games.size >= most_games { _ = @games.remove(0) }
