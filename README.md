@@ -12,12 +12,6 @@ It's written in Stet, whose pages are experimental. It has been tried only in Ch
     stet prove          # proves its claims
     stet release        # writes the site to site/dist, which works in any folder
 
-## Questions for the owner
-
-1. **Should a half-done game outlast finished ones?** Only the last hundred games are kept, solved or
-   not, so a hundred daily puzzles erase the marks on a picture that was put aside. Solved games
-   could make way first, and would then reopen blank, though still counted as solved.
-
 ## How to play
 
 - **Shade** a cell by clicking it: black, white, and then blank. A right click goes the other way.
@@ -29,8 +23,10 @@ It's written in Stet, whose pages are experimental. It has been tried only in Ch
   you've taken that step, or changed a mark that was there when you asked. *Walk me through it* gives
   one hint after another.
 - **Puzzles** has eighteen pictures, a daily puzzle, and endless ones in three sizes. Each has its
-  own address. The browser keeps your marks for the last hundred that you played. Undo lasts until
-  you reload, open another puzzle, or play the same one in another tab.
+  own address. Undo lasts until you reload, open another puzzle, or play the same one in another tab.
+- **Your marks are kept** by the browser for a hundred puzzles. When another needs room, the solved
+  one that you played longest ago makes way, even if you were replaying it. It then reopens with just
+  its givens, and still counts as solved. Only if none is solved does the oldest half-done game go.
 
 It can all be done from the keyboard, and *How to play* lists the keys.
 
@@ -55,10 +51,12 @@ reaches what the page draws or the handlers that pass moves to the game.
 - **Some cells are always given, so swapping black and white never makes a second answer.** No move,
   and no saved game, can change a given (puzzle.stet, game.stet).
 - **A move that's allowed makes its own mark, and changes no other.** Any other move does nothing. A
-  game that's resumed from its marks is as it was left (game.stet). Recording a game keeps its marks,
-  loses no other until there are a hundred, and then only the one that was recorded longest ago. A
-  solved puzzle stays solved (progress.stet). Writing to the browser's storage, and reading it back,
-  are only tested.
+  game that's resumed from its marks is as it was left (game.stet).
+- **A half-done game is never dropped while a solved one could go instead,** other than the one just
+  played, which is always kept. Recording a game loses no other until there are a hundred others, and
+  then only the solved one that was recorded longest ago, or the oldest of all if none is solved. The
+  rest keep their order, and a solved puzzle stays solved (progress.stet). That the page records a win
+  as one, writes to the browser's storage and reads it back is only tested.
 - **An impossible circle is reported just when no pattern keeps all of the player's marks,** unless
   the game is won. Each one that's handed to the board is whole: it has every link of the circle that
   was found and each of their cells, its links are the player's own, it has no gap, and it can't be

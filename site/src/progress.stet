@@ -49,12 +49,16 @@ pub fn Progress.record(edit self, key: Str, marks: Marks, is_won: Bool) {
   }
 
   @games.retain(game => game.puzzle != key)
-  if @games.size >= most_games { _ = @games.remove(0) }
+  if @games.size >= most_games {
+    oldest_solved = @games.find_where(game => @solved.has(game.puzzle))
+    _ = @games.remove(oldest_solved else 0)
+  }
+
   @games.push(SavedGame { puzzle: key, marks })
   if is_won and not @solved.has(key) { @solved.push(key) }
 }
 
-test "the game that was played longest ago makes way for a new one" {
+test "with none solved, the game that was played longest ago makes way for a new one" {
   var progress = Progress {}
   marks = Marks { trusted: 1 }
   for number in 0..100 { progress.record("{number}", marks, false) }
@@ -63,4 +67,12 @@ test "the game that was played longest ago makes way for a new one" {
   progress.record("new", marks, false)
   expect progress.games.size == 100 and progress.last_played() == "new"
   expect progress.marks_for("0") == marks and progress.marks_for("1") is none
+}
+
+test "a game that has just been won is kept, though it's the only one that's solved" {
+  var progress = Progress {}
+  marks = Marks { trusted: 1 }
+  for number in 0..=100 { progress.record("{number}", marks, number == 100) }
+
+  expect progress.games.map(game => game.puzzle) == List.filled_by(100, at => "{at + 1}")
 }

@@ -53,6 +53,8 @@ fn stored_progress(tab: BrowserTab) -> Progress {
   json.decode<Progress>(tab.stored(:local, "progress") else "\{}")
 }
 
+fn saved_keys(tab: BrowserTab) -> List<Text> { stored_progress(tab).games.map(game => game.puzzle) }
+
 fn gentle_keys() -> List<Text> { List.filled_by(99, at => "gentle-{at + 1}") }
 
 fn won_marks(seed: Int) -> Marks {
@@ -88,6 +90,35 @@ test "a half-done game outlasts the solved ones that were played after it" {
   tab.visit("/?puzzle=gentle-2")
   wait_for_board(tab)
   expect notice(tab).contains("is the honest mirror")
+}
+
+fn unsolved_games(keys: [Text]) -> Text {
+  json.encode(Progress { games: keys.map(key => SavedGame { puzzle: key, marks: Marks {} }) })
+}
+
+test "with none solved, only a new puzzle drops a game, and that's the oldest" {
+  tab = open_tab("/?puzzle=2")
+  tab.store(:local, "progress", unsolved_games(["18", "2"] + gentle_keys()[..98]))
+  tab.click("A1, blank")
+  expect saved_keys(tab) == ["18"] + gentle_keys()[..98] + ["2"]
+  tab.visit("/?puzzle=1")
+  tab.click("D4, blank")
+  expect saved_keys(tab) == gentle_keys()[..98] + ["2", "1"]
+}
+
+test "a solved puzzle that's being replayed makes way first, and stays solved" {
+  tab = open_tab("/?puzzle=1")
+  tab.store(:local, "progress", unsolved_games(gentle_keys()))
+  win_stairs(tab)
+  tab.click("Start over")
+  tab.click("D4, blank")
+  expect saved_keys(tab) == gentle_keys() + ["1"]
+  tab.visit("/?puzzle=2")
+  tab.click("A1, blank")
+  expect saved_keys(tab) == gentle_keys() + ["2"]
+  tab.click("Puzzles")
+  tab.click("Stairs")
+  expect tab.address() == "/?puzzle=1" and tab.is_visible("D4, blank")
 }
 
 // Another tab has played these puzzles since the last save.
