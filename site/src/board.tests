@@ -5,7 +5,7 @@ import ./game { Move }
 import ./gems { Gem }
 import ./grid { Shade }
 import ./helpers { pair, stairs_after }
-import ./steps { choose, link, open_with_marks, sign }
+import ./steps { choose, link, open_with_marks, sign, wait_for_board }
 import ./ties { Relation }
 
 with test_tabs
@@ -103,6 +103,20 @@ test "links that cross each keep a bead of their own, in a circle or out of one"
   }
 
   expect tab.count(css(".knot ~ .knot-beads")) == 2 and tab.count(css(".knot-beads ~ .knot")) == 0
+}
+
+// Four mirrors cross at the corner that B2 and C3 share, and each wants it for a bead.
+test "a bead in a crowd stays on its glass, between its cells, and a click there links them" {
+  set_time_limit(2m)
+  tab = open_tab("/?puzzle=daily-2027-03-24")
+  wait_for_board(tab)
+  choose(tab, "lime")
+  expect tab.attribute("B2 and C3, unknown", "transform") == "translate(174 226)"
+
+  // Measuring it moves the test to Chromium, where a covered bead can't be clicked.
+  expect tab.bounding_box("B2 and C3, unknown").overlaps(tab.bounding_box(css("#cell-13")))
+  tab.click("B2 and C3, unknown")
+  expect tab.attribute("Link B2 and C3 as same", "aria-pressed") == "true"
 }
 
 // A cell's center on a grid of seven.

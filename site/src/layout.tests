@@ -1,4 +1,6 @@
 import ./gallery
+import ./grid { cell_name }
+import ./helpers { designed }
 import ./notation
 
 // A bead's radius is 18, and it takes clicks within 25. A number's radius is 23.
@@ -34,4 +36,22 @@ test "where two diagonal mirrors cross, one bead moves along its glass" {
   places = beads(gallery.exhibits[0].puzzle().clues)
   expect places[Pair { front: 6, back: 9 }] == Point { x: 200, y: 200 }
   expect places[Pair { front: 5, back: 10 }] == Point { x: 174, y: 226 }
+}
+
+test "the daily puzzles' most crowded beads lie on the glass between their cells" {
+  set_time_limit(2m)
+  (day, cells, x, y) = each(
+    (2027_03_24, "B2 C3", 174, 226),
+    (2027_04_25, "D4 E5", 374, 426),
+    (2027_05_18, "D4 E5", 374, 426),
+    (2027_07_04, "D3 E4", 374, 326),
+    (2027_07_19, "C3 D4", 274, 326),
+    (2027_10_03, "C4 D5", 274, 426),
+    (2027_12_21, "D4 E5", 374, 426),
+  )
+  clues = designed(:tricky, day).clues
+  found =
+    beads(clues).filter((it, _) => "{cell_name(it.front, 6)} {cell_name(it.back, 6)}" == cells)
+  expect found.values() == [Point { x, y }]
+  expect_all_to_show(clues)
 }
