@@ -80,7 +80,10 @@ reaches what the page draws or the handlers that pass moves to the game.
 ### Only tested
 
 - **A circle is highlighted in full.** Every cell, rope and sign is read back, for long circles and
-  for many at once. No bead hides another in the gallery, or where four mirrors cross.
+  for many at once.
+- **A bead lies between its two cells,** nearer its own glass than their middles are, and hides no
+  other bead, no number and no middle of a cell. This is tried on the gallery, on seven crowded daily
+  puzzles and on crowded boards drawn at random. That every bead finds room is checked on every call.
 - **The honest mirror starts as a mystery.** There are at least two suspects, the givens clear none,
   and no gem is the honest one in half of a level's puzzles. This is tried on the gallery, and on
   twenty puzzles of each level. It does lean, as *A known limit* says.
@@ -115,8 +118,7 @@ puzzle, and a guess wins nothing without the pattern.
   way round the same mistake isn't shown. That's the owner's choice: lighting every circle could turn
   about 18 of a fiendish board's 49 links red, which would hide the slip.
 - Mirrors may cross. When they couldn't, more than half of the cells had to be given. Where two of
-  their beads would meet, one steps aside. In about one endless puzzle in 150 that's by most of a
-  cell, and its thread still runs through it.
+  their beads would meet, one steps aside, and its thread still runs through it.
 - A wrong link doesn't stop a win, and a win clears the links away.
 
 ## The code

@@ -1,7 +1,7 @@
 // Where things go in the board's drawing. A cell is 100 units wide.
 import ./clues { Clues }
 import ./grid { Cell, Side, Spot, spot_of }
-import ./mirror { Mirror, Pair, Slant }
+import ./mirror { Mirror, Pair }
 
 pub const cell_size = 100
 
@@ -64,19 +64,42 @@ pub fn beads(clues: Clues) -> Map<Pair, Point> {
     }
   }
 
+  // A straight mirror's bead may step into the last place that a diagonal one's could use. Its own
+  // cells are further apart and leave it more room, so then the diagonal ones go first.
+  if with_displaced(places, displaced, clues) is some(all) { return all }
+  with_displaced(places, displaced.reversed(), clues)
+    else panic("ten mirrors leave every bead room")
+}
+
+// Returns none if one of them is left with nowhere to go.
+fn with_displaced(
+  take places: Map<Pair, Point>,
+  displaced: [(Pair, Mirror)],
+  clues: Clues,
+) -> Map<Pair, Point>? {
   for (pair, mirror) in displaced {
-    place = step_aside(bead(mirror, pair, clues.side), mirror.slant, clues, places)
+    place = try step_aside(mirror, pair, clues, places)
     places[pair] = place
   }
 
   places
 }
 
-// A bead stays on its own glass if it can.
-fn step_aside(wanted: Point, slant: Slant, clues: Clues, places: Map<Pair, Point>) -> Point {
-  along_glass = Point { x: 2 * nudge * slant.columns, y: 2 * nudge * slant.rows }
+// A bead stays between its cells, and on its own glass if it can.
+fn step_aside(mirror: Mirror, pair: Pair, clues: Clues, places: Map<Pair, Point>) -> Point? {
+  wanted = bead(mirror, pair, clues.side)
+  along_glass = Point { x: 2 * nudge * mirror.slant.columns, y: 2 * nudge * mirror.slant.rows }
   choices = ([along_glass] + nudges).map(it => Point { x: wanted.x + it.x, y: wanted.y + it.y })
-  choices.first_where(it => is_clear(it, places) and not is_in_the_way(it, clues)) else wanted
+  choices.first_where(
+    it => is_between(it, pair, clues.side) and is_clear(it, places) and not is_in_the_way(it, clues)
+  )
+}
+
+// Whether the point is inside the circle that reaches from one cell's middle to the other's. Its
+// center is on the glass, so such a point is nearer the glass than they are.
+fn is_between(point: Point, pair: Pair, side: Side) -> Bool {
+  (front, back) = (center(pair.front, side), center(pair.back, side))
+  (front.x - point.x) * (back.x - point.x) + (front.y - point.y) * (back.y - point.y) < 0
 }
 
 fn is_clear(point: Point, places: Map<Pair, Point>) -> Bool {
