@@ -188,6 +188,13 @@ test "a supposition names the mirror that it follows" {
   )
 }
 
+// In Hand mirror, Sky and Rose are the last two suspects, and D3 and E4 are one of Sky's pairs.
+test "a supposition that follows the last suspect says what caught the other" {
+  expect story(17).has(
+    "Say E4 and D5 were the same. Then your marks give D3 ≠ E4. That settles the rest of Rose's pairs. But then Lime would tell too many lies, so E4 and D5 are opposite."
+  )
+}
+
 test "the last hint names the honest mirror, whichever that is" {
   var game = Game(gallery.exhibits[3].puzzle())
   for at, color in copy game.puzzle.answer { game.play(:shade(at, color)) }
