@@ -96,6 +96,11 @@ reaches what the page draws or the handlers that pass moves to the game.
 - **Hints alone finish a puzzle,** so none needs a guess, or more than one supposed link at a time.
   This is tried on the gallery, on endless puzzles of each level and on daily ones, and from wrong
   marks too.
+- **A supposition gives a true argument, with its middle.** Its sentences are read back. Each knock-on
+  follows from the marks and the supposed link, and those that are stated are enough to break the rule
+  that's named, or to settle the mirror that's followed. What follows from that mirror isn't spelled
+  out, but the rule really breaks. This is tried on the gallery and on endless puzzles, from the start
+  and from right marks drawn at random.
 - The rest of what the page shows: its drawings, counts and sentences, undo, saving, two tabs at
   once, and the fit on a phone.
 

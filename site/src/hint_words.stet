@@ -92,10 +92,12 @@ fn supposition(game: Game, step: Step, refutation: Refutation) -> Text {
 }
 
 // The other pairs that a supposed link would settle, at the mirrors where the argument goes next.
+// Whether a mirror with no number is honest depends on all the others that have none.
 fn knock_ons_of(game: Game, supposed: Tie, refutation: Refutation) -> List<Tie> {
   mirrors = game.puzzle.clues.mirrors
   pairs = match (refutation.followed.first(), refutation.breach) {
-    (some(at), _) | (none, :too_many(at)) | (none, :too_few(at)) => mirrors[at].pairs
+    (some(at), _) | (none, :too_many(at)) | (none, :too_few(at))
+      if mirrors[at].number is not none => mirrors[at].pairs
     else => mirrors.filter(clue => clue.number is none).flat_map(clue => clue.pairs)
   }
 

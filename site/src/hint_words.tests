@@ -160,6 +160,7 @@ test "a supposition that makes two mirrors honest is a true argument" {
   expect suppositions(gallery.exhibits[11].puzzle(), 26, 3).any(it => it.contains("two mirrors"))
 }
 
+// The first five exhibits need no supposition.
 test "a supposition is a true argument, whatever was marked before it" (at: u8, seed: u32) {
   _ = suppositions(gallery.exhibits[5 + at % 13].puzzle(), seed, 1 + seed % 6)
 }
