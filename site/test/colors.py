@@ -1,0 +1,84 @@
+#!/usr/bin/env python3
+"""Takes pictures of the board in Chromium, and checks the colors that a player sees in them."""
+import os
+import re
+import struct
+import subprocess
+import zlib
+
+os.chdir(os.path.join(os.path.dirname(os.path.abspath(__file__)), "..", ".."))
+
+
+class Photo:
+    """An exhibit's board after some steps, which may use the helpers in knots.tests."""
+
+    def __init__(self, exhibit, side, steps):
+        name = f"colors-{exhibit}"
+        line = (
+            f'tab = open_tab("/?puzzle={exhibit}"); tab.set_reduced_motion(true); {steps}; '
+            f'wait(1s); tab.screenshot("{name}"); tab.bounding_box(css(".board"))'
+        )
+        run = subprocess.run(["stet", "eval", "site/src/knots.stet", line], capture_output=True, text=True)
+        box = re.search(r"BoundingBox \{ x: ([\d.]+), y: ([\d.]+), width: ([\d.]+)", run.stdout)
+        assert box, run.stdout + run.stderr
+        self.left, self.top, width = map(float, box.groups())
+        self.scale = width / (side * 100 + 104)
+        self.rows = read_png(f"tmp/screenshots/{name}.png")
+
+    def color_at(self, x, y):
+        """The point is in the drawing's units, where a cell is 100 wide and the margin is 52."""
+        column, row = int(self.left + (x + 52) * self.scale), int(self.top + (y + 52) * self.scale)
+        return tuple(self.rows[row][3 * column : 3 * column + 3])
+
+
+def read_png(path):
+    """Returns the picture's rows, with a red, a green and a blue byte for each pixel."""
+    with open(path, "rb") as file:
+        png = file.read()
+    width, height, depth, kind, _, _, interlace = struct.unpack(">IIBBBBB", png[16:29])
+    assert (depth, kind, interlace) == (8, 2, 0), "a screenshot is plain 8-bit RGB"
+
+    packed, at = b"", 8
+    while at < len(png):
+        size, tag = struct.unpack(">I4s", png[at : at + 8])
+        if tag == b"IDAT":
+            packed += png[at + 8 : at + 8 + size]
+        at += size + 12
+
+    # Each row begins with its filter, which guesses a byte from those left, above and above left.
+    filters = [
+        lambda a, b, c: 0,
+        lambda a, b, c: a,
+        lambda a, b, c: b,
+        lambda a, b, c: (a + b) // 2,
+        lambda a, b, c: min((a, b, c), key=lambda it: abs(a + b - c - it)),
+    ]
+    data, stride = zlib.decompress(packed), 3 * width + 1
+    rows, above = [], bytes(3 * width + 3)
+    for start in range(0, height * stride, stride):
+        guess, row = filters[data[start]], bytearray(3)
+        for i, byte in enumerate(data[start + 1 : start + stride]):
+            row.append((byte + guess(row[i], above[i + 3], above[i])) % 256)
+        rows.append(row[3:])
+        above = row
+    return rows
+
+
+def middle_of(cell):
+    return (ord(cell[0]) - ord("A")) * 100 + 50, (int(cell[1]) - 1) * 100 + 50
+
+
+def check_shades():
+    photo = Photo(1, 4, 'tab.press_in("C2, blank", "b"); tab.press_in("B1, blank", "w")')
+
+    # A little left of its middle, a cell is clear of any glass or arrow.
+    def face(cell):
+        x, y = middle_of(cell)
+        return photo.color_at(x - 16, y)
+
+    assert face("C2") == face("D1") and max(face("C2")) < 40, f"black looks like {face('C2')}"
+    assert face("B1") == face("A1") and min(face("B1")) > 215, f"white looks like {face('B1')}"
+    assert all(70 < it < 185 for it in face("C1")), f"blank looks like {face('C1')}"
+
+
+check_shades()
