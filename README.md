@@ -8,7 +8,7 @@ grid, and name that mirror.
 It's written in Stet, whose pages are experimental. It has been tried only in Chromium.
 
     stet run --watch    # serves it at http://127.0.0.1:8080
-    stet test           # checks the code and runs its tests
+    stet test           # checks the code and runs its tests; add --scripts to check pixels too
     stet prove          # proves its claims
     stet release        # writes the site to site/dist, which works in any folder
 
@@ -104,7 +104,19 @@ reaches what the page draws or the handlers that pass moves to the game.
 - The rest of what the page shows: its drawings, counts and sentences, undo, saving, two tabs at
   once, and the fit on a phone.
 
-Nothing checks the page's colors.
+### How much of the color is checked
+
+Two things are, both on the board:
+
+- **A black cell looks black, a white one white, and a blank one between,** and a player's shade looks
+  just like a given one. This is tried on five cells of No. 1.
+- **A circle's cells are outlined, and its ropes glow, in the alarm's red.** This is tried on a circle
+  of six in No. 13, with its throbbing stopped.
+
+`stet test` reads those colors from the style sheets (colors.tests), which would miss a rule that
+overrode them. `stet test --scripts` reads them from screenshots too (site/test/colors.py, which needs
+Python 3). Nothing checks any other color, such as those of the gems, the beads, the finished picture,
+or the cells on a mirror's card, in *Puzzles* and in *How to play*.
 
 ## A known limit
 

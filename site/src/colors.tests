@@ -2,6 +2,7 @@
 // checks the pixels that come of it.
 const palette: [u8] = embed "../style.css"
 const tiles: [u8] = embed "tiles.css"
+const knots: [u8] = embed "knots.css"
 
 // What the first rule with this selector gives a property.
 fn declared(sheet: [u8], selector: Str, property: Str) -> Text {
@@ -25,4 +26,11 @@ test "a black cell is filled with black, a white one with white, and a blank one
   expect color_of(declared(tiles, ".black .face", "fill")).all(it => it < 40)
   expect color_of(declared(tiles, ".white .face", "fill")).all(it => it > 215)
   expect color_of(declared(tiles, ".face", "fill")).all(it => 70 < it < 185)
+}
+
+test "a circle's outlines and ropes are drawn in the alarm's red" {
+  [red, green, blue] =
+    color_of(declared(knots, ".knot,\n.knot-beads", "color")) else panic("a color has three parts")
+  expect red > 215 and green < 100 and blue < 100
+  expect declared(knots, each(".knotted-cell", ".glow"), "stroke") == "currentColor"
 }

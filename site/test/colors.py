@@ -1,5 +1,6 @@
 #!/usr/bin/env python3
 """Takes pictures of the board in Chromium, and checks the colors that a player sees in them."""
+import math
 import os
 import re
 import struct
@@ -7,6 +8,8 @@ import subprocess
 import zlib
 
 os.chdir(os.path.join(os.path.dirname(os.path.abspath(__file__)), "..", ".."))
+
+ALARM = (0xFF, 0x33, 0x55)
 
 
 class Photo:
@@ -81,4 +84,42 @@ def check_shades():
     assert all(70 < it < 185 for it in face("C1")), f"blank looks like {face('C1')}"
 
 
+def check_circle():
+    photo = Photo(13, 7, "draw_circle_of_six(tab)")
+
+    # A bead or a rope may cover part of a side, so each side is tried in two places.
+    def red_sides(cell):
+        x, y = middle_of(cell)
+        return sum(
+            any(photo.color_at(x + 44 * dx + along * dy, y + 44 * dy + along * dx) == ALARM for along in (-28, 28))
+            for dx, dy in [(1, 0), (0, 1), (-1, 0), (0, -1)]
+        )
+
+    cells = [column + row for column in "ABCDEFG" for row in "1234567"]
+    outlined = [cell for cell in cells if red_sides(cell) == 4]
+    assert outlined == ["C4", "D3", "E5", "E6", "F5", "F6"], f"the cells outlined in red are {outlined}"
+
+    # Each rope curves from one cell to the other, toward a point that was worked out by hand.
+    for front, pull, back in [
+        ("E5", (500, 450), "F5"),
+        ("D3", (406, 394), "F5"),
+        ("D3", (300, 300), "C4"),
+        ("C4", (306, 494), "E6"),
+        ("E6", (500, 550), "F6"),
+        ("E5", (448, 552), "F6"),
+    ]:
+        for t in (0.15, 0.25, 0.75, 0.85):
+            sides = [photo.color_at(*it) for it in beside_curve(middle_of(front), pull, middle_of(back), t)]
+            assert ALARM in sides, f"the rope from {front} to {back} looks like {sides}"
+
+
+def beside_curve(start, pull, end, t):
+    """The points on each side of a rope, past its white dashes and within its glow."""
+    x, y = ((1 - t) ** 2 * a + 2 * t * (1 - t) * b + t * t * c for a, b, c in zip(start, pull, end))
+    dx, dy = ((1 - t) * (b - a) + t * (c - b) for a, b, c in zip(start, pull, end))
+    step = 4 / math.hypot(dx, dy)
+    return [(x - dy * step, y + dx * step), (x + dy * step, y - dx * step)]
+
+
 check_shades()
+check_circle()
