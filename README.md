@@ -22,13 +22,39 @@ It's written in Stet, whose pages are experimental. It has been tried only in Ch
 - **Hint** explains the next step from your own marks, or points out a wrong one. It stays until
   you've taken that step, or changed a mark that was there when you asked. *Walk me through it* gives
   one hint after another.
-- **Puzzles** has eighteen pictures, a daily puzzle, and endless ones in three sizes. Each has its
-  own address. Undo lasts until you reload, open another puzzle, or play the same one in another tab.
+- **Each mirror's name** is written by its number, on the board and in the row of mirrors.
+- **Puzzles** has eighteen pictures, a daily puzzle, and endless ones in three sizes. It marks the
+  pictures that need a supposition. Each puzzle has its own address. Undo lasts until you reload, open
+  another puzzle, or play the same one in another tab.
 - **Your marks are kept** by the browser for a hundred puzzles. When another needs room, the solved
   one that you played longest ago makes way, even if you were replaying it. It then reopens with just
   its givens, and still counts as solved. Only if none is solved does the oldest half-done game go.
 
 It can all be done from the keyboard, and *How to play* lists the keys.
+
+### Trials
+
+A trial lets you try a supposition on the board, and take it back whole.
+
+- **Open one** with *Suppose* or the S key, unless one is open, an alarm shows or the game is won. Your
+  marks so far are *sure*, and are locked until it ends. That includes a mirror that you've named.
+- **Your first shade or link is the supposition,** and the page keeps it in sight. *Follow links* and
+  naming wait for it. Changing it, or rubbing it out, clears the other trial marks.
+- **A trial mark has a diamond,** on the board and the card, and a screen reader calls it a trial
+  mark. Tallies, alarms and circles take both kinds together.
+- ***Drop it*** leaves just the sure marks. ***Keep it*** makes the trial marks sure, and so does
+  winning.
+- ***Rule it out*** drops the trial, and makes the supposition's opposite a sure mark. It's offered
+  just when an alarm shows and the supposition, with only your sure shades and links, breaks a rule by
+  *plain steps*. Those are the steps that hints give without supposing, as many as it takes. At any
+  other alarm, the page says that another trial mark may be to blame.
+- **Opening, each move and each ending are one step to undo.** *Start over* ends the trial too. A
+  trial is saved with its game, and a game that was saved before there were trials has only sure marks.
+- **In a trial, *Hint* gives the next plain step** from all the marks, and *Do it for me* makes trial
+  marks. It calls nothing a slip. With no supposition, an alarm showing or no plain step left, it says
+  so.
+- ***Show me*,** on a "Suppose…" hint, opens a trial with the supposed link, and gives one hint after
+  another until you can rule it out. A walkthrough goes on once the trial ends.
 
 ## The rules that it keeps
 
