@@ -164,6 +164,12 @@ pub fn Game.play(edit self, move: Move) {
   }
 }
 
+pub fn Game.after(self, move: Move) -> Game {
+  var next = copy self
+  next.play(move)
+  next
+}
+
 pub fn Game.clear_links(edit self) {
   claim @puzzle == old @puzzle and @marks == Marks { ..old @marks, links: [] }
 

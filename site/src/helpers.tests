@@ -6,6 +6,7 @@
 //     3  w b B b     Sky    1  A3-A4 B3-B4 C3-C4 D3-D4         lies about the first
 //     4  B B b b
 import codec
+import random { Rng }
 import sha256
 import ./endless { Level }
 import ./gallery
@@ -35,6 +36,18 @@ pub fn stairs_after(moves: [Move]) -> Game {
 pub fn stairs_pattern() -> List<Move> {
   ["B1", "C1", "A2", "B2", "A3"].map(name => shade(name, :white))
     + ["C2", "D2", "B3", "D3", "C4", "D4"].map(name => shade(name, :black))
+}
+
+// Makes or rubs out any shade, link or name, right or wrong.
+pub fn random_move(game: Game, edit rng: Rng) -> Move {
+  clues = game.puzzle.clues
+  pairs = clues.mirrors.flat_map(clue => clue.pairs)
+  suspects = List.filled_by(clues.mirrors.size, at => at).filter(at => clues.is_unnumbered(at))
+  match rng.below(9) {
+    0..=3 => :shade(rng.below(clues.cell_count()), Shade.all.get(rng.below(3)))
+    4..=7 => :link(pairs[rng.below(pairs.size)], Relation.all.get(rng.below(3)))
+    else => :trust(suspects.get(rng.below(suspects.size + 1)))
+  }
 }
 
 // A short text that changes if any of these pictures or lists of mirrors does.

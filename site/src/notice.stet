@@ -7,7 +7,7 @@ import ./session
 import ./words
 
 pub view Notice() {
-  live is_alarm = session.verdict is :knotted(_) | :breached(_) | :trusts_liar(_)
+  live is_alarm = session.verdict.is_alarm()
 
   // An alarm matters more than a hint, unless the hint is about the mistake that set it off.
   live lesson = if @is_alarm and coach.current?.hint.is_about_mistake() != true {

@@ -51,6 +51,8 @@ pub type Verdict =
   | name_the_mirror
   | won
 
+pub fn Verdict.is_alarm(self) -> Bool { self is :knotted(_) | :breached(_) | :trusts_liar(_) }
+
 pub fn of(game: Game) -> Verdict {
   claim (result == :won) == game.is_won()
   claim (result is :knotted(_)) == (not game.is_won() and not game.marks.can_be_kept())

@@ -1,0 +1,74 @@
+// All that a player has on the board: a game, and perhaps a trial in it.
+import ./game { Game, Move }
+import ./trial { Trial }
+import ./verdict
+
+pub type Position = plain(Game) | trying(Trial)
+
+// The game with every mark, sure or not.
+pub fn Position.board(self) -> read Game {
+  match self {
+    :plain(game) => game
+    :trying(trial) => trial.board
+  }
+}
+
+// The game with just the sure marks.
+pub fn Position.sure(self) -> read Game {
+  match self {
+    :plain(game) => game
+    :trying(trial) => trial.sure
+  }
+}
+
+pub fn Position.can_suppose(self) -> Bool {
+  :plain(game) = self else return false
+  not game.is_won() and not verdict.of(game).is_alarm()
+}
+
+pub fn Position.with_trial(self) -> Position {
+  claim result.sure() == @sure() and result.board() == @board()
+  claim result == if @can_suppose() { :trying(Trial(@board())) } else { self }
+
+  if @can_suppose() { :trying(Trial(@board())) } else { self }
+}
+
+// A game that's won takes no more moves.
+pub fn Position.after(self, moves: [Move]) -> Position {
+  claim result.board().puzzle == @board().puzzle
+  claim if @board().is_won() { result == self }
+
+  // While a trial lasts, no sure mark changes. No move opens one, and only a win ends it.
+  claim if result is :trying(_) { self is :trying(_) and result.sure() == @sure() }
+  claim if self is :trying(_) and not @board().is_won() {
+    (result is :plain(_)) == result.board().is_won()
+  }
+
+  if @board().is_won() { return self }
+  var next = copy self
+  for move in moves {
+    match edit next {
+      :plain(game) => game.play(move)
+      :trying(trial) => trial.play(move)
+    }
+  }
+
+  if not next.board().is_won() { return next }
+
+  // A win clears away the working, so that the picture can be seen.
+  var won = copy next.board()
+  won.clear_links()
+  :plain(won)
+}
+
+pub fn Position.dropped(self) -> Position { :plain(@sure()) }
+
+pub fn Position.kept(self) -> Position { :plain(@board()) }
+
+// Whatever was tried, dropping it leaves the marks exactly as they were.
+pub proof fn is_taken_back_whole(game: Game, moves: [Move]) {
+  require Position.plain(game).can_suppose()
+
+  spec tried = Position.plain(game).with_trial().after(moves)
+  claim tried.board().is_won() or tried.dropped() == :plain(game)
+}

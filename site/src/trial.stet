@@ -1,0 +1,92 @@
+// A supposition that's being tried on top of the sure marks, so that it can be taken back whole.
+import ./game { Game, Link, Move }
+import ./grid { Cell, Shade }
+import ./mirror { Pair }
+import ./ties { Relation }
+
+pub type Supposition = shade(Cell, Shade) | link(Pair, Relation)
+
+pub fn Supposition.move(self) -> Move {
+  match self {
+    :shade(cell, shade) => :shade(cell, shade)
+    :link(pair, relation) => :link(pair, relation)
+  }
+}
+
+// Returns none for a move that names a mirror, or rubs a mark out.
+fn supposition_of(move: Move) -> Supposition? {
+  match move {
+    :shade(cell, some(shade)) => :shade(cell, shade)
+    :link(pair, some(relation)) => :link(pair, relation)
+    else => none
+  }
+}
+
+// Whether the move is on the same cell or pair.
+fn Supposition.is_touched_by(self, move: Move) -> Bool {
+  match (self, move) {
+    (:shade(supposed, _), :shade(cell, _)) => cell == supposed
+    (:link(supposed, _), :link(pair, _)) => pair == supposed
+    else => false
+  }
+}
+
+fn Supposition.is_on(self, game: Game) -> Bool {
+  match self {
+    :shade(cell, shade) => 0 <= cell < game.marks.shades.size and game.marks.shades[cell] == shade
+    :link(pair, relation) => game.marks.links.has(Link { pair, relation })
+  }
+}
+
+// The board has the sure marks and the trial marks together.
+pub type Trial {
+  pub readonly sure: Game,
+  pub readonly board: Game,
+  pub readonly supposition: Supposition?,
+}
+  // Every sure mark is still on the board.
+  claim @board.puzzle == @sure.puzzle and @board.marks.include(@sure.marks)
+  // The supposition is a trial mark, and there are no others without it.
+  claim match @supposition {
+    some(supposed) => supposed.is_on(@board) and not supposed.is_on(@sure)
+    none => @board.marks == @sure.marks
+  }
+
+pub fn Trial.new(game: Game) -> Trial {
+  claim result.sure == game and result.board == game and result.supposition is none
+
+  Trial { sure: game, board: game, supposition: none }
+}
+
+// The sure marks are locked, and naming waits for a supposition.
+pub fn Trial.allows(self, move: Move) -> Bool {
+  match move {
+    :shade(cell, _) => @sure.can_shade(cell) and @sure.marks.shades[cell] is none
+    :link(pair, _) => @sure.puzzle.clues.has_pair(pair) and @sure.link_on(pair) is none
+    :trust(_) => @supposition is not none and @sure.marks.trusted is none
+  }
+}
+
+pub fn Trial.play(edit self, move: Move) {
+  spec before = old self
+  claim @sure == before.sure
+  claim if not before.allows(move) { self == before }
+
+  // The first shade or link is the supposition. Changing it, or rubbing it out, clears the rest.
+  claim if before.allows(move) {
+    match before.supposition {
+      some(supposed) if supposed.move() == move => self == before
+      some(supposed) if not supposed.is_touched_by(move) =>
+        @supposition == supposed and @board == before.board.after(move)
+      else => @supposition == supposition_of(move) and @board == @sure.after(move)
+    }
+  }
+
+  if not @allows(move) or @supposition?.move() == move { return }
+  if @supposition is some(supposed) and not supposed.is_touched_by(move) {
+    @board.play(move)
+  } else {
+    @board = @sure.after(move)
+    @supposition = supposition_of(move)
+  }
+}
