@@ -73,7 +73,7 @@ body {
 
 .table {
   display: grid;
-  grid-template-columns: minmax(0, max(30rem, 100dvh - 5.5rem)) 25rem;
+  grid-template-columns: minmax(0, max(30rem, 100dvh - 5.5rem)) 28rem;
   justify-content: center;
   gap: 0 2rem;
 }

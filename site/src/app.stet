@@ -11,6 +11,7 @@ import ./notice { Notice }
 import ./picker { Picker }
 import ./session
 import ./toolbar { Toolbar }
+import ./trial_bar { TrialBar }
 
 const config = site.Config { base: "./", wasm: ["site/src/endless"] }
 
@@ -73,6 +74,7 @@ view Table() {
     <Board/>
     <div class="sidebar">
       <Toolbar/>
+      <TrialBar/>
       <Notice/>
       <MirrorRow/>
       <MirrorCard/>

@@ -4,8 +4,8 @@ import ./game { Game, Move }
 import ./gems { gem }
 import ./grid { Side, cell_name }
 import ./hint { Hint }
-import ./ties { Relation, Tie }
-import ./words { pair_name }
+import ./ties { Tie }
+import ./words { adjective, pair_name }
 
 // Returns a heading, and a sentence or two to go under it.
 pub fn describe(game: Game, given: Hint) -> (Text, Text) {
@@ -108,11 +108,6 @@ fn knock_ons_of(game: Game, supposed: Tie, refutation: Refutation) -> List<Tie> 
     .filter(pair => known.relation(pair.front, pair.back) is none)
     .filter_map(pair => deduce.link(pair, try imagined.relation(pair.front, pair.back)))
     .filter(tie => tie != supposed)
-}
-
-table adjective(relation: Relation) -> Str {
-  :same     => "the same"
-  :opposite => "opposite"
 }
 
 fn consequence(breach: Breach) -> Text {

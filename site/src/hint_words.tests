@@ -7,7 +7,7 @@ import ./gems { Gem }
 import ./helpers { designed }
 import ./mirror { Pair }
 import ./puzzle { Puzzle }
-import ./ties { Groups }
+import ./ties { Groups, Relation }
 
 // `implied` is all that follows from the marks and the argument so far. `told` is just the pairs
 // that the marks settled already, and those that the argument has named.

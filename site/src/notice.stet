@@ -40,7 +40,7 @@ pub view Notice() {
         <NextButton/>
       } else if session.game.has_pattern() {
         <Suspects/>
-      } else if session.game.is_untouched() {
+      } else if session.position.is_untouched() {
         <button class="small primary" on.click={coach.walk_through()}>"Walk me through it"</button>
       }
     </div>

@@ -21,6 +21,8 @@ pub fn Position.sure(self) -> read Game {
   }
 }
 
+pub fn Position.is_untouched(self) -> Bool { self is :plain(game) and game.is_untouched() }
+
 pub fn Position.can_suppose(self) -> Bool {
   :plain(game) = self else return false
   not game.is_won() and not verdict.of(game).is_alarm()
@@ -59,6 +61,12 @@ pub fn Position.after(self, moves: [Move]) -> Position {
   var won = copy next.board()
   won.clear_links()
   :plain(won)
+}
+
+// Following links waits for a supposition, which is the player's to choose.
+pub fn Position.followed_links(self) -> List<Move> {
+  if self is :trying(trial) and trial.supposition is none { return [] }
+  @board().followed_links()
 }
 
 pub fn Position.dropped(self) -> Position { :plain(@sure()) }

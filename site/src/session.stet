@@ -4,10 +4,11 @@ import extra/undo { History }
 import ./choice { Choice }
 import ./coach
 import ./gallery
-import ./game { Game, Marks, Move }
+import ./game { Game, Move }
 import ./grid { Cell, Shade }
 import ./layout
 import ./mirror { Pair }
+import ./position { Position }
 import ./progress { Progress }
 import ./puzzle { Puzzle }
 import ./reading
@@ -15,8 +16,8 @@ import ./ties { Relation }
 import ./verdict as verdicts
 
 pub var choice = Choice.exhibit(1)
-pub var game = Game(gallery.exhibits[0].puzzle())
-var history = History<Marks>()
+pub var position = Position.plain(Game(gallery.exhibits[0].puzzle()))
+var history = History<Position>()
 
 // The mirror that's being worked on, and one that the pointer is only resting on.
 pub var selected: Int? = none
@@ -25,13 +26,15 @@ var glimpsed: Int? = none
 live saved = storage.slot("progress", Progress {}, on.outside_change: take_saved_marks())
 
 pub live progress = @saved.value
+pub live game = @position.board()
 pub live clues = @game.puzzle.clues
 pub live beads = layout.beads(@clues)
 pub live readings = reading.of_mirrors(@game)
 pub live verdict = verdicts.of(@game)
 pub live is_won = @verdict == :won
 pub live focus = if @glimpsed is none { @selected } else { @glimpsed }
-pub live followed_links = @game.followed_links()
+pub live followed_links = @position.followed_links()
+pub live can_suppose = @position.can_suppose()
 pub live can_undo = @history.can_undo()
 pub live can_redo = @history.can_redo()
 
@@ -41,7 +44,7 @@ pub fn open(chosen: Choice, take puzzle: Puzzle) {
   coach.dismiss()
   if chosen != @choice {
     @choice = chosen
-    @game = Game(puzzle)
+    @position = :plain(Game(puzzle))
     @history.clear()
   }
 
@@ -49,7 +52,7 @@ pub fn open(chosen: Choice, take puzzle: Puzzle) {
 }
 
 fn save() {
-  (key, marks, is_solved) = (@choice.key(), copy @game.marks, @is_won)
+  (key, marks, is_solved) = (@choice.key(), copy @position.sure().marks, @is_won)
   @saved.change(it => it.record(key, marks, is_solved))
 }
 
@@ -58,15 +61,15 @@ fn save() {
 fn take_saved_marks() {
   marks = @progress.marks_for(@choice.key()) else return
   theirs = Game.resume(@game.puzzle, marks)
-  if theirs.marks == @game.marks { return }
+  if theirs == @position.sure() { return }
   @history.clear()
-  show(theirs)
+  show(:plain(theirs))
 }
 
 // Every change to the marks comes through here. It may take away the button that the pointer is
 // resting on, which then never hears the pointer leave.
-fn show(take changed: Game) {
-  @game = changed
+fn show(take changed: Position) {
+  @position = changed
   @glimpsed = none
   coach.notice_change()
 }
@@ -87,42 +90,36 @@ pub fn select_neighbor(offset: Int) {
   select((from + offset).floor_mod(@clues.mirrors.size))
 }
 
-// The moves are one step to undo. A game that's won takes no more.
-pub fn play(moves: [Move]) {
-  if @game.is_won() { return }
-  var changed = copy @game
-  for move in moves { changed.play(move) }
+// The moves are one step to undo.
+pub fn play(moves: [Move]) { advance_to(@position.after(moves)) }
 
-  // A win clears away the working, so that the picture can be seen.
-  if changed.is_won() {
-    changed.clear_links()
-    select(none)
-  }
+pub fn suppose() { advance_to(@position.with_trial()) }
 
-  advance_to(changed)
-}
+pub fn drop_trial() { advance_to(@position.dropped()) }
 
-pub fn start_over() { advance_to(Game(@game.puzzle)) }
+pub fn keep_trial() { advance_to(@position.kept()) }
 
-fn advance_to(take changed: Game) {
-  if changed.marks == @game.marks { return }
-  @history.record(@game.marks)
-  show(changed)
-  save()
+pub fn start_over() { advance_to(:plain(Game(@game.puzzle))) }
+
+fn advance_to(take changed: Position) {
+  if changed == @position { return }
+  if changed.board().is_won() { select(none) }
+  @history.record(@position)
+  go_to(changed)
 }
 
 pub fn undo() {
-  var marks = copy @game.marks
-  if @history.undo(edit marks) { return_to(marks) }
+  var earlier = copy @position
+  if @history.undo(edit earlier) { go_to(earlier) }
 }
 
 pub fn redo() {
-  var marks = copy @game.marks
-  if @history.redo(edit marks) { return_to(marks) }
+  var later = copy @position
+  if @history.redo(edit later) { go_to(later) }
 }
 
-fn return_to(marks: Marks) {
-  show(Game.resume(@game.puzzle, marks))
+fn go_to(take changed: Position) {
+  show(changed)
   save()
 }
 

@@ -198,14 +198,14 @@ test "the pattern alone doesn't count as solving a puzzle" {
 type Deed = click_b2 | click_d4 | undo | redo | start_over | reload
 
 // B2 and D4, as how far each is round from blank to black to white.
-data Position { b2: Int = 0, d4: Int = 0 }
-data Memory { past: List<Position> = [], future: List<Position> = [] }
+data Shading { b2: Int = 0, d4: Int = 0 }
+data Memory { past: List<Shading> = [], future: List<Shading> = [] }
 
-fn Memory.act(edit self, deed: Deed, now: Position) -> Position {
+fn Memory.act(edit self, deed: Deed, now: Shading) -> Shading {
   next = match deed {
-    :click_b2 => Position { ..now, b2: (now.b2 + 1) % 3 }
-    :click_d4 => Position { ..now, d4: (now.d4 + 1) % 3 }
-    :start_over => Position {}
+    :click_b2 => Shading { ..now, b2: (now.b2 + 1) % 3 }
+    :click_d4 => Shading { ..now, d4: (now.d4 + 1) % 3 }
+    :start_over => Shading {}
     :undo => @past.pop() else now
     :redo => @future.pop() else now
     :reload => now
@@ -233,7 +233,7 @@ test "two tabs that take turns agree with a plain model of undo and saving" {
   set_time_limit(2m)
   tabs = [open_tab("/?puzzle=1"), open_tab("/?puzzle=1")]
   states = ["blank", "black", "white"]
-  var now = Position {}, memories = [Memory {}, Memory {}]
+  var now = Shading {}, memories = [Memory {}, Memory {}]
   var rng = random.new(each(0..4)), actor = 0
   for _ in 0..60 {
     if rng.chance(0.15) { actor = 1 - actor }

@@ -2,6 +2,7 @@
 import json
 import test_tabs { BrowserTab, becomes_true, css, open_blank_tab }
 import ./game { Marks }
+import ./helpers { cell }
 import ./progress { Progress, SavedGame }
 import ./ties { Relation }
 
@@ -39,6 +40,14 @@ pub table sign(relation: Relation) -> Str {
 }
 
 pub fn notice(tab: BrowserTab) -> Text { tab.texts(css(".notice h2, .notice p")).join(" | ") }
+
+// What the trial's bar says, which is nothing if there's no trial.
+pub fn supposed(tab: BrowserTab) -> Text { tab.texts(css(".trial-bar p")).join("") }
+
+// Shades cells of Stairs by their keys, as in `shade_by_keys(tab, "B1 b, A2 w")`.
+pub fn shade_by_keys(tab: BrowserTab, marks: Str) {
+  for mark in marks.split_text(", ") { tab.press_in(css("#cell-{cell(mark[..2])}"), mark[3..]) }
+}
 
 // Fills in the pattern of Stairs, which helpers.tests shows.
 pub fn shade_stairs(tab: BrowserTab) {

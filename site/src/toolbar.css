@@ -6,3 +6,24 @@
     margin-left: auto;
   }
 }
+
+/* A phone has room for all six in one row only if the words go without their icons. */
+@media (width < 30rem) {
+  .toolbar {
+    gap: 0.25rem;
+
+    > .icon {
+      flex: 0 1 2.1rem;
+      min-width: 0;
+    }
+
+    > :not(.icon) {
+      padding-inline: 0.5rem;
+      font-size: 0.9rem;
+
+      :global(svg) {
+        display: none;
+      }
+    }
+  }
+}

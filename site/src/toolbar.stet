@@ -9,6 +9,7 @@ pub type Action =
   | undo
   | redo
   | follow_links
+  | suppose
   | start_over
   | next_mirror
   | previous_mirror
@@ -17,6 +18,7 @@ pub type Action =
 pub const commands: List<Command<Action>> = [
   Command { id: Action.hint, label: "Hint", keys: "h" },
   Command { id: Action.follow_links, label: "Follow links", keys: "f" },
+  Command { id: Action.suppose, label: "Suppose", keys: "s" },
   Command { id: Action.next_mirror, label: "Next mirror", keys: "m" },
   Command { id: Action.previous_mirror, label: "Previous mirror", keys: "shift+m" },
   Command { id: Action.let_go, label: "Show all mirrors", keys: "escape" },
@@ -30,6 +32,7 @@ pub fn run(command: Action) {
     :undo => session.undo()
     :redo => session.redo()
     :follow_links => session.play(session.followed_links)
+    :suppose => session.suppose()
     :start_over => session.start_over()
     :next_mirror => session.select_neighbor(1)
     :previous_mirror => session.select_neighbor(-1)
@@ -57,13 +60,26 @@ pub view Toolbar() {
       <Icon name={icons.waypoints}/>
       "Follow links"
     </button>
+    <button
+      data-tip="Try a mark, and take it back whole"
+      data-tip-keys="S"
+      disabled={not session.can_suppose}
+      on.click={run(:suppose)}
+    >
+      <Icon name={icons.diamond}/>
+      "Suppose"
+    </button>
     <IconButton label="Undo" command={:undo} is_ready={session.can_undo}>
       <Icon name={icons.undo_2}/>
     </IconButton>
     <IconButton label="Redo" command={:redo} is_ready={session.can_redo}>
       <Icon name={icons.redo_2}/>
     </IconButton>
-    <IconButton label="Start over" command={:start_over} is_ready={not session.game.is_untouched()}>
+    <IconButton
+      label="Start over"
+      command={:start_over}
+      is_ready={not session.position.is_untouched()}
+    >
       <Icon name={icons.eraser}/>
     </IconButton>
   </div>

@@ -6,11 +6,25 @@ import ./gems { gem }
 import ./grid { Side, cell_name }
 import ./mirror { Pair }
 import ./reading { Reading }
-import ./ties { Tie }
+import ./ties { Relation, Tie }
+import ./trial { Supposition }
 import ./verdict { Knot, Verdict }
 
 pub fn pair_name(pair: Pair, side: Side) -> Text {
   "{cell_name(pair.front, side)} and {cell_name(pair.back, side)}"
+}
+
+pub table adjective(relation: Relation) -> Str {
+  :same     => "the same"
+  :opposite => "opposite"
+}
+
+pub fn supposed(supposition: Supposition?, side: Side) -> Text {
+  match supposition {
+    none => "Shade or link what you suppose."
+    some(:shade(cell, shade)) => "{cell_name(cell, side)} is supposed {shade.name}."
+    some(:link(pair, relation)) => "{pair_name(pair, side)} are supposed {adjective(relation)}."
+  }
 }
 
 // What's written on a mirror. The missing numbers are filled in once the game is won.
