@@ -113,7 +113,7 @@ pub fn Game.resume(take puzzle: Puzzle, marks: Marks) -> Game {
   game
 }
 
-// Undo relies on this, as a saved game does.
+// A saved game relies on this.
 pub proof fn resumes_as_it_was_left(game: Game) {
   claim Game.resume(game.puzzle, game.marks).marks == game.marks
 }

@@ -1,6 +1,7 @@
 // All that a player has on the board: a game, and perhaps a trial in it.
-import ./game { Game, Move }
-import ./trial { Trial }
+import ./game { Game, Marks, Move }
+import ./puzzle { Puzzle }
+import ./trial { SavedTrial, Trial }
 import ./verdict
 
 pub type Position = plain(Game) | trying(Trial)
@@ -19,6 +20,29 @@ pub fn Position.sure(self) -> read Game {
     :plain(game) => game
     :trying(trial) => trial.sure
   }
+}
+
+pub fn Position.saved_trial(self) -> SavedTrial? {
+  :trying(trial) = self else return none
+  trial.saved()
+}
+
+// A trial that can't be resumed is dropped, and takes no sure mark with it.
+pub fn Position.resume(puzzle: Puzzle, sure_marks: Marks, saved: SavedTrial?) -> Position {
+  claim result.sure() == Game.resume(puzzle, sure_marks)
+  claim if saved is none { result is :plain(_) }
+
+  sure = Game.resume(puzzle, sure_marks)
+  if saved is some(tried) and Trial.resume(sure, tried) is some(trial) { return :trying(trial) }
+  :plain(sure)
+}
+
+// A win ends a trial, so no trial is left with one on its board.
+pub proof fn resumes_as_it_was_left(position: Position) {
+  require position is :plain(_) or not position.board().is_won()
+
+  spec sure = position.sure()
+  claim Position.resume(sure.puzzle, sure.marks, position.saved_trial()) == position
 }
 
 pub fn Position.is_untouched(self) -> Bool { self is :plain(game) and game.is_untouched() }

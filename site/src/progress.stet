@@ -1,11 +1,14 @@
 // What's kept between visits. Puzzles are known here by their keys.
 import json { Json }
 import ./game { Marks }
+import ./trial { SavedTrial }
 
 // Only so many games are kept, since there's no end to the puzzles.
 const most_games = 100
 
-pub data SavedGame { puzzle: Text, marks: Marks }
+// The marks are just the sure ones, so a page that knows nothing of trials takes no others for
+// sure.
+pub data SavedGame { puzzle: Text, marks: Marks, trial: SavedTrial? = none }
 SavedGame is Json
 
 // The games are in the order that they were last played.
@@ -19,9 +22,13 @@ pub fn Progress.marks_for(self, key: Str) -> Marks? {
   @games.first_where(game => game.puzzle == key)?.marks
 }
 
+pub fn Progress.trial_for(self, key: Str) -> SavedTrial? {
+  (try @games.first_where(game => game.puzzle == key)).trial
+}
+
 pub fn Progress.last_played(self) -> Text? { @games.last()?.puzzle }
 
-pub fn Progress.record(edit self, key: Str, marks: Marks, is_won: Bool) {
+pub fn Progress.record(edit self, key: Str, marks: Marks, is_won: Bool, trial: SavedTrial? = none) {
   // A puzzle stays solved, even if it's started over.
   claim every solved in old @solved { @solved.has(solved) }
   claim @solved.has(key) == (is_won or (old @solved).has(key))
@@ -32,7 +39,7 @@ pub fn Progress.record(edit self, key: Str, marks: Marks, is_won: Bool) {
   spec others = (old @games).filter(game => game.puzzle != key)
   spec finished = old @solved
   spec has_solved_other = any game in others { finished.has(game.puzzle) }
-  claim @marks_for(key) == marks and @last_played() == key
+  claim @marks_for(key) == marks and @trial_for(key) == trial and @last_played() == key
   claim every game in others {
     @games.has(game) or (others.size >= 100 and (finished.has(game.puzzle) or not has_solved_other))
   }
@@ -54,7 +61,7 @@ pub fn Progress.record(edit self, key: Str, marks: Marks, is_won: Bool) {
     _ = @games.remove(oldest_solved else 0)
   }
 
-  @games.push(SavedGame { puzzle: key, marks })
+  @games.push(SavedGame { puzzle: key, marks, trial })
   if is_won and not @solved.has(key) { @solved.push(key) }
 }
 

@@ -53,17 +53,18 @@ pub fn open(chosen: Choice, take puzzle: Puzzle) {
 
 fn save() {
   (key, marks, is_solved) = (@choice.key(), copy @position.sure().marks, @is_won)
-  @saved.change(it => it.record(key, marks, is_solved))
+  trial = @position.saved_trial()
+  @saved.change(it => it.record(key, marks, is_solved, trial))
 }
 
 // If another tab has changed this game, Undo here would erase its work. If the game has gone from
 // storage, the board has the only copy, which the next move saves again.
 fn take_saved_marks() {
   marks = @progress.marks_for(@choice.key()) else return
-  theirs = Game.resume(@game.puzzle, marks)
-  if theirs == @position.sure() { return }
+  theirs = Position.resume(@game.puzzle, marks, @progress.trial_for(@choice.key()))
+  if theirs == @position { return }
   @history.clear()
-  show(:plain(theirs))
+  show(theirs)
 }
 
 // Every change to the marks comes through here. It may take away the button that the pointer is

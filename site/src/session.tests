@@ -4,7 +4,9 @@ import test_tabs { BrowserTab, css, open_blank_tab, open_tab }
 import ./game { Marks }
 import ./helpers { designed }
 import ./progress { SavedGame }
-import ./steps { choose, link, notice, shade_stairs, wait_for_board, win_stairs }
+import ./steps {
+  choose, link, notice, shade_by_keys, shade_stairs, supposed, wait_for_board, win_stairs,
+}
 
 with test_tabs
 
@@ -172,6 +174,70 @@ test "saved marks that break the rules are dropped" {
   expect tab.is_visible("A1, white, given") and tab.is_visible("B1, white")
   expect tab.texts(css(".number-badge")) == ["?", "?", "5", "1"]
   expect notice(tab).starts_with("Find the honest mirror")
+}
+
+test "a trial lasts through a reload, another puzzle and another tab" {
+  tab = open_tab("/")
+  shade_by_keys(tab, "B2 w, B2 s")
+  link(tab, "amber", "A3 and B3 as opposite")
+  shade_by_keys(tab, "D2 b")
+  var back = tab
+  match each(0..3) {
+    0 => tab.reload()
+    1 => {
+      tab.click("Puzzles")
+      tab.click("No. 2")
+      expect supposed(tab) == ""
+      tab.click("A1, blank")
+      tab.back()
+    }
+    else => back = open_tab("/?puzzle=1")
+  }
+
+  expect supposed(back) == "A3 and B3 are supposed opposite."
+  expect back.count(css("#cell-7.black")) == 1
+  back.click("Drop it")
+  expect supposed(tab) == "" and tab.is_visible("B2, white") and tab.is_visible("D2, blank")
+}
+
+test "a tab hears another open or keep a trial, though no mark comes or goes" {
+  (first, second) = (open_tab("/"), open_tab("/"))
+  first.click("Suppose")
+  expect supposed(second) == "Shade or link what you suppose."
+  second.click("D4, blank")
+  first.click("Keep it")
+  expect supposed(second) == "" and second.is_visible("D4, black") and second.is_disabled("Undo")
+}
+
+test "a game that was saved before there were trials has only sure marks" {
+  tab = open_blank_tab()
+  link_text = `{"pair":{"front":8,"back":9},"relation":"opposite"}`
+  marks = `{"shades":["white","white"],"links":[` + link_text + `],"trusted":0}`
+  tab.store(:local, "progress", `{"games":[{"puzzle":"1","marks":` + marks + `}],"solved":[]}`)
+  tab.visit("/")
+  expect supposed(tab) == ""
+  tab.click("Suppose")
+  tab.click("Drop it")
+  choose(tab, "amber")
+  expect tab.is_visible("B1, white") and tab.is_visible("A3 and B3, opposite")
+  expect tab.texts(css(".number-badge")) == ["★", "?", "5", "1"]
+}
+
+test "a saved trial that doesn't fit its game is dropped, and the sure marks stay" {
+  tab = open_tab("/")
+  shade_by_keys(tab, "B2 w, B2 s, B1 b")
+  var kept = stored_progress(tab)
+  if edit kept.games[0].trial is some(trial) {
+    match each(0..4) {
+      0 => trial.marks.shades[5] = :black
+      1 => trial.supposition = none
+      2 => trial.supposition = :shade(5, :white)
+      else => trial.supposition = :shade(99, :black)
+    }
+  }
+
+  tab.store(:local, "progress", json.encode(kept))
+  expect supposed(tab) == "" and tab.is_visible("B2, white") and tab.is_visible("B1, blank")
 }
 
 test "the gallery shows a picture only once it's been solved" {

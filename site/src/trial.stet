@@ -1,10 +1,12 @@
 // A supposition that's being tried on top of the sure marks, so that it can be taken back whole.
-import ./game { Game, Link, Move }
+import json { Json }
+import ./game { Game, Link, Marks, Move }
 import ./grid { Cell, Shade }
 import ./mirror { Pair }
 import ./ties { Relation }
 
 pub type Supposition = shade(Cell, Shade) | link(Pair, Relation)
+Supposition is Json
 
 pub fn Supposition.move(self) -> Move {
   match self {
@@ -56,6 +58,26 @@ pub fn Trial.new(game: Game) -> Trial {
   claim result.sure == game and result.board == game and result.supposition is none
 
   Trial { sure: game, board: game, supposition: none }
+}
+
+// The marks are all of those on the board.
+pub data SavedTrial { marks: Marks, supposition: Supposition? }
+SavedTrial is Json
+
+pub fn Trial.saved(self) -> SavedTrial {
+  SavedTrial { marks: @board.marks, supposition: @supposition }
+}
+
+// What was saved may have been edited. Returns none unless it's a trial on top of these sure marks.
+pub fn Trial.resume(sure: Game, saved: SavedTrial) -> Trial? {
+  board = Game.resume(sure.puzzle, saved.marks)
+  is_supposed = match saved.supposition {
+    some(supposed) => supposed.is_on(board) and not supposed.is_on(sure)
+    none => board.marks == sure.marks
+  }
+
+  if not is_supposed or not board.marks.include(sure.marks) or board.is_won() { return none }
+  Trial { sure, board, supposition: saved.supposition }
 }
 
 // The sure marks are locked, and naming waits for a supposition.
