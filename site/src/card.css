@@ -163,3 +163,51 @@
     }
   }
 }
+
+/* A sure link that a trial has locked is no less a link. */
+.link-button[aria-pressed="true"]:disabled {
+  opacity: 1;
+}
+
+/* A trial mark is a diamond here, as on the board. */
+.diamond {
+  --diamond: polygon(50% 0, 100% 50%, 50% 100%, 0 50%);
+
+  &.face {
+    border-radius: 0;
+    clip-path: var(--diamond);
+    scale: 1.2;
+  }
+
+  &:is(.link-button, .swatch) {
+    position: relative;
+    isolation: isolate;
+
+    &::before {
+      content: "";
+      position: absolute;
+      z-index: -1;
+    }
+  }
+
+  &.link-button {
+    border-color: transparent;
+    background: none;
+
+    &::before {
+      inset: -3px;
+      background: currentColor;
+      clip-path: var(--diamond);
+    }
+  }
+
+  &.swatch::before {
+    top: 50%;
+    left: 50%;
+    height: 66%;
+    aspect-ratio: 1;
+    border: 1.5px solid currentColor;
+    translate: -50% -50%;
+    rotate: 45deg;
+  }
+}

@@ -18,18 +18,19 @@ pub view MirrorRow() {
 
 view MirrorButton(at: Int, clue: Clue) {
   live reading = session.readings[at]
+  live is_trial = session.position.has_trial_name(at)
 
   <button
     class="mirror-button plain"
     data-standing={@reading.standing.name}
     style.color={gem(at).color}
-    aria-label="Choose {words.mirror_label(at, clue)}"
+    aria-label="Choose {words.mirror_label(at, clue, @is_trial)}"
     aria-pressed={session.selected == at}
     on.click={session.toggle_selected(at)}
     on.pointerenter={if not event.touch { session.glimpse(at) }}
     on.pointerleave={session.glimpse(none)}
   >
-    <span class="face">{words.mirror_face(session.game, at)}</span>
+    <span class="face" class.diamond={@is_trial}>{words.mirror_face(session.game, at)}</span>
     <span class="tally">
       for index, relation in @reading.relations key index {
         <i data-relation={relation?.name else "unknown"}></i>
@@ -60,14 +61,16 @@ pub view MirrorCard() {
 
 view TrustButton(at: Int) {
   live is_trusted = session.game.marks.trusted == at
+  live is_trial = session.position.has_trial_name(at)
 
   <button
     class="small"
+    aria-label="This one is honest{words.trial_suffix(@is_trial)}"
     aria-pressed={@is_trusted}
-    disabled={session.is_won}
+    disabled={session.is_won or session.position.locks(:trust(at))}
     on.click={session.play([:trust(if @is_trusted { none } else { at })])}
   >
-    <Icon name={icons.star}/>
+    <Icon name={if @is_trial { icons.diamond } else { icons.star }}/>
     "This one is honest"
   </button>
 }
@@ -82,13 +85,16 @@ view PairRow(pair: Pair) {
 
 view LinkButton(pair: Pair, relation: Relation) {
   live is_linked = session.game.link_on(pair) == relation
+  live is_trial = @is_linked and session.position.has_trial_link(pair)
+  live label = "Link {words.pair_name(pair, session.clues.side)} as {relation.name}"
 
   <button
     class="link-button plain"
     class.shaded-so={session.game.shading_of(pair) == relation}
-    aria-label="Link {words.pair_name(pair, session.clues.side)} as {relation.name}"
+    class.diamond={@is_trial}
+    aria-label="{@label}{words.trial_suffix(@is_trial)}"
     aria-pressed={@is_linked}
-    disabled={session.is_won}
+    disabled={session.is_won or session.position.locks(:link(pair, relation))}
     on.click={session.play([:link(pair, if @is_linked { none } else { relation })])}
   >
     <span>
@@ -98,7 +104,13 @@ view LinkButton(pair: Pair, relation: Relation) {
 }
 
 view Swatch(cell: Cell) {
-  <span class="swatch" data-shade={session.game.marks.shades[cell]?.name else "blank"}>
+  live shade = session.game.marks.shades[cell]?.name else "blank"
+  live is_trial = session.position.has_trial_shade(cell)
+
+  <span class="swatch" class.diamond={@is_trial} data-shade={@shade}>
     {grid.cell_name(cell, session.clues.side)}
+    if @is_trial {
+      <span class="sr-only">" {@shade}{words.trial_suffix(true)}"</span>
+    }
   </span>
 }

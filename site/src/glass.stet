@@ -58,6 +58,8 @@ pub view Glass(at: Int, clue: Clue) {
 }
 
 pub view Badge(at: Int, clue: Clue) {
+  live is_trial = session.position.has_trial_name(at)
+
   <g
     class="number-badge"
     class.retired={is_retired(at)}
@@ -68,7 +70,7 @@ pub view Badge(at: Int, clue: Clue) {
     transform={layout.corner(clue.mirror.head).transform()}
     role="button"
     tabindex="-1"
-    aria-label={words.mirror_label(at, clue)}
+    aria-label={words.mirror_label(at, clue, @is_trial)}
     aria-pressed={session.selected == at}
     on.click={session.toggle_selected(at)}
     on.keydown.enter={session.toggle_selected(at)}
@@ -76,7 +78,11 @@ pub view Badge(at: Int, clue: Clue) {
     on.pointerleave={session.glimpse(none)}
   >
     <circle class="reach" r="32"/>
-    <circle class="disc" r="23"/>
+    if @is_trial {
+      <path class="disc diamond" d={layout.diamond_path(31)}/>
+    } else {
+      <circle class="disc" r="23"/>
+    }
     <text>{words.mirror_face(session.game, at)}</text>
   </g>
 }

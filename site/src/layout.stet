@@ -127,6 +127,9 @@ pub fn thread_path(pair: Pair, middle: Point, side: Side) -> Text {
   "M{front.x} {front.y}Q{pull.x} {pull.y} {back.x} {back.y}"
 }
 
+// The sign of a trial mark. `reach` is from its middle to each corner.
+pub fn diamond_path(reach: Int) -> Text { "M0 {-reach}L{reach} 0L0 {reach}L{-reach} 0Z" }
+
 // A small arrow that points right.
 pub const arrow_path = "M-8 -8L9 0L-8 8L-4 0Z"
 

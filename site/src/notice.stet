@@ -53,6 +53,7 @@ view Suspects() {
     <button
       class="small"
       style.color={gem(at).color}
+      disabled={session.position.locks(:trust(at))}
       on.click={session.play([:trust(at)])}
       on.pointerenter={if not event.touch { session.glimpse(at) }}
       on.pointerleave={session.glimpse(none)}

@@ -1,5 +1,7 @@
 // All that a player has on the board: a game, and perhaps a trial in it.
 import ./game { Game, Marks, Move }
+import ./grid { Cell }
+import ./mirror { Pair }
 import ./puzzle { Puzzle }
 import ./trial { SavedTrial, Trial }
 import ./verdict
@@ -21,6 +23,21 @@ pub fn Position.sure(self) -> read Game {
     :trying(trial) => trial.sure
   }
 }
+
+pub fn Position.has_trial_shade(self, cell: Cell) -> Bool {
+  @board().marks.shades[cell] != @sure().marks.shades[cell]
+}
+
+pub fn Position.has_trial_link(self, pair: Pair) -> Bool {
+  @board().link_on(pair) != @sure().link_on(pair)
+}
+
+pub fn Position.has_trial_name(self, at: Int) -> Bool {
+  @board().marks.trusted == at and @sure().marks.trusted != at
+}
+
+// Whether a trial stands in the way of the move.
+pub fn Position.locks(self, move: Move) -> Bool { self is :trying(trial) and not trial.allows(move) }
 
 pub fn Position.saved_trial(self) -> SavedTrial? {
   :trying(trial) = self else return none

@@ -195,7 +195,7 @@ test "a trial lasts through a reload, another puzzle and another tab" {
   }
 
   expect supposed(back) == "A3 and B3 are supposed opposite."
-  expect back.count(css("#cell-7.black")) == 1
+  expect back.is_visible("D2, black, trial mark") and back.is_visible("B2, white")
   back.click("Drop it")
   expect supposed(tab) == "" and tab.is_visible("B2, white") and tab.is_visible("D2, blank")
 }

@@ -83,6 +83,12 @@
   stroke: var(--ink);
 }
 
+.linked .diamond {
+  stroke: var(--ivory);
+  stroke-linejoin: round;
+  filter: drop-shadow(0 0 1.5px var(--ink));
+}
+
 .linked .sign {
   stroke: var(--ink);
 }

@@ -31,7 +31,7 @@ pub view PendingLinks(at: Int, clue: Clue) {
         on.contextmenu.prevent={session.press_bead(at, pair, :opposite)}
         transform="{session.beads[pair].transform()} scale(0.72)"
       >
-        <BeadFace relation={relation} is_linked={true}/>
+        <BeadFace relation={relation} is_linked={true} is_trial={session.position.has_trial_link(pair)}/>
       </g>
     }
   </g>
@@ -65,25 +65,33 @@ view Thread(pair: Pair, relation: Relation?) {
 
 // The keyboard links pairs from the mirror's card, so a bead isn't a stop for the Tab key.
 view Bead(pair: Pair, relation: Relation?) {
+  live is_trial = session.position.has_trial_link(pair)
+  live state = "{relation?.name else "unknown"}{words.trial_suffix(@is_trial)}"
+
   <g
     class="bead"
     transform={session.beads[pair].transform()}
     role="button"
     tabindex="-1"
-    aria-label="{words.pair_name(pair, session.clues.side)}, {relation?.name else "unknown"}"
+    aria-label="{words.pair_name(pair, session.clues.side)}, {@state}"
     on.click={session.cycle_link(pair, :same)}
     on.keydown.enter={session.cycle_link(pair, :same)}
     on.contextmenu.prevent={session.cycle_link(pair, :opposite)}
   >
     <circle class="reach" r="25"/>
-    <BeadFace relation={relation} is_linked={session.game.link_on(pair) is not none}/>
+    <BeadFace relation={relation} is_linked={session.game.link_on(pair) is not none} is_trial={@is_trial}/>
   </g>
 }
 
-// A link is solid, and a relation that's only read from the shades is hollow.
-pub view BeadFace(relation: Relation?, is_linked: Bool) {
+// A link is solid, and a relation that's only read from the shades is hollow. A trial link is a
+// diamond.
+pub view BeadFace(relation: Relation?, is_linked: Bool, is_trial: Bool = false) {
   <g class.linked={is_linked}>
-    <circle class="disc" r="18"/>
+    if is_trial {
+      <path class="disc diamond" d={layout.diamond_path(25)}/>
+    } else {
+      <circle class="disc" r="18"/>
+    }
     match relation {
       some(:same) => <path class="sign" d="M-8 -4H8M-8 4H8"/>
       some(:opposite) => <path class="sign" d="M-8 -4H8M-8 4H8M4 -10L-4 10"/>

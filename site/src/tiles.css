@@ -3,7 +3,8 @@
   outline: none;
 }
 
-.tile.given {
+.tile.given,
+.tile.locked {
   cursor: default;
 }
 
@@ -26,7 +27,7 @@
 }
 
 @media (hover: hover) {
-  .tile:not(.given):hover .face {
+  .tile:not(.given, .locked):hover .face {
     stroke: #aab6dc;
   }
 }
@@ -40,6 +41,18 @@
   fill: none;
   stroke: #a8946a;
   stroke-width: 2;
+}
+
+/* A trial shade is only outlined with a diamond, so that black still looks black. */
+.diamond {
+  fill: none;
+  stroke: var(--ivory);
+  stroke-width: 4;
+  stroke-linejoin: round;
+}
+
+.white .diamond {
+  stroke: var(--ink);
 }
 
 .finished {

@@ -2,6 +2,7 @@
 import ./grid { Cell, Shade, Spot }
 import ./layout
 import ./session
+import ./words
 
 pub view Tiles() {
   // Only one cell is a stop for the Tab key, and the arrow keys move between them.
@@ -31,7 +32,9 @@ pub view Tiles() {
 view Tile(cell: Cell, shade: Shade?, has_cursor: Bool, on.enter) {
   live side = session.clues.side
   live is_given = not session.game.can_shade(cell)
+  live is_trial = session.position.has_trial_shade(cell)
   live state = shade?.name else "blank"
+  live kind = if @is_given { ", given" } else { words.trial_suffix(@is_trial) }
 
   fn shade_by_key(event: KeyEvent) {
     if event.ctrl or event.meta or event.alt { return }
@@ -52,10 +55,11 @@ view Tile(cell: Cell, shade: Shade?, has_cursor: Bool, on.enter) {
     class.black={shade == :black}
     class.white={shade == :white}
     class.given={@is_given}
+    class.locked={session.position.locks(:shade(cell, none))}
     transform={layout.center(cell, @side).transform()}
     role="button"
     tabindex={if has_cursor { 0 } else { -1 }}
-    aria-label="{grid.cell_name(cell, @side)}, {@state}{if @is_given { ", given" } else { "" }}"
+    aria-label="{grid.cell_name(cell, @side)}, {@state}{@kind}"
     on.focus={on.enter()}
     on.click={session.cycle_shade(cell, :black)}
     on.contextmenu.prevent={session.cycle_shade(cell, :white)}
@@ -65,5 +69,6 @@ view Tile(cell: Cell, shade: Shade?, has_cursor: Bool, on.enter) {
     if @is_given {
       <rect class="gilt" x="-39" y="-39" width="78" height="78" rx="7"/>
     }
+    if @is_trial { <path class="diamond" d={layout.diamond_path(27)}/> }
   </g>
 }

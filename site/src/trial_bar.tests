@@ -1,7 +1,13 @@
-import test_tabs { css, open_tab }
-import ./steps { link, notice, shade_by_keys, shade_stairs, supposed, win_stairs }
+import test_tabs { BrowserTab, css, open_tab }
+import ./steps { choose, link, notice, shade_by_keys, shade_stairs, supposed, win_stairs }
 
 with test_tabs
+
+fn expect_b1_and_d2_to_be_tried(tab: BrowserTab) {
+  expect tab.is_visible("B1, black, trial mark") and tab.is_visible("D2, black, trial mark")
+  expect tab.count(css(":is(#cell-1, #cell-7).black .diamond")) == 2
+  expect tab.count(css(".diamond")) == 2 and tab.is_visible("B2, white")
+}
 
 test "a trial locks the sure marks, and is dropped whole, in one step to undo and redo" {
   tab = open_tab("/")
@@ -13,14 +19,14 @@ test "a trial locks the sure marks, and is dropped whole, in one step to undo an
   tab.click("B1, blank")
   tab.click("D2, blank")
   expect supposed(tab) == "B1 is supposed black."
-  expect tab.is_visible("B1, black") and tab.is_visible("D2, black")
+  expect_b1_and_d2_to_be_tried(tab)
 
   tab.click("Drop it")
   expect supposed(tab) == "" and tab.is_visible("B2, white")
   expect tab.is_visible("B1, blank") and tab.is_visible("D2, blank")
   tab.click("Undo")
   expect supposed(tab) == "B1 is supposed black." and tab.is_visible("B2, white")
-  expect tab.is_visible("B1, black") and tab.is_visible("D2, black")
+  expect_b1_and_d2_to_be_tried(tab)
   tab.click("Redo")
   expect supposed(tab) == "" and tab.is_visible("B1, blank") and tab.is_visible("D2, blank")
 }
@@ -33,7 +39,8 @@ test "opening, each move and keeping are a step each" {
   tab.click("Keep it")
   expect supposed(tab) == "" and tab.is_visible("D4, black") and tab.is_visible("A1 and B1, same")
   tab.click("Undo")
-  expect supposed(tab) == "A1 and B1 are supposed the same." and tab.is_visible("D4, black")
+  expect supposed(tab) == "A1 and B1 are supposed the same."
+  expect tab.is_visible("D4, black, trial mark")
   tab.click("Undo")
   expect supposed(tab) == "A1 and B1 are supposed the same." and tab.is_visible("D4, blank")
   tab.click("Undo")
@@ -64,7 +71,7 @@ test "following links waits for a supposition, and is dropped with it" {
   expect tab.is_disabled("Follow links") and tab.is_visible("A3, blank")
   tab.click("D4, blank")
   tab.click("Follow links")
-  expect tab.count(css("#cell-8.white")) == 1 and supposed(tab) == "D4 is supposed black."
+  expect tab.is_visible("A3, white, trial mark") and supposed(tab) == "D4 is supposed black."
   tab.click("Drop it")
   expect tab.is_visible("A3, blank") and tab.is_visible("A3 and B4, opposite")
 }
@@ -85,6 +92,56 @@ test "a win ends a trial, and Undo goes back into it" {
   shade_stairs(tab)
   tab.click("It's Ruby")
   expect notice(tab).starts_with("Ruby is the honest mirror") and supposed(tab) == ""
+  expect tab.count(css(".diamond")) == 0
   tab.click("Undo")
   expect supposed(tab) == "B1 is supposed white."
+}
+
+test "a trial link or shade is told from a sure one, on its bead and on the card" {
+  tab = open_tab("/")
+  link(tab, "amber", "A1 and B1 as same")
+  shade_by_keys(tab, "B2 w, B2 s, B3 b")
+  tab.click("Link A2 and B2 as same")
+  expect tab.is_visible("A1 and B1, same") and tab.is_visible("A2 and B2, same, trial mark")
+  expect tab.name_of(css(".bead:has(.diamond)")) == "A2 and B2, same, trial mark"
+  expect tab.name_of(css(".link-button.diamond")) == "Link A2 and B2 as same, trial mark"
+  expect tab.texts(css(".swatch.diamond")) == ["B3 black, trial mark"]
+  expect tab.is_disabled("Link A1 and B1 as same") and tab.is_disabled("Link A1 and B1 as opposite")
+  tab.click("A1 and B1, same")
+  expect tab.is_visible("A1 and B1, same")
+  expect tab.texts(css(".standing"))
+    == ["It could be the honest one. No lie so far, with 1 of 3 pairs unknown."]
+
+  choose(tab, "sky")
+  expect tab.count(css(".pending .bead")) == 2
+  expect tab.attribute(css(".pending .bead:has(.diamond)"), "transform")
+    == "translate(100 150) scale(0.72)"
+  tab.click("Keep it")
+  expect tab.count(css(".diamond")) == 0 and tab.count(css(".pending .bead")) == 2
+}
+
+test "naming waits for a supposition, and is then a trial mark" {
+  tab = open_tab("/")
+  tab.click("Suppose")
+  choose(tab, "ruby")
+  expect tab.is_disabled("This one is honest")
+  tab.click("D4, blank")
+  tab.click("This one is honest")
+  label = "Ruby mirror, no number, named honest, trial mark"
+  expect tab.name_of(css(".number-badge:has(.diamond)")) == label
+  expect tab.name_of(css(".mirror-button:has(.diamond)")) == "Choose {label}"
+  expect tab.is_enabled("This one is honest, trial mark")
+  tab.click("Keep it")
+  tab.click("Suppose")
+  tab.click("C4, blank")
+  expect tab.is_disabled("This one is honest") and tab.count(css(".number-badge .diamond")) == 0
+}
+
+test "a whole pattern that's sure leaves the suspects waiting in a trial" {
+  tab = open_tab("/")
+  shade_stairs(tab)
+  tab.click("Suppose")
+  expect tab.is_disabled("It's Ruby")
+  link(tab, "amber", "A1 and B1 as same")
+  expect tab.is_enabled("It's Ruby")
 }

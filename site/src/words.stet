@@ -19,6 +19,11 @@ pub table adjective(relation: Relation) -> Str {
   :opposite => "opposite"
 }
 
+// What's added to a spoken label, since a trial mark's diamond can't be heard.
+pub fn trial_suffix(is_trial: Bool) -> Str {
+  if is_trial { ", trial mark" } else { "" }
+}
+
 pub fn supposed(supposition: Supposition?, side: Side) -> Text {
   match supposition {
     none => "Shade or link what you suppose."
@@ -35,9 +40,10 @@ pub fn mirror_face(game: Game, at: Int) -> Text {
   clue.number.map(number => "{number}") else "?"
 }
 
-pub fn mirror_label(at: Int, clue: Clue) -> Text {
+pub fn mirror_label(at: Int, clue: Clue, has_trial_name: Bool) -> Text {
   count = clue.number.map(number => number.with_noun("lie", "lies")) else "no number"
-  "{gem(at).title} mirror, {count}"
+  naming = if has_trial_name { ", named honest" } else { "" }
+  "{gem(at).title} mirror, {count}{naming}{trial_suffix(has_trial_name)}"
 }
 
 pub fn standing(clue: Clue, reading: Reading) -> Text {

@@ -84,6 +84,19 @@ def check_shades():
     assert all(70 < it < 185 for it in face("C1")), f"blank looks like {face('C1')}"
 
 
+def check_trial_shades():
+    photo = Photo(1, 4, 'tab.press("s"); tab.press_in("C2, blank", "b"); tab.press_in("B1, blank", "w")')
+
+    def color(cell, right, down):
+        x, y = middle_of(cell)
+        return photo.color_at(x + right, y + down)
+
+    # Inside its diamond and out, a trial shade looks like a given. The diamond is the other shade.
+    for tried, same, other in [("C2", "D1", "A1"), ("B1", "A1", "D1")]:
+        assert color(tried, -16, 0) == color(tried, -34, -14) == color(same, -16, 0), f"{tried} has the wrong face"
+        assert color(tried, -20, -7) == color(other, -16, 0), f"{tried} has no diamond"
+
+
 def check_circle():
     photo = Photo(13, 7, "draw_circle_of_six(tab)")
 
@@ -122,4 +135,5 @@ def beside_curve(start, pull, end, t):
 
 
 check_shades()
+check_trial_shades()
 check_circle()
