@@ -80,12 +80,26 @@ pub fn starting_knowledge(clues: Clues) -> Groups {
 
 // Takes every step that it can, and returns them.
 pub fn solve(clues: Clues, edit known: Groups, foresight: Foresight) -> List<Step> {
+  claim every pattern: List<Shade> {
+    if is_possible(pattern, clues, old known) { known.allows(pattern) }
+  }
+
   var steps = List<Step>()
   loop {
     step = next_step(clues, known, foresight) else return steps
     step.apply(edit known)
     steps.push(step)
   }
+}
+
+// Whether plain steps, which suppose nothing, lead to a broken rule. A rule that's broken stays so
+// whatever follows, so it's enough to look once the steps have run out.
+pub fn leads_to_breach(clues: Clues, known: Groups) -> Bool {
+  claim if result { is_hopeless(clues, known) }
+
+  var further = copy known
+  _ = solve(clues, edit further, 0)
+  refute(clues, further, 0) is not none
 }
 
 // Returns the step that takes the least foresight.

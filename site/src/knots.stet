@@ -56,6 +56,10 @@ view KnottedBead(link: Tie) {
     on.click={session.press_bead(at, pair, :same)}
     on.contextmenu.prevent={session.press_bead(at, pair, :opposite)}
   >
-    <BeadFace relation={link.relation} is_linked={true} is_trial={session.position.has_trial_link(pair)}/>
+    <BeadFace
+      relation={link.relation}
+      is_linked={true}
+      is_trial={session.position.has_trial_link(pair)}
+    />
   </g>
 }

@@ -35,12 +35,16 @@ fn expect_circle(tab: BrowserTab, at: Int, cells: [Text], links: [Drawn]) {
   }
 }
 
-fn draw_circle_of_six(tab: BrowserTab) {
+fn draw_chain_of_five(tab: BrowserTab) {
   link(tab, "pearl", "E5 and F5 as same")
   link(tab, "jade", "D3 and F5 as opposite")
   link(tab, "lime", "D3 and C4 as opposite")
   link(tab, "jade", "C4 and E6 as opposite")
   link(tab, "pearl", "E6 and F6 as same")
+}
+
+fn draw_circle_of_six(tab: BrowserTab) {
+  draw_chain_of_five(tab)
   link(tab, "cobalt", "E5 and F6 as same")
 }
 
@@ -69,6 +73,22 @@ test "a circle of six is drawn and told in full" {
   expect notice(tab)
     == "An impossible circle | Follow F6 = E6 ≠ C4 ≠ D3 ≠ F5 = E5 = F6, and F6 is its own opposite. "
       + "One of these links is wrong."
+}
+
+fn suppose_circle_of_six(tab: BrowserTab) {
+  draw_chain_of_five(tab)
+  tab.click("Suppose")
+  link(tab, "cobalt", "E5 and F6 as same")
+}
+
+test "a circle shows its one trial link, which can be ruled out" {
+  tab = open_tab("/?puzzle=13")
+  suppose_circle_of_six(tab)
+  expect_circle_of_six(tab, 0)
+  expect tab.attribute(css(".knotted-bead:has(.diamond)"), "transform") == "translate(474 526)"
+  tab.click("Rule it out")
+  expect tab.count(css(".knot")) == 0 and tab.count(css(".diamond")) == 0
+  expect tab.is_visible("E5 and F6, opposite") and tab.count(css(".pending .bead")) == 5
 }
 
 test "a second circle is drawn as fully as the first" {

@@ -20,6 +20,11 @@
     margin: 0;
     color: #d5daea;
   }
+
+  .aside {
+    margin-top: 0.3rem;
+    color: var(--ivory);
+  }
 }
 
 .alarm {

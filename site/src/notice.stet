@@ -29,6 +29,9 @@ pub view Notice() {
       }
       <h2>{heading}</h2>
       <p>{detail}</p>
+      if @is_alarm and session.position is :trying(_) {
+        <p class="aside">{words.blame(session.can_rule_out)}</p>
+      }
     </div>
     <div class="row">
       if @lesson is not none {

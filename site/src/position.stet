@@ -37,7 +37,9 @@ pub fn Position.has_trial_name(self, at: Int) -> Bool {
 }
 
 // Whether a trial stands in the way of the move.
-pub fn Position.locks(self, move: Move) -> Bool { self is :trying(trial) and not trial.allows(move) }
+pub fn Position.locks(self, move: Move) -> Bool {
+  self is :trying(trial) and not trial.allows(move)
+}
 
 pub fn Position.saved_trial(self) -> SavedTrial? {
   :trying(trial) = self else return none
@@ -113,6 +115,26 @@ pub fn Position.followed_links(self) -> List<Move> {
 pub fn Position.dropped(self) -> Position { :plain(@sure()) }
 
 pub fn Position.kept(self) -> Position { :plain(@board()) }
+
+pub fn Position.can_rule_out(self) -> Bool {
+  self is :trying(trial) and verdict.of(trial.board).is_alarm() and trial.is_refuted()
+}
+
+pub fn Position.ruled_out(self) -> Position {
+  spec answer = @sure().puzzle.answer
+  claim if not @can_rule_out() { result == self }
+  claim if @can_rule_out() and self is :trying(trial) and trial.supposition is some(supposed) {
+    result == Position.plain(trial.sure).after([supposed.opposite().move()])
+  }
+
+  // If the sure marks are right, it never makes a wrong one, whatever else was tried.
+  claim if @sure().marks.are_kept_by(answer) { result.sure().marks.are_kept_by(answer) }
+  claim result.sure().marks.trusted == @sure().marks.trusted
+
+  :trying(trial) = self else return self
+  supposed = trial.supposition else return self
+  if @can_rule_out() { @dropped().after([supposed.opposite().move()]) } else { self }
+}
 
 // Whatever was tried, dropping it leaves the marks exactly as they were.
 pub proof fn is_taken_back_whole(game: Game, moves: [Move]) {

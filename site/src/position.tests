@@ -87,3 +87,10 @@ test "a trial agrees with a plain list of its marks" (seed: u32) {
     expect position.kept() == :plain(board) and position.dropped() == :plain(sure)
   }
 }
+
+test "a sure name is no part of the case against a supposition" {
+  // Amber is named wrongly, and the supposition catches it out.
+  position = trial_after([:trust(1)], [link("A3-B3", :opposite)])
+  expect verdict.of(position.board()) == :trusts_liar(1)
+  expect not position.can_rule_out() and position.ruled_out() == position
+}

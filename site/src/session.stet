@@ -35,6 +35,7 @@ pub live is_won = @verdict == :won
 pub live focus = if @glimpsed is none { @selected } else { @glimpsed }
 pub live followed_links = @position.followed_links()
 pub live can_suppose = @position.can_suppose()
+pub live can_rule_out = @position.can_rule_out()
 pub live can_undo = @history.can_undo()
 pub live can_redo = @history.can_redo()
 
@@ -99,6 +100,8 @@ pub fn suppose() { advance_to(@position.with_trial()) }
 pub fn drop_trial() { advance_to(@position.dropped()) }
 
 pub fn keep_trial() { advance_to(@position.kept()) }
+
+pub fn rule_out() { advance_to(@position.ruled_out()) }
 
 pub fn start_over() { advance_to(:plain(Game(@game.puzzle))) }
 

@@ -1,5 +1,6 @@
 // A supposition that's being tried on top of the sure marks, so that it can be taken back whole.
 import json { Json }
+import ./deduce
 import ./game { Game, Link, Marks, Move }
 import ./grid { Cell, Shade }
 import ./mirror { Pair }
@@ -12,6 +13,13 @@ pub fn Supposition.move(self) -> Move {
   match self {
     :shade(cell, shade) => :shade(cell, shade)
     :link(pair, relation) => :link(pair, relation)
+  }
+}
+
+pub fn Supposition.opposite(self) -> Supposition {
+  match self {
+    :shade(cell, shade) => :shade(cell, shade.opposite())
+    :link(pair, relation) => :link(pair, relation.other())
   }
 }
 
@@ -111,4 +119,17 @@ pub fn Trial.play(edit self, move: Move) {
     @board = @sure.after(move)
     @supposition = supposition_of(move)
   }
+}
+
+// Whether the supposition breaks a rule by plain steps, with the sure shades and links and no other
+// trial mark.
+pub fn Trial.is_refuted(self) -> Bool {
+  claim if result {
+    @supposition is some(supposed)
+      and not @sure.after(supposed.move()).marks.are_kept_by(@sure.puzzle.answer)
+  }
+
+  supposed = @supposition else return false
+  alone = @sure.after(supposed.move())
+  not alone.circles().is_empty() or deduce.leads_to_breach(alone.puzzle.clues, alone.knowledge())
 }

@@ -145,3 +145,42 @@ test "a whole pattern that's sure leaves the suspects waiting in a trial" {
   link(tab, "amber", "A1 and B1 as same")
   expect tab.is_enabled("It's Ruby")
 }
+
+test "a supposition that breaks a rule is ruled out once an alarm shows" {
+  tab = open_tab("/")
+  shade_by_keys(tab, "B1 s, B1 b")
+  expect notice(tab).starts_with("Find the honest mirror") and not tab.is_visible("Rule it out")
+  shade_by_keys(tab, "A2 w")
+  expect notice(tab)
+    == "No honest mirror is left | Your marks have every mirror lying, but one never does. | Your "
+      + "supposition breaks a rule without any other trial mark, so you can rule it out."
+  tab.click("Rule it out")
+  expect tab.is_visible("B1, white") and tab.is_visible("A2, blank") and supposed(tab) == ""
+  tab.click("Undo")
+  expect supposed(tab) == "B1 is supposed black." and tab.is_visible("A2, white, trial mark")
+}
+
+test "a supposition isn't ruled out for another mark's fault, and changing it clears the others" {
+  tab = open_tab("/")
+  shade_by_keys(tab, "B1 s, B1 w, A2 b, B2 w")
+  expect notice(tab)
+    == "No honest mirror is left | Your marks have every mirror lying, but one never does. | Another "
+      + "trial mark may be to blame, so your supposition can't be ruled out."
+  expect not tab.is_visible("Rule it out")
+  shade_by_keys(tab, "B1 b")
+  expect supposed(tab) == "B1 is supposed black."
+  expect tab.is_visible("A2, blank") and tab.is_visible("B2, blank")
+}
+
+test "ruling out can win the game" {
+  tab = open_tab("/")
+  shade_stairs(tab)
+  shade_by_keys(tab, "D4 backspace")
+  link(tab, "ruby", "B1 and A2 as same")
+  tab.click("This one is honest")
+  shade_by_keys(tab, "D4 s, D4 w")
+  tab.click("Rule it out")
+  expect notice(tab).starts_with("Ruby is the honest mirror") and tab.count(css(".bead")) == 0
+  tab.click("Puzzles")
+  expect tab.is_visible("Stairs")
+}

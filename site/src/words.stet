@@ -32,6 +32,12 @@ pub fn supposed(supposition: Supposition?, side: Side) -> Text {
   }
 }
 
+// What an alarm in a trial says about the supposition.
+pub table blame(can_rule_out: Bool) -> Str {
+  true  => "Your supposition breaks a rule without any other trial mark, so you can rule it out."
+  false => "Another trial mark may be to blame, so your supposition can't be ruled out."
+}
+
 // What's written on a mirror. The missing numbers are filled in once the game is won.
 pub fn mirror_face(game: Game, at: Int) -> Text {
   clue = game.puzzle.clues.mirrors[at]
