@@ -1,18 +1,18 @@
 // The hint that's showing. A walkthrough gives one hint after another.
-import ./game { Game }
 import ./hint { Hint }
+import ./position { Position }
 import ./session
 
 // A hint speaks of the game as it stood when the player asked.
-pub data Lesson { hint: Hint, game: Game }
+pub data Lesson { hint: Hint, position: Position }
 
 pub var current: Lesson? = none
 pub var is_walking_through = false
 
 pub fn ask() {
-  given = hint.next(session.game) else return dismiss()
-  @current = Lesson { hint: given, game: session.game }
-  session.select(given.mirror)
+  given = hint.next_in(session.position) else return dismiss()
+  @current = Lesson { hint: given, position: session.position }
+  if given.advice is not :stuck(_) { session.select(given.mirror) }
 }
 
 pub fn walk_through() {
@@ -32,7 +32,13 @@ pub fn carry_out() {
 
 // A hint stays while the player works on it, until a mark that it may rest on is taken away.
 pub fn notice_change() {
-  lesson = @current else return
-  if lesson.hint.still_applies(lesson.game, session.game) { return }
-  if @is_walking_through { ask() } else { @current = none }
+  if @current is some(lesson) and lesson.hint.still_applies(lesson.position, session.position) {
+    return
+  }
+
+  @current = none
+
+  // An alarm in a trial speaks for itself, so the hints wait until it's gone.
+  is_at_trials_end = session.position is :trying(_) and session.verdict.is_alarm()
+  if @is_walking_through and not is_at_trials_end { ask() }
 }

@@ -1,11 +1,18 @@
-// The next thing that a player could do, and why. The answer is used only to spot their mistakes.
+// The next thing that a player could do, and why. The answer is used only to spot their mistakes,
+// and not in a trial.
 import ./circles
-import ./deduce { Step }
+import ./deduce { Foresight, Step }
 import ./game { Game, Move }
 import ./grid { Cell, Shade }
 import ./mirror { Pair }
+import ./position { Position }
 import ./reading
 import ./ties { Tie }
+import ./trial { Trial }
+import ./verdict
+
+// Why a trial has no next step.
+pub type Obstacle = no_supposition | alarm | no_plain_step
 
 pub type Advice =
   | wrong_shade(Cell)
@@ -15,6 +22,7 @@ pub type Advice =
   | chained(List<Tie>)
   | reasoned(Step)
   | name_it
+  | stuck(Obstacle)
 
 // The moves act on the advice, and the mirror is the one to look at meanwhile.
 pub data Hint { advice: Advice, mirror: Int?, moves: List<Move> }
@@ -48,18 +56,42 @@ pub fn next(game: Game) -> Hint? {
 
   if game.is_won() { return none }
   if mistake(game) is some(found) { return found }
-  if link_to_follow(game) is some(found) { return found }
-  if chained_pair(game) is some(found) { return found }
-  if game.has_pattern() {
-    return Hint {
-      advice: :name_it,
-      mirror: game.puzzle.honest,
-      moves: [:trust(game.puzzle.honest)],
-    }
+  from_marks(game, deduce.most_foresight) else panic("every puzzle yields to reasoning")
+}
+
+pub fn next_in(position: Position) -> Hint? {
+  match position {
+    :plain(game) => next(game)
+    :trying(trial) => in_trial(trial)
+  }
+}
+
+fn in_trial(trial: Trial) -> Hint {
+  claim not result.is_about_mistake()
+  claim if trial.board.marks.are_kept_by(trial.board.puzzle.answer) { result.is_right(trial.board) }
+
+  if trial.supposition is none { return stuck(:no_supposition) }
+  if verdict.of(trial.board).is_alarm() { return stuck(:alarm) }
+  from_marks(trial.board, 0) else stuck(:no_plain_step)
+}
+
+fn stuck(obstacle: Obstacle) -> Hint { Hint { advice: :stuck(obstacle), mirror: none, moves: [] } }
+
+// The next step from marks that set off no alarm. It takes them as they are, right or wrong.
+fn from_marks(game: Game, foresight: Foresight) -> Hint? {
+  claim if result is some(given) {
+    not given.is_about_mistake()
+      and if game.marks.are_kept_by(game.puzzle.answer) { given.is_right(game) }
   }
 
-  step = deduce.next_step(game.puzzle.clues, game.knowledge(), deduce.most_foresight)
-    else panic("every puzzle yields to reasoning")
+  if link_to_follow(game) is some(found) { return found }
+  if chained_pair(game) is some(found) { return found }
+  if not game.marks.shades.has(none) {
+    spotless = try reading.of_mirrors(game).find_where(it => it.standing == :spotless)
+    return Hint { advice: :name_it, mirror: spotless, moves: [:trust(spotless)] }
+  }
+
+  step = try deduce.next_step(game.puzzle.clues, game.knowledge(), foresight)
   var moves = step.pairs.map(pair => Move.link(pair, step.relation))
   if step.reason == :last_suspect { moves.push(:trust(step.mirror)) }
   Hint { mirror: step.mirror, moves, advice: :reasoned(step) }
@@ -69,18 +101,40 @@ pub fn Hint.is_about_mistake(self) -> Bool {
   @advice is :wrong_shade(_) | :wrong_link(_) | :wrong_trust
 }
 
+pub fn Hint.answers_alarm(self) -> Bool { @is_about_mistake() or @advice == :stuck(:alarm) }
+
 // Whether a hint that was given in one position is still worth showing in another.
-pub fn Hint.still_applies(self, given_in: Game, now: Game) -> Bool {
+pub fn Hint.still_applies(self, given_in: Position, now: Position) -> Bool {
+  spec before = given_in.board()
+  spec board = now.board()
+
   // Whatever followed from the marks then follows from them now.
   claim every pattern: List<Shade> {
-    if result and now.marks.are_kept_by(pattern) { given_in.marks.are_kept_by(pattern) }
+    if result and board.marks.are_kept_by(pattern) { before.marks.are_kept_by(pattern) }
   }
 
   // So it's still safe to carry out.
-  claim if result and now.puzzle == given_in.puzzle and @is_right(given_in) { @is_right(now) }
+  claim if result and board.puzzle == before.puzzle and @is_right(before) { @is_right(board) }
 
-  now.marks.include(given_in.marks)
-    and not (@is_about_mistake() or @is_carried_out(now) or now.is_won())
+  // A trial's hint is only as good as the supposition, so it mustn't outlast the trial.
+  claim if result { (now is :trying(_)) == (given_in is :trying(_)) }
+
+  now.supposes_as(given_in)
+    and now.board().marks.include(given_in.board().marks)
+    and not (@is_about_mistake() or @is_carried_out(now.board()) or now.board().is_won())
+}
+
+// A hint never makes a wrong sure mark, or rubs out a right one, however long it has been showing.
+// In a trial it touches no sure mark unless it wins, which leaves just the answer.
+pub proof fn spoils_no_sure_mark(asked: Position, given: Hint, now: Position) {
+  require next_in(asked) == given, now.board().puzzle == asked.board().puzzle
+  require now == asked or given.still_applies(asked, now)
+
+  spec sure = now.after(given.moves).sure()
+  claim match now {
+    :plain(game) => given.is_right(game)
+    :trying(trial) => sure == trial.sure or (sure.is_won() and sure.marks.links.is_empty())
+  }
 }
 
 // Shading both cells of a pair does as well as linking them.
@@ -129,8 +183,9 @@ fn mistake(game: Game) -> Hint? {
 }
 
 fn link_to_follow(game: Game) -> Hint? {
-  proved require game.marks.are_kept_by(game.puzzle.answer)
-  claim if result is some(given) { given.is_right(game) }
+  claim if result is some(given) and game.marks.are_kept_by(game.puzzle.answer) {
+    given.is_right(game)
+  }
 
   for at, clue in game.puzzle.clues.mirrors {
     moves = clue.pairs.filter_map(pair => shade_across(game, pair))
@@ -141,8 +196,7 @@ fn link_to_follow(game: Game) -> Hint? {
 }
 
 fn shade_across(game: Game, pair: Pair) -> Move? {
-  proved require game.marks.are_kept_by(game.puzzle.answer)
-  claim if result is some(move) { helps(move, game) }
+  claim if result is some(move) and game.marks.are_kept_by(game.puzzle.answer) { helps(move, game) }
 
   relation = try game.link_on(pair)
   (blank, shade) = match (game.marks.shades[pair.front], game.marks.shades[pair.back]) {
@@ -156,8 +210,9 @@ fn shade_across(game: Game, pair: Pair) -> Move? {
 
 // A pair that the player's other links settle, though its bead doesn't show it yet.
 fn chained_pair(game: Game) -> Hint? {
-  proved require game.marks.are_kept_by(game.puzzle.answer)
-  claim if result is some(given) { given.is_right(game) }
+  claim if result is some(given) and game.marks.are_kept_by(game.puzzle.answer) {
+    given.is_right(game)
+  }
 
   known = game.knowledge()
   for at, clue in game.puzzle.clues.mirrors {

@@ -5,7 +5,7 @@ import ./deduce { Reason }
 import ./endless { Level }
 import ./gallery
 import ./grid { Shade }
-import ./helpers { designed, link, shade, stairs_after, stairs_pattern }
+import ./helpers { designed, link, random_move, shade, stairs_after, stairs_pattern }
 import ./hint_words
 import ./ties { Relation }
 
@@ -95,6 +95,44 @@ test "hints rescue a game from any marks" (shades: List<(u8, Shade)>, links: Lis
   for (at, relation) in links { game.play(:link(pairs[Int(at) % pairs.size], relation)) }
 
   expect wins_by_hints(game)
+}
+
+// Takes a trial's hints until there are none, or the game is won.
+fn hinted_to_the_end(take position: Position) -> Position {
+  while position is :trying(_)
+      and next_in(position) is some(given)
+      and given.advice is not :stuck(_) {
+    game = copy position.board()
+    expect has_true_reason(game, given) and not given.is_carried_out(game)
+    expect given.advice is not :reasoned(Step { reason: :refuted(_), .. })
+    position = position.after(given.moves)
+    expect position.board().is_won() or given.is_carried_out(position.board())
+  }
+
+  position
+}
+
+// Ruling out is defined by the hints' steps, and the code gets there by a shorter road.
+test "a supposition is ruled out just when hints from it alone reach an alarm" (at: u8, seed: u32) {
+  var rng = random.new(seed), sure = Game(gallery.exhibits[at % 18].puzzle())
+  has_slips = seed % 3 == 0
+  for _ in 0..rng.below(20) {
+    move = random_move(sure, edit rng)
+    is_fit = (has_slips or is_right(sure, move)) and Position.plain(sure.after(move)).can_suppose()
+    if is_fit { sure.play(move) }
+  }
+
+  var position = Position.plain(sure).with_trial()
+  for _ in 0..15 { position = position.after([random_move(sure, edit rng)]) }
+
+  if rng.chance(0.5) { position = hinted_to_the_end(position) }
+  :trying(trial) = position else return
+  supposed = trial.supposition else return
+  unnamed = Position.plain(sure.after(:trust(none))).with_trial()
+  alone = hinted_to_the_end(unnamed.after([supposed.move()]))
+  expect position.can_rule_out()
+    == (verdict.of(trial.board).is_alarm() and verdict.of(alone.board()).is_alarm())
+  if position.can_rule_out() and not has_slips { expect not is_right(sure, supposed.move()) }
 }
 
 fn said_after(moves: [Move]) -> Text {

@@ -5,6 +5,7 @@ import ./gems { gem }
 import ./grid { Side, cell_name }
 import ./hint { Hint }
 import ./ties { Tie }
+import ./verdict
 import ./words { adjective, pair_name }
 
 // Returns a heading, and a sentence or two to go under it.
@@ -26,6 +27,19 @@ pub fn describe(game: Game, given: Hint) -> (Text, Text) {
     )
     :reasoned(step) => describe_step(game, step)
     :name_it => ("Name the mirror", "Every one of {name}'s pairs matches, so it's the honest one.")
+    :stuck(:no_supposition) => (
+      "There's no supposition yet",
+      "Shade a cell or link a pair that you'd like to try, and hints will go on from there.",
+    )
+    :stuck(:alarm) => (
+      "An alarm is showing",
+      "{words.describe(game, verdict.of(game)).0}. There's no next step until that's put right.",
+    )
+    :stuck(:no_plain_step) => (
+      "No plain step is left",
+      "Nothing more follows from these marks without another supposition. They break no rule, but "
+        + "that doesn't make them right.",
+    )
   }
 }
 

@@ -9,8 +9,8 @@ import ./words
 pub view Notice() {
   live is_alarm = session.verdict.is_alarm()
 
-  // An alarm matters more than a hint, unless the hint is about the mistake that set it off.
-  live lesson = if @is_alarm and coach.current?.hint.is_about_mistake() != true {
+  // An alarm matters more than a hint, unless the hint is about it or the mistake that set it off.
+  live lesson = if @is_alarm and coach.current?.hint.answers_alarm() != true {
     none
   } else {
     coach.current
@@ -24,7 +24,7 @@ pub view Notice() {
   >
     <div role="status">
       (heading, detail) = match @lesson {
-        some(given) => hint_words.describe(given.game, given.hint)
+        some(given) => hint_words.describe(given.position.board(), given.hint)
         none => words.describe(session.game, session.verdict)
       }
       <h2>{heading}</h2>
@@ -34,8 +34,10 @@ pub view Notice() {
       }
     </div>
     <div class="row">
-      if @lesson is not none {
-        <button class="small" on.click={coach.carry_out()}>"Do it for me"</button>
+      if @lesson is some(given) {
+        if given.hint.advice is not :stuck(_) {
+          <button class="small" on.click={coach.carry_out()}>"Do it for me"</button>
+        }
         <button class="small ghost" on.click={coach.dismiss()}>
           if coach.is_walking_through { "I'll take it from here" } else { "Hide the hint" }
         </button>

@@ -41,6 +41,15 @@ pub fn Position.locks(self, move: Move) -> Bool {
   self is :trying(trial) and not trial.allows(move)
 }
 
+// Whether neither has a trial, or both try the same supposition on the same sure marks.
+pub fn Position.supposes_as(self, other: Position) -> Bool {
+  match (self, other) {
+    (:plain(_), :plain(_)) => true
+    (:trying(ours), :trying(theirs)) => ours.supposition == theirs.supposition and ours.sure == theirs.sure
+    else => false
+  }
+}
+
 pub fn Position.saved_trial(self) -> SavedTrial? {
   :trying(trial) = self else return none
   trial.saved()
