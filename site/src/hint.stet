@@ -146,6 +146,12 @@ fn Hint.is_carried_out(self, game: Game) -> Bool {
   })
 }
 
+// The link that a "Suppose…" hint tries.
+pub fn Hint.supposed_link(self) -> Move? {
+  :reasoned(step) = @advice else return none
+  if step.reason is :refuted(_) { :link(step.pairs[0], step.relation.other()) } else { none }
+}
+
 // The cells to point out on the board. Several pairs are plain enough from their empty beads.
 pub fn Hint.cells(self) -> List<Cell> {
   if @advice is :chained(links) { return [links[0].from] + links.map(link => link.to) }

@@ -246,3 +246,20 @@ test "a chain is pointed out from end to end" {
   chain = [Tie { from: 1, to: 4, relation: :same }, Tie { from: 4, to: 14, relation: :opposite }]
   expect Hint { advice: :chained(chain), mirror: none, moves: [] }.cells() == [1, 4, 14]
 }
+
+test "Show me's hints reach an alarm that rules its link out, in endless puzzles" {
+  set_time_limit(2m)
+  var game = Game(designed(each(Level.tricky, Level.fiendish), each(70_000..70_004))), shown = 0
+  while next(game) is some(given) {
+    after = Position.plain(game).after(given.moves)
+    if given.supposed_link() is some(supposed) {
+      tried = hinted_to_the_end(Position.plain(game).with_trial().after([supposed]))
+      expect tried.can_rule_out() and tried.ruled_out() == after
+      shown += 1
+    }
+
+    game = after.board()
+  }
+
+  expect shown > 0
+}

@@ -87,6 +87,9 @@ pub fn Position.with_trial(self) -> Position {
   if @can_suppose() { :trying(Trial(@board())) } else { self }
 }
 
+// Whether a trial can be opened with this move as its supposition.
+pub fn Position.can_try(self, move: Move) -> Bool { @can_suppose() and not @with_trial().locks(move) }
+
 // A game that's won takes no more moves.
 pub fn Position.after(self, moves: [Move]) -> Position {
   claim result.board().puzzle == @board().puzzle

@@ -97,6 +97,11 @@ pub fn play(moves: [Move]) { advance_to(@position.after(moves)) }
 
 pub fn suppose() { advance_to(@position.with_trial()) }
 
+// Opening a trial with its supposition already made is one step to undo.
+pub fn suppose_that(move: Move) {
+  if @position.can_try(move) { advance_to(@position.with_trial().after([move])) }
+}
+
 pub fn drop_trial() { advance_to(@position.dropped()) }
 
 pub fn keep_trial() { advance_to(@position.kept()) }
