@@ -3,10 +3,10 @@ import ./coach
 import ./finale { Gleam }
 import ./glass { Arrows, Badge, Glass }
 import ./grid { Side }
-import ./knots { Knots }
+import ./knots { Knots, KnottedBeads }
 import ./layout { cell_size }
 import ./session
-import ./threads { Pairs, Patch, PendingLinks }
+import ./threads { Beads, Patch, PendingLinks, Threads }
 import ./tiles { Tiles }
 
 const margin = 52
@@ -43,11 +43,17 @@ pub view Board() {
     for at, clue in session.clues.mirrors key at {
       if session.focus != at { <PendingLinks at={at} clue={clue}/> }
     }
-    for at, clue in session.clues.mirrors key at { <Badge at={at} clue={clue}/> }
     if session.focus is some(at) {
-      <Pairs key={at} at={at} clue={session.clues.mirrors[at]}/>
+      <Threads key={at} at={at} clue={session.clues.mirrors[at]}/>
     }
     if session.verdict is :knotted(knots) { <Knots knots={knots}/> }
+
+    // No thread, rope or outline is drawn over a number or a sign.
+    for at, clue in session.clues.mirrors key at { <Badge at={at} clue={clue}/> }
+    if session.focus is some(at) {
+      <Beads key={at} at={at} clue={session.clues.mirrors[at]}/>
+    }
+    if session.verdict is :knotted(knots) { <KnottedBeads knots={knots}/> }
   </svg>
 }
 

@@ -25,8 +25,9 @@ pub view Knots(knots: [Knot]) {
       for step, link in knot.links key step { <Rope link={link}/> }
     </g>
   }
+}
 
-  // The beads come last, so that no rope is drawn over a sign.
+pub view KnottedBeads(knots: [Knot]) {
   for index, knot in knots key index {
     <g class="knot-beads">
       for step, link in knot.links key step { <KnottedBead link={link}/> }

@@ -81,11 +81,13 @@ fn suppose_circle_of_six(tab: BrowserTab) {
   link(tab, "cobalt", "E5 and F6 as same")
 }
 
-test "a circle shows its one trial link, which can be ruled out" {
+test "a circle lies behind the numbers, and shows its one trial link, which can be ruled out" {
   tab = open_tab("/?puzzle=13")
   suppose_circle_of_six(tab)
   expect_circle_of_six(tab, 0)
   expect tab.attribute(css(".knotted-bead:has(.diamond)"), "transform") == "translate(474 526)"
+  expect tab.count(css(".knot ~ .number-badge")) == 10
+    and tab.count(css(".number-badge ~ .knot")) == 0
   tab.click("Rule it out")
   expect tab.count(css(".knot")) == 0 and tab.count(css(".diamond")) == 0
   expect tab.is_visible("E5 and F6, opposite") and tab.count(css(".pending .bead")) == 5

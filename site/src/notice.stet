@@ -39,7 +39,13 @@ pub view Notice() {
           <button class="small" on.click={coach.carry_out()}>"Do it for me"</button>
         }
         if given.hint.supposed_link() is some(supposed) {
-          <button class="small" disabled={not session.position.can_try(supposed)} on.click={coach.show_trial(supposed)}>"Show me"</button>
+          <button
+            class="small"
+            disabled={not session.position.can_try(supposed)}
+            on.click={coach.show_trial(supposed)}
+          >
+            "Show me"
+          </button>
         }
         <button class="small ghost" on.click={coach.dismiss()}>
           if coach.is_guiding { "I'll take it from here" } else { "Hide the hint" }

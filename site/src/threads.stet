@@ -37,15 +37,18 @@ pub view PendingLinks(at: Int, clue: Clue) {
   </g>
 }
 
-pub view Pairs(at: Int, clue: Clue) {
-  live relations = session.readings[at].relations
+pub view Threads(at: Int, clue: Clue) {
+  <g class="pairs" style.color={gem(at).color}>
+    for index, pair in clue.pairs key index {
+      <Thread pair={pair} relation={session.readings[at].relations[index]}/>
+    }
+  </g>
+}
 
+pub view Beads(at: Int, clue: Clue) {
   <g class="pairs" class.glimpsed={session.selected != at} style.color={gem(at).color}>
     for index, pair in clue.pairs key index {
-      <Thread pair={pair} relation={@relations[index]}/>
-    }
-    for index, pair in clue.pairs key index {
-      <Bead pair={pair} relation={@relations[index]}/>
+      <Bead pair={pair} relation={session.readings[at].relations[index]}/>
     }
   </g>
 }

@@ -112,6 +112,11 @@ def check_circle():
     outlined = [cell for cell in cells if red_sides(cell) == 4]
     assert outlined == ["C4", "D3", "E5", "E6", "F5", "F6"], f"the cells outlined in red are {outlined}"
 
+    # The circle runs by Pearl's number and Lemon's, and none of its red is on their discs.
+    for name, x, y in [("Pearl", 500, 400), ("Lemon", 200, 300)]:
+        disc = [photo.color_at(x + dx, y + dy) for dx in range(-17, 18) for dy in range(-17, 18) if math.hypot(dx, dy) < 17]
+        assert ALARM not in disc, f"the circle covers {name}'s number"
+
     # Each rope curves from one cell to the other, toward a point that was worked out by hand.
     for front, pull, back in [
         ("E5", (500, 450), "F5"),
