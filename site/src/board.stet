@@ -1,7 +1,7 @@
 // The board, from the back to the front.
 import ./coach
 import ./finale { Gleam }
-import ./glass { Arrows, Badge, Glass }
+import ./glass { Arrows, Badge, Glass, NameTag }
 import ./grid { Side }
 import ./knots { Knots, KnottedBeads }
 import ./layout { cell_size }
@@ -39,6 +39,7 @@ pub view Board() {
     if session.is_won { <Gleam/> }
     <HintedCells side={@side}/>
     for at, clue in session.clues.mirrors key at { <Glass at={at} clue={clue}/> }
+    for at, clue in session.clues.mirrors key at { <NameTag at={at} clue={clue}/> }
     for at, clue in session.clues.mirrors key at { <Arrows at={at} clue={clue}/> }
     for at, clue in session.clues.mirrors key at {
       if session.focus != at { <PendingLinks at={at} clue={clue}/> }

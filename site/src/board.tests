@@ -20,6 +20,18 @@ test "each number sits at the head of its own glass" {
   }
 }
 
+test "each mirror's name is by its number, on the board and in the row, with none chosen" {
+  tab = open_tab("/?puzzle=13")
+  names: List<Text> = [
+    "Ruby", "Amber", "Lime", "Sky", "Violet", "Jade", "Rose", "Lemon", "Cobalt", "Pearl",
+  ]
+  expect tab.texts(css(".name-tag")) == names and tab.texts(css(".mirror-button .name")) == names
+  for name in names {
+    expect tab.attribute(css(".name-tag", text: name), "transform")
+      == tab.attribute(css(".number-badge[data-gem={name.lower_ascii()}]"), "transform")
+  }
+}
+
 test "a diagonal mirror's patch is the cells on both sides, and not those under the glass" {
   tab = open_tab("/")
   choose(tab, "ruby")

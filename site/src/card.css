@@ -8,7 +8,7 @@
   flex: 0 1 3.5rem;
   justify-content: center;
   justify-items: center;
-  gap: 0.35rem;
+  gap: 0.2rem;
   min-width: 0;
   padding: 0.4rem 0;
   border-radius: var(--radius);
@@ -38,6 +38,12 @@
   :is([data-standing="too_many"], [data-standing="too_few"]) > & {
     outline: 3px solid var(--alarm);
   }
+}
+
+.name {
+  font-size: min(0.75rem, 2.8vw);
+  font-weight: 500;
+  line-height: 1.1;
 }
 
 /* One tick for each pair: tall if it differs, short if it matches, and gray while it's unknown. */

@@ -31,6 +31,7 @@ view MirrorButton(at: Int, clue: Clue) {
     on.pointerleave={session.glimpse(none)}
   >
     <span class="face" class.diamond={@is_trial}>{words.mirror_face(session.game, at)}</span>
+    <span class="name">{gem(at).title}</span>
     <span class="tally">
       for index, relation in @reading.relations key index {
         <i data-relation={relation?.name else "unknown"}></i>

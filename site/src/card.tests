@@ -39,7 +39,7 @@ test "one mirror at a time can be named as honest, if it has no number" {
   expect tab.texts(css(".number-badge")) == ["?", "★", "5", "1"]
   choose(tab, "ruby")
   tab.click("This one is honest")
-  expect tab.texts(css(".mirror-button")) == ["★", "?", "5", "1"]
+  expect tab.texts(css(".mirror-button .face")) == ["★", "?", "5", "1"]
   tab.click("This one is honest")
   expect tab.texts(css(".number-badge")) == ["?", "?", "5", "1"]
 }

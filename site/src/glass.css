@@ -51,6 +51,7 @@
 
 .glass.retired,
 .arrows.retired,
+.name-tag.retired,
 .number-badge.retired {
   opacity: 0;
   pointer-events: none;
@@ -63,6 +64,26 @@
     fill: var(--ink);
     font-size: calc(29px * var(--trim));
     font-weight: 700;
+    text-anchor: middle;
+    dominant-baseline: central;
+  }
+}
+
+.name-tag {
+  pointer-events: none;
+
+  > * {
+    scale: var(--trim);
+  }
+
+  rect {
+    fill: var(--ink);
+  }
+
+  text {
+    fill: currentColor;
+    font-size: 19px;
+    font-weight: 600;
     text-anchor: middle;
     dominant-baseline: central;
   }

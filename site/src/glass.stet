@@ -86,3 +86,19 @@ pub view Badge(at: Int, clue: Clue) {
     <text>{words.mirror_face(session.game, at)}</text>
   </g>
 }
+
+// Hints call a mirror by this. It's above the number, where none of the mirror's own beads is.
+pub view NameTag(at: Int, clue: Clue) {
+  live width = 14 + 10 * gem(at).title.size
+
+  <g
+    class="name-tag"
+    class.retired={is_retired(at)}
+    style.color={gem(at).color}
+    transform={layout.corner(clue.mirror.head).transform()}
+    aria-hidden="true"
+  >
+    <rect x={-@width / 2} y="-44" width={@width} height="23" rx="8"/>
+    <text y="-33">{gem(at).title}</text>
+  </g>
+}
