@@ -1,4 +1,5 @@
 // The picture puzzles. Each was the best of many that compose.stet made for its picture.
+import ./compose
 import ./notation
 import ./puzzle { Puzzle }
 
@@ -7,6 +8,12 @@ pub data Exhibit { title: Text, picture: Text, mirrors: Text }
 pub fn Exhibit.puzzle(self) -> Puzzle {
   notation.read(@picture, @mirrors) else panic("every exhibit has one answer")
 }
+
+// Whether plain steps alone leave each exhibit unfinished. This is worked out as the page is built.
+pub const needs_supposition: List<Bool> = exhibits.map(it => {
+  clues = notation.read_clues(it.picture, it.mirrors) else panic("every exhibit's mirrors fit")
+  not compose.unsolved_cells(clues, 0).is_empty()
+})
 
 pub const exhibits: List<Exhibit> = [
   Exhibit {

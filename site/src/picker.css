@@ -64,6 +64,11 @@ li {
   }
 }
 
+.supposing {
+  margin-left: 0.25em;
+  color: var(--brass);
+}
+
 .black {
   fill: var(--ink);
 }

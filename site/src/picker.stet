@@ -1,4 +1,5 @@
 // The dialog in which a puzzle is chosen.
+import icons { Icon }
 import locale
 import time
 import ./choice { Choice }
@@ -17,7 +18,7 @@ pub view Picker(on.close) {
       <h3>"The gallery"</h3>
       <span class="solved-count muted end">"{@solved} of {@total} solved"</span>
     </div>
-    <p class="muted">"Each of these hides a picture. They grow larger and harder as they go."</p>
+    <p class="muted">"Each of these hides a picture. Those with a diamond need a supposition."</p>
     <ul class="exhibits">
       for at, exhibit in gallery.exhibits key at {
         <li><ExhibitLink number={at + 1} exhibit={exhibit} on.open={on.close()}/></li>
@@ -75,6 +76,11 @@ view ExhibitLink(number: Int, exhibit: Exhibit, on.open) {
     <Thumbnail exhibit={exhibit} is_solved={is_solved(@choice)}/>
     <span>
       if is_solved(@choice) { {exhibit.title} } else { {@choice.title()} }
+      if gallery.needs_supposition[number - 1] {
+        <span class="supposing" role="img" aria-label="needs a supposition">
+          <Icon name={icons.diamond}/>
+        </span>
+      }
     </span>
   </a>
 }

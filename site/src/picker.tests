@@ -15,6 +15,15 @@ test "a puzzle is chosen from the gallery, and Back returns" {
   expect tab.count(css(".tile")) == 16
 }
 
+test "just the pictures that need a supposition are marked, and the order is kept" {
+  tab = open_tab("/")
+  tab.click("Puzzles")
+  expect tab.texts(css(".exhibits a")) == List.filled_by(18, at => "No. {at + 1}")
+  expect tab.texts(css(".exhibits a:has(.supposing)"))
+    == [6, 9, 10, 11, 12, 14, 15, 16, 17, 18].map(number => "No. {number}")
+  expect tab.name_of(css(".exhibits li:nth-child(6) a")) == "No. 6 needs a supposition"
+}
+
 test "nothing from a large puzzle lingers in a small one" {
   tab = open_tab("/?puzzle=18")
   tab.press_in("F6, blank", "b")
