@@ -109,14 +109,15 @@ body {
   }
 
   .masthead {
-    min-height: 3.5rem;
+    min-height: 2.9rem;
 
     hgroup {
       display: block;
     }
 
     h1 {
-      font-size: 1.35rem;
+      font-size: 1.2rem;
+      line-height: 1.2;
     }
   }
 
@@ -124,14 +125,42 @@ body {
     padding: 0;
     border: none;
     font-size: 0.85rem;
+    line-height: 1.2;
   }
 
   .table {
     grid-template-columns: minmax(0, 1fr);
   }
 
+  /* It's over the empty margin at the foot of the board. */
   .sidebar {
-    gap: 0.5rem;
+    position: relative;
+    gap: 0.3rem;
     padding-top: 0;
+  }
+
+  /* Beads are too small to tap, so the card's link buttons come straight after the commands. The
+     notice is next if it has news, and otherwise gives way to the row of mirrors. */
+  .sidebar:has(.mirror-card) {
+    .mirror-card {
+      order: 1;
+    }
+
+    .notice:is(.hinting, .alarm, .patterned) {
+      order: 2;
+      min-height: 0;
+    }
+
+    .mirror-row {
+      order: 3;
+    }
+
+    .notice {
+      order: 4;
+    }
+  }
+
+  .sidebar:has(.hinting, .alarm) .standing {
+    display: none;
   }
 }

@@ -1,4 +1,4 @@
-import test_tabs { css, open_tab }
+import test_tabs { BrowserTab, css, open_blank_tab, open_tab }
 import ./steps { choose }
 
 with test_tabs
@@ -109,6 +109,58 @@ test "the largest puzzle and the dialogs fit a small phone" {
     expect not tab.overflows_horizontally(css("dialog"))
     tab.click("Close")
   }
+}
+
+fn phone_at(address: Str) -> BrowserTab {
+  tab = open_blank_tab()
+  tab.add_touch_screen()
+  tab.resize(360, 740)
+  tab.visit(address)
+  tab
+}
+
+// The masthead is among these, so the page hasn't been scrolled.
+fn expect_on_first_screen(tab: BrowserTab, buttons: [Text]) {
+  boxes = buttons.map(it => tab.bounding_box(it)) + tab.bounding_boxes(css(".link-button"))
+  for box in boxes + tab.bounding_boxes(css(".masthead, .board")) {
+    expect 0.0 <= box.x
+      and box.x + box.width <= 360.0
+      and 0.0 <= box.y
+      and box.y + box.height <= 740.0
+  }
+
+  felt = tab.bounding_box(css(".felt"))
+  expect tab.bounding_box(css(".board")).width == 360.0
+  expect boxes.all(box => box.width >= 40.0 and box.height >= 32.0 and not box.overlaps(felt))
+}
+
+test "a phone shows the whole board, a mirror's link buttons and a trial's buttons at once" {
+  set_time_limit(2m)
+  tab = phone_at("/?puzzle=18")
+  tab.tap("Suppose")
+  tab.tap("Choose Lime mirror, 4 lies")
+  expect tab.count(css(".link-button")) == 12
+  expect_on_first_screen(tab, ["Drop it", "Keep it"])
+
+  // An alarm moves no link button.
+  places = tab.bounding_boxes(css(".link-button"))
+  for two in ["A4 and D4", "B4 and C4", "B3 and C3"] { tab.tap("Link {two} as same") }
+
+  expect tab.count(css(".notice.alarm")) == 1 and tab.bounding_boxes(css(".link-button")) == places
+  expect_on_first_screen(tab, ["Drop it", "Keep it"])
+}
+
+test "a phone shows a hint's buttons too, and Rule it out" {
+  set_time_limit(2m)
+  tab = phone_at("/?puzzle=6")
+  tab.tap("Walk me through it")
+  while not tab.is_visible("Show me") { tab.tap("Do it for me") }
+
+  expect_on_first_screen(tab, ["Do it for me", "Show me"])
+  tab.tap("Show me")
+  while tab.is_visible("Do it for me") { tab.tap("Do it for me") }
+
+  expect_on_first_screen(tab, ["Rule it out", "Drop it", "Keep it"])
 }
 
 test "clicking about at random breaks nothing" {

@@ -65,6 +65,6 @@
   .board {
     width: calc(100% + 1.5rem);
     max-width: none;
-    margin-inline: -0.75rem;
+    margin: 0 -0.75rem -0.6rem;
   }
 }

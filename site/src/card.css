@@ -217,3 +217,49 @@
     rotate: 45deg;
   }
 }
+
+/* The standing goes last, so that no button moves from under a finger as its words change. */
+@media (width < 56rem) {
+  .mirror-button {
+    padding-block: 0.2rem;
+  }
+
+  .mirror-card {
+    display: grid;
+    gap: 0.2rem;
+    min-height: 0;
+    padding: 0.25rem 0.5rem 0.4rem;
+
+    header {
+      min-height: 1.7rem;
+    }
+
+    header button {
+      min-height: 1.7rem;
+    }
+
+    h2 {
+      font-size: 1.1rem;
+    }
+
+    ul {
+      gap: 3px 1rem;
+    }
+
+    li {
+      grid-template-columns: 3fr 4fr 4fr 3fr;
+      height: 2.15rem;
+    }
+  }
+
+  .diamond.swatch::before {
+    height: 56%;
+  }
+
+  .standing {
+    order: 1;
+    margin: 0;
+    font-size: 0.85rem;
+    line-height: 1.25;
+  }
+}

@@ -46,6 +46,27 @@
 
 @media (width < 56rem) {
   .notice {
-    min-height: 10rem;
+    gap: 0.3rem;
+    min-height: 8.5rem;
+    padding: 0.4rem 0.6rem;
+
+    h2 {
+      margin: 0;
+      font-size: 1.1rem;
+    }
+
+    p {
+      font-size: 0.9rem;
+      line-height: 1.25;
+    }
+
+    .row {
+      --gap: 0.3rem;
+    }
+
+    button {
+      min-height: 2.15rem;
+      padding-inline: 0.5rem;
+    }
   }
 }

@@ -20,6 +20,7 @@ pub view Notice() {
     class="notice"
     class.alarm={@is_alarm and @lesson is none}
     class.hinting={@lesson is not none}
+    class.patterned={session.game.has_pattern()}
     tabindex="-1"
   >
     <div role="status">

@@ -12,6 +12,11 @@
   .toolbar {
     gap: 0.25rem;
 
+    > * {
+      height: 2.4rem;
+      min-height: 0;
+    }
+
     > .icon {
       flex: 0 1 2.1rem;
       min-width: 0;

@@ -13,3 +13,21 @@ p {
   margin: 0;
   line-height: 1.2;
 }
+
+@media (width < 56rem) {
+  .trial-bar {
+    gap: 0.25rem;
+    min-height: 2.85rem;
+    padding: 0 0.25rem 0 0.6rem;
+  }
+
+  p {
+    font-size: 0.85rem;
+    line-height: 1.05;
+  }
+
+  button {
+    min-height: 2.3rem;
+    padding-inline: 0.4rem;
+  }
+}
