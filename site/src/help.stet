@@ -53,6 +53,17 @@ view Instructions() {
       "If your links go round and make a cell its own opposite, the whole circle turns red. Every "
       "puzzle has one answer, and none needs a guess."
     </p>
+    <h3>"Trials"</h3>
+    <p>
+      "Press Suppose to try something out. Your marks so far are sure, and are locked. Your next shade "
+      "or link is the supposition. It and the marks after it are trial marks, and have a diamond. "
+      "Changing the supposition clears the others."
+    </p>
+    <p>
+      "Drop it takes them all back, and Keep it makes them sure. If an alarm shows, and the supposition "
+      "breaks a rule with only your sure marks, Rule it out makes its opposite sure. In a trial, a hint "
+      "follows your marks, right or wrong. Show me tries a hint's own supposition."
+    </p>
   </div>
 }
 
