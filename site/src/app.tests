@@ -158,7 +158,10 @@ test "a phone shows a hint's buttons too, and Rule it out" {
 
   expect_on_first_screen(tab, ["Do it for me", "Show me"])
   tab.tap("Show me")
-  while tab.is_visible("Do it for me") { tab.tap("Do it for me") }
+  while tab.is_visible("Do it for me") {
+    expect_on_first_screen(tab, ["Do it for me"])
+    tab.tap("Do it for me")
+  }
 
   expect_on_first_screen(tab, ["Rule it out", "Drop it", "Keep it"])
 }

@@ -69,4 +69,22 @@
       padding-inline: 0.5rem;
     }
   }
+
+  /* A trial's bar leaves no room on the screen for a button under the hint. */
+  .trying:has(.do-it) {
+    position: relative;
+    padding-top: 0.25rem;
+
+    h2 {
+      align-content: center;
+      min-height: 2.15rem;
+      padding-right: 6.25rem;
+    }
+
+    .do-it {
+      position: absolute;
+      top: 0.25rem;
+      right: 0.3rem;
+    }
+  }
 }

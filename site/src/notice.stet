@@ -21,6 +21,7 @@ pub view Notice() {
     class.alarm={@is_alarm and @lesson is none}
     class.hinting={@lesson is not none}
     class.patterned={session.game.has_pattern()}
+    class.trying={session.position is :trying(_)}
     tabindex="-1"
   >
     <div role="status">
@@ -37,7 +38,7 @@ pub view Notice() {
     <div class="row">
       if @lesson is some(given) {
         if given.hint.advice is not :stuck(_) {
-          <button class="small" on.click={coach.carry_out()}>"Do it for me"</button>
+          <button class="small do-it" on.click={coach.carry_out()}>"Do it for me"</button>
         }
         if given.hint.supposed_link() is some(supposed) {
           <button
