@@ -88,6 +88,10 @@ fn from_marks(game: Game, foresight: Foresight) -> Hint? {
   if chained_pair(game) is some(found) { return found }
   if not game.marks.shades.has(none) {
     spotless = try reading.of_mirrors(game).find_where(it => it.standing == :spotless)
+    prove if game.marks.are_kept_by(game.puzzle.answer) { spotless == game.puzzle.honest } by {
+      reading.right_marks_read_well(game, spotless)
+    }
+
     return Hint { advice: :name_it, mirror: spotless, moves: [:trust(spotless)] }
   }
 

@@ -45,7 +45,8 @@ pub fn Position.locks(self, move: Move) -> Bool {
 pub fn Position.supposes_as(self, other: Position) -> Bool {
   match (self, other) {
     (:plain(_), :plain(_)) => true
-    (:trying(ours), :trying(theirs)) => ours.supposition == theirs.supposition and ours.sure == theirs.sure
+    (:trying(ours), :trying(theirs)) =>
+      ours.supposition == theirs.supposition and ours.sure == theirs.sure
     else => false
   }
 }
@@ -82,28 +83,46 @@ pub fn Position.can_suppose(self) -> Bool {
 
 pub fn Position.with_trial(self) -> Position {
   claim result.sure() == @sure() and result.board() == @board()
-  claim result == if @can_suppose() { :trying(Trial(@board())) } else { self }
+  claim match self {
+    :plain(game) => (result is :trying(_)) == (verdict.of(game) is :playing | :name_the_mirror)
+    :trying(_) => result == self
+  }
 
   if @can_suppose() { :trying(Trial(@board())) } else { self }
 }
 
 // Whether a trial can be opened with this move as its supposition.
-pub fn Position.can_try(self, move: Move) -> Bool { @can_suppose() and not @with_trial().locks(move) }
+pub fn Position.can_try(self, move: Move) -> Bool {
+  @can_suppose() and not @with_trial().locks(move)
+}
 
 // A game that's won takes no more moves.
 pub fn Position.after(self, moves: [Move]) -> Position {
   claim result.board().puzzle == @board().puzzle
   claim if @board().is_won() { result == self }
 
+  // Outside a trial, a move is just the game's.
+  claim if self is :plain(game) and not game.is_won() and moves.size == 1 {
+    played = game.after(moves[0])
+    result is :plain(next)
+      and next.marks
+        == if played.is_won() { Marks { ..played.marks, links: [] } } else { played.marks }
+  }
+
   // While a trial lasts, no sure mark changes. No move opens one, and only a win ends it.
   claim if result is :trying(_) { self is :trying(_) and result.sure() == @sure() }
   claim if self is :trying(_) and not @board().is_won() {
     (result is :plain(_)) == result.board().is_won()
+      and (result is :trying(_) or result.board().marks.links.is_empty())
   }
 
   if @board().is_won() { return self }
   var next = copy self
-  for move in moves {
+  for at, move in moves {
+    invariant if self is :plain(game) and at <= 1 {
+      next == :plain(if at == 0 { game } else { game.after(moves[0]) })
+    }
+
     match edit next {
       :plain(game) => game.play(move)
       :trying(trial) => trial.play(move)
@@ -152,6 +171,7 @@ pub fn Position.ruled_out(self) -> Position {
 pub proof fn is_taken_back_whole(game: Game, moves: [Move]) {
   require Position.plain(game).can_suppose()
 
-  spec tried = Position.plain(game).with_trial().after(moves)
-  claim tried.board().is_won() or tried.dropped() == :plain(game)
+  claim if Position.plain(game).with_trial().after(moves) returns tried {
+    tried.board().is_won() or tried.dropped() == :plain(game)
+  }
 }

@@ -31,7 +31,11 @@ pub view PendingLinks(at: Int, clue: Clue) {
         on.contextmenu.prevent={session.press_bead(at, pair, :opposite)}
         transform="{session.beads[pair].transform()} scale(0.72)"
       >
-        <BeadFace relation={relation} is_linked={true} is_trial={session.position.has_trial_link(pair)}/>
+        <BeadFace
+          relation={relation}
+          is_linked={true}
+          is_trial={session.position.has_trial_link(pair)}
+        />
       </g>
     }
   </g>
@@ -82,7 +86,11 @@ view Bead(pair: Pair, relation: Relation?) {
     on.contextmenu.prevent={session.cycle_link(pair, :opposite)}
   >
     <circle class="reach" r="25"/>
-    <BeadFace relation={relation} is_linked={session.game.link_on(pair) is not none} is_trial={@is_trial}/>
+    <BeadFace
+      relation={relation}
+      is_linked={session.game.link_on(pair) is not none}
+      is_trial={@is_trial}
+    />
   </g>
 }
 

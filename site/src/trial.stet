@@ -129,6 +129,13 @@ pub fn Trial.is_refuted(self) -> Bool {
       and not @sure.after(supposed.move()).marks.are_kept_by(@sure.puzzle.answer)
   }
 
+  // So the opposite is right, if the sure marks are.
+  claim if result
+      and @supposition is some(supposed)
+      and @sure.marks.are_kept_by(@sure.puzzle.answer) {
+    @sure.after(supposed.opposite().move()).marks.are_kept_by(@sure.puzzle.answer)
+  }
+
   supposed = @supposition else return false
   alone = @sure.after(supposed.move())
   not alone.circles().is_empty() or deduce.leads_to_breach(alone.puzzle.clues, alone.knowledge())
