@@ -73,7 +73,7 @@ body {
 
 .table {
   display: grid;
-  grid-template-columns: minmax(0, max(30rem, 100dvh - 5.5rem)) 28rem;
+  grid-template-columns: minmax(0, max(30rem, 100dvh - 5.5rem)) 25rem;
   justify-content: center;
   gap: 0 2rem;
 }
@@ -99,6 +99,12 @@ body {
 
   span {
     font: italic 1.4rem var(--font-heading);
+  }
+}
+
+@media (width >= 72rem) {
+  .table {
+    grid-template-columns: minmax(0, max(30rem, 100dvh - 5.5rem)) 28rem;
   }
 }
 

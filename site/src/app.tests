@@ -111,6 +111,14 @@ test "the largest puzzle and the dialogs fit a small phone" {
   }
 }
 
+test "the commands fit their row at every width" {
+  tab = open_tab("/?puzzle=18")
+  for width in [340, 479, 480, 896, 1151, 1152] {
+    tab.resize(width, 800)
+    expect not tab.overflows_horizontally(css(".toolbar"))
+  }
+}
+
 fn phone_at(address: Str) -> BrowserTab {
   tab = open_blank_tab()
   tab.add_touch_screen()

@@ -66,5 +66,10 @@
     width: calc(100% + 1.5rem);
     max-width: none;
     margin: 0 -0.75rem -0.6rem;
+
+    /* The frame fills that margin. */
+    &.finished {
+      margin-bottom: 0;
+    }
   }
 }

@@ -7,8 +7,8 @@
   }
 }
 
-/* A phone has room for all six in one row only if the words go without their icons. */
-@media (width < 30rem) {
+/* A phone or a narrow sidebar has room for all six in one row only if the words go without their icons. */
+@media (width < 30rem), (56rem <= width < 72rem) {
   .toolbar {
     gap: 0.25rem;
 
