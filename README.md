@@ -76,8 +76,17 @@ reaches what the page draws or the handlers that pass moves to the game.
   tested.
 - **Some cells are always given, so swapping black and white never makes a second answer.** No move,
   and no saved game, can change a given (puzzle.stet, game.stet).
-- **A move that's allowed makes its own mark, and changes no other.** Any other move does nothing. A
-  game that's resumed from its marks is as it was left (game.stet).
+- **A move that's allowed makes its own mark, and changes no other,** unless it wins, or changes a
+  trial's supposition. Any other move does nothing. A game that's resumed from its marks is as it was
+  left, and so is its trial (game.stet, trial.stet, position.stet).
+- **While a trial lasts, no sure mark changes, and dropping it leaves the marks exactly as they were.**
+  Every sure mark stays on the board, and no move but a winning one ends the trial. The first shade or
+  link is the supposition, and changing it or rubbing it out clears the other trial marks. A trial
+  opens just when there's none, no alarm shows and the game isn't won (trial.stet, position.stet).
+  That the locks refuse no more than they should is only tested.
+- **If the sure marks are right, *Rule it out* never makes a wrong one,** whatever else was tried. It
+  makes the supposition's opposite, and keeps no trial mark (deduce.stet, trial.stet, position.stet).
+  When it's offered is only tested.
 - **A half-done game is never dropped while a solved one could go instead,** other than the one just
   played, which is always kept. Recording a game loses no other until there are a hundred others, and
   then only the solved one that was recorded longest ago, or the oldest of all if none is solved. The
@@ -90,12 +99,14 @@ reaches what the page draws or the handlers that pass moves to the game.
   checked on every call. Which circles are chosen, and drawing them, are only tested.
 - **Right marks set off no alarm.** They make no circle and break no number, and the honest mirror
   isn't called a liar (verdict.stet). That a broken number is noticed is only tested.
-- **A hint never makes a wrong mark, or rubs out a right one** (hint.stet, deduce.stet). One
-  that's judged to still apply after a move is still right, and whatever followed from the marks that
-  it was given for still follows. *Follow links* shades only blank cells, and only as the marks force
-  them (game.stet). That there's a hint until the game is won is checked on every call. A hint's
-  reason and its words, that the page drops one that no longer applies, and that *Follow links* misses
-  no cell, are only tested.
+- **A hint never makes a wrong sure mark, or rubs out a right one** (hint.stet, deduce.stet). In a
+  trial it calls nothing a slip, and touches no sure mark unless it wins the game, which clears the
+  links as any win does. Its trial marks are right if the marks on the board are. A hint that's judged
+  to still apply after a move is still as right, and whatever followed from the marks that it was given
+  for still follows. One from a trial never applies outside a trial. *Follow links* shades only blank
+  cells, and only as the marks force them (game.stet). That there's a hint until the game is won is
+  checked on every call. A hint's reason and its words, that the page drops one that no longer applies,
+  and that *Follow links* misses no cell, are only tested.
 - **A game is won just when** every cell is shaded, the shading keeps the rules, and the mirror that's
   named tells no lies (game.stet, verdict.stet).
 - **In a puzzle that's composed, a mirror's gem follows from where it stands.** The givens alone catch
@@ -127,8 +138,14 @@ reaches what the page draws or the handlers that pass moves to the game.
   that's named, or to settle the mirror that's followed. What follows from that mirror isn't spelled
   out, but the rule really breaks. This is tried on the gallery and on endless puzzles, from the start
   and from right marks drawn at random.
-- The rest of what the page shows: its drawings, counts and sentences, undo, saving, two tabs at
-  once, and the fit on a phone.
+- ***Rule it out* is offered just when it should be.** That's compared with taking hints from the
+  supposition alone until an alarm shows, on the gallery with marks drawn at random. *Show me* leads to
+  it at every "Suppose…" hint of the gallery's walkthroughs, and of eight endless puzzles.
+- **A phone of 360 by 740 shows the whole board,** the chosen mirror's link buttons and the trial's
+  buttons without scrolling. This is tried on No. 6 and No. 18. The end of a long hint or alarm can
+  still be below the screen, and while one shows, the card leaves out its sentence of counts.
+- The rest of what the page shows: its drawings, counts and sentences, undo, saving, and two tabs at
+  once.
 
 ### How much of the color is checked
 
@@ -141,8 +158,9 @@ Two things are, both on the board:
 
 `stet test` reads those colors from the style sheets (colors.tests), which would miss a rule that
 overrode them. `stet test --scripts` reads them from screenshots too (site/test/colors.py, which needs
-Python 3). Nothing checks any other color, such as those of the gems, the beads, the finished picture,
-or the cells on a mirror's card, in *Puzzles* and in *How to play*.
+Python 3). That script also sees that a trial shade looks like a given one around its diamond, and
+that the circle leaves two numbers clear. Nothing checks any other color, such as those of the gems,
+the beads, the finished picture, or the cells on a mirror's card, in *Puzzles* and in *How to play*.
 
 ## A known limit
 
@@ -163,6 +181,12 @@ puzzle, and a guess wins nothing without the pattern.
 - Mirrors may cross. When they couldn't, more than half of the cells had to be given. Where two of
   their beads would meet, one steps aside, and its thread still runs through it.
 - A wrong link doesn't stop a win, and a win clears the links away.
+- *Show me* is one step to undo, though it both opens a trial and makes its link. It's disabled if you've
+  since made that link a sure one.
+- A hint goes when a trial opens or ends, since one that rests on a supposition could make a wrong sure
+  mark. A walkthrough gives a new one.
+- A saved game keeps its trial apart from its sure marks. So a page from before trials reads just the
+  sure ones, and loses the trials if it saves. A saved trial that doesn't fit its game is dropped.
 
 ## The code
 
@@ -170,12 +194,12 @@ It's all in site/src.
 
 | Part | Files |
 |-|-|
-| The rules | grid, mirror, clues, puzzle, rivals, ties, circles, game |
+| The rules | grid, mirror, clues, puzzle, rivals, ties, circles, game, trial, position |
 | Reasoning and hints | deduce, reading, verdict, hint, words, hint_words |
 | Making puzzles | placement, compose, endless (Wasm, in a worker), gallery, notation |
 | The page's state | session, coach, lobby, choice, progress |
 | The board | board, tiles, glass, threads, knots, layout, gems |
-| Around the board | app, toolbar, notice, card, legend, finale, picker, help, sheet |
+| Around the board | app, toolbar, trial_bar, notice, card, legend, finale, picker, help, sheet |
 
 The page uses Stet's look, icons, dialog, toasts, tooltips, shortcuts and undo. It leaves out
 widgets/list_keys, which moves along one axis where the grid has two, and extra/zoomable, since the
