@@ -22,7 +22,8 @@ It's written in Stet, whose pages are experimental. It has been tried only in Ch
 - **Hint** explains the next step from your own marks, or points out a wrong one. It stays until
   you've taken that step, or changed a mark that was there when you asked. *Walk me through it* gives
   one hint after another.
-- **Each mirror's name** is written by its number, on the board and in the row of mirrors.
+- **Each mirror's name** is written by its number, on the board and in the row of mirrors. On the
+  board, neither the number nor its focus ring covers the name, and no name covers a row's number.
 - **Puzzles** has eighteen pictures, a daily puzzle, and endless ones in three sizes. It marks the
   pictures that need a supposition. Each puzzle has its own address. Undo lasts until you reload, open
   another puzzle, or play the same one in another tab.
@@ -31,6 +32,24 @@ It's written in Stet, whose pages are experimental. It has been tried only in Ch
   its givens, and still counts as solved. Only if none is solved does the oldest half-done game go.
 
 It can all be done from the keyboard, and *How to play* lists the keys.
+
+### Today's puzzle
+
+It grows harder through the week.
+
+| Day | Level |
+|-|-|
+| Monday and Tuesday | Gentle 5×5 |
+| Wednesday, Thursday and Friday | Tricky 6×6 |
+| Saturday and Sunday | Fiendish 7×7 |
+
+- **The day is your own,** and changes at your midnight. Everyone gets the same puzzle on the same date.
+- **Its button in *Puzzles*** shows the day's level and size, and a ✓ once that puzzle is solved.
+- **Its name** gives its date and its level, and a win offers another puzzle of that level.
+- **An old address keeps its puzzle.** Every daily puzzle used to be tricky, so `daily-2027-03-01` still
+  opens that date's tricky one, with any marks that were saved for it. The other levels are named in
+  the address, as in `daily-gentle-2027-03-01`. From Wednesday to Friday, today's puzzle is the one that
+  it always was. On the other days it's a new one, so solving the old one doesn't earn its ✓.
 
 ### Trials
 
