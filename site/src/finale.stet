@@ -25,8 +25,7 @@ pub view NextButton() {
       </a>
     }
     :exhibit(_) => <AnotherButton level={:fiendish}/>
-    :daily(_) => <AnotherButton level={:tricky}/>
-    :seeded(level, _) => <AnotherButton level={level}/>
+    :daily(level, _) | :seeded(level, _) => <AnotherButton level={level}/>
   }
 }
 

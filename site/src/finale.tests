@@ -40,7 +40,11 @@ test "the last exhibit leads on to a fresh puzzle" {
 
 test "the walkthrough wins a daily or an endless puzzle, which leads on to another of its level" {
   set_time_limit(2m)
-  (key, level) = each(("daily-2027-03-01", "tricky"), ("gentle-1", "gentle"))
+  (key, level) = each(
+    ("daily-2027-03-01", "tricky"),
+    ("daily-fiendish-2027-03-06", "fiendish"),
+    ("gentle-1", "gentle"),
+  )
   tab = open_tab("/?puzzle={key}")
   wait_for_board(tab)
   walk_to_the_end(tab)

@@ -62,7 +62,7 @@ fn fetch(wanted: Choice) -> Puzzle? {
   if wanted == session.choice { return session.game.puzzle }
   (level, seed) = match wanted {
     :exhibit(number) => return gallery.exhibits[number - 1].puzzle()
-    :daily(date) => (Level.tricky, choice.daily_seed(date))
+    :daily(level, date) => (level, choice.daily_seed(date))
     :seeded(level, seed) => (level, seed)
   }
 

@@ -33,6 +33,18 @@ test "an address puts its own level's and seed's puzzle on the board" {
   expect_board(open_tab("/?puzzle={level.name}-{seed}"), designed(level, seed))
 }
 
+test "a daily address gives its own level's puzzle, named for its date and its level" {
+  set_time_limit(2m)
+  (key, level, name) = each(
+    ("daily-gentle-2027-03-01", Level.gentle, "Daily 2027-03-01, Gentle"),
+    ("daily-2027-03-01", Level.tricky, "Daily 2027-03-01, Tricky"),
+    ("daily-fiendish-2027-03-01", Level.fiendish, "Daily 2027-03-01, Fiendish"),
+  )
+  tab = open_tab("/?puzzle={key}")
+  expect_board(tab, designed(level, 20270301))
+  expect tab.texts(css(".puzzle-name")) == [name] and tab.title() == "One Honest Mirror: {name}"
+}
+
 test "a number puts that exhibit on the board" {
   number = each(1, 13, 18)
   expect_board(open_tab("/?puzzle={number}"), gallery.exhibits[number - 1].puzzle())

@@ -29,7 +29,7 @@ pub view Picker(on.close) {
 }
 
 fn todays_puzzle() -> Choice {
-  Choice.daily(locale.local_date(Clock.now()) else time.date(Clock.now()))
+  Choice.daily(:tricky, locale.local_date(Clock.now()) else time.date(Clock.now()))
 }
 
 view EndlessPuzzles(on.open) {
