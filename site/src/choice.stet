@@ -35,6 +35,18 @@ fn daily_from_key(rest: Str) -> Choice? {
   :daily(try Level.from_name(level), try Date.parse(try date))
 }
 
+// Monday is 1.
+table level_on(weekday: Int) -> Level {
+  1..=2 => :gentle
+  3..=5 => :tricky
+  else  => :fiendish
+}
+
+pub fn daily_level(date: Date) -> Level { level_on(date.weekday()) }
+
+// What Today's puzzle opens on this date.
+pub fn puzzle_of(date: Date) -> Choice { :daily(daily_level(date), date) }
+
 pub fn daily_seed(date: Date) -> Int { date.year * 10_000 + date.month * 100 + date.day }
 
 pub proof fn each_day_has_its_own_seed(a: Date, b: Date) {

@@ -41,6 +41,7 @@ test "the last exhibit leads on to a fresh puzzle" {
 test "the walkthrough wins a daily or an endless puzzle, which leads on to another of its level" {
   set_time_limit(2m)
   (key, level) = each(
+    ("daily-gentle-2027-03-01", "gentle"),
     ("daily-2027-03-01", "tricky"),
     ("daily-fiendish-2027-03-06", "fiendish"),
     ("gentle-1", "gentle"),
@@ -50,7 +51,8 @@ test "the walkthrough wins a daily or an endless puzzle, which leads on to anoth
   walk_to_the_end(tab)
   expect tab.texts(css(".plaque h2")) == ["Solved"]
   tab.click("Puzzles")
-  expect tab.is_visible("Today's puzzle ✓") == (level == "tricky")
+  tick = if key == "daily-gentle-2027-03-01" { " ✓" } else { "" }
+  expect tab.texts(css(".daily")) == ["Today's puzzle{tick} Gentle 5×5"]
   expect tab.texts(css(".solved-count")) == ["0 of 18 solved"]
   tab.click("Close")
   tab.click("Make me a {level} one")

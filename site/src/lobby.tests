@@ -1,10 +1,10 @@
 // The page makes its puzzles in Wasm, and endless.tests pins what the native code makes.
 import test_tabs { BrowserTab, css, open_blank_tab, open_tab, wait }
 import ./gems { gem }
-import ./grid
+import ./grid { Shade }
 import ./helpers { designed }
 import ./layout
-import ./steps { wait_for_board }
+import ./steps { open_todays_puzzle, wait_for_board }
 
 with test_tabs
 
@@ -63,14 +63,9 @@ test "a fresh puzzle is a new one each time" {
   expect addresses.size == 3
 }
 
-fn open_todays_puzzle(tab: BrowserTab) {
-  tab.click("Puzzles")
-  tab.click("Today's puzzle")
-}
-
 // The clock starts at 09:00 UTC on 2027-03-01.
 test "the daily puzzle changes at midnight, and the last one keeps its address" {
-  (monday, tuesday) = (designed(:tricky, 20270301), designed(:tricky, 20270302))
+  (monday, tuesday) = (designed(:gentle, 20270301), designed(:gentle, 20270302))
   expect monday.answer != tuesday.answer
   tab = open_tab("/")
   wait(14h + 50m)
@@ -79,9 +74,26 @@ test "the daily puzzle changes at midnight, and the last one keeps its address" 
   wait(20m)
   open_todays_puzzle(tab)
   expect_board(tab, tuesday)
-  expect tab.address() == "/?puzzle=daily-2027-03-02"
-  tab.visit("/?puzzle=daily-2027-03-01")
+  expect tab.address() == "/?puzzle=daily-gentle-2027-03-02"
+  tab.visit("/?puzzle=daily-gentle-2027-03-01")
   expect_board(tab, monday)
+}
+
+test "the daily puzzle grows harder through the week, and each day's is another" {
+  set_time_limit(2m)
+  week: List<Level> = [:gentle, :gentle, :tricky, :tricky, :tricky, :fiendish, :fiendish, :gentle]
+  tab = open_tab("/")
+  var sizes = List<Int>(), answers = Set<List<Shade>>()
+  for at, level in week {
+    puzzle = designed(level, 20270301 + at)
+    open_todays_puzzle(tab)
+    expect_board(tab, puzzle)
+    sizes.push(tab.count(css(".tile")))
+    answers.add(puzzle.answer)
+    wait(24h)
+  }
+
+  expect sizes == [25, 25, 36, 36, 36, 49, 49, 25] and answers.size == 8
 }
 
 test "the daily puzzle changes though the list of puzzles was left open" {
@@ -89,17 +101,17 @@ test "the daily puzzle changes though the list of puzzles was left open" {
   wait(14h + 58m)
   tab.click("Puzzles")
   wait(4m)
-  tab.click("Today's puzzle")
-  expect tab.address() == "/?puzzle=daily-2027-03-02"
+  tab.click("Today's puzzle Gentle 5×5")
+  expect tab.address() == "/?puzzle=daily-gentle-2027-03-02"
 }
 
 test "Today's puzzle follows the player's calendar, in any zone and whenever the list was opened" {
   set_time_limit(2m)
   (zone, until_midnight, before, after) = each(
-    ("UTC", 15h, "03-01", "03-02"),
-    ("Pacific/Honolulu", 1h, "02-28", "03-01"),
-    ("Pacific/Kiritimati", 1h, "03-01", "03-02"),
-    ("Asia/Kolkata", 9h + 30m, "03-01", "03-02"),
+    ("UTC", 15h, "gentle-2027-03-01", "gentle-2027-03-02"),
+    ("Pacific/Honolulu", 1h, "fiendish-2027-02-28", "gentle-2027-03-01"),
+    ("Pacific/Kiritimati", 1h, "gentle-2027-03-01", "gentle-2027-03-02"),
+    ("Asia/Kolkata", 9h + 30m, "gentle-2027-03-01", "gentle-2027-03-02"),
   )
   open_for = each(10s, 47s, 2m)
   tab = open_blank_tab()
@@ -108,18 +120,31 @@ test "Today's puzzle follows the player's calendar, in any zone and whenever the
   wait(until_midnight - open_for)
   tab.click("Puzzles")
   wait(open_for - 3s)
-  expect tab.attribute("Today's puzzle", "href") == "?puzzle=daily-2027-{before}"
+  expect tab.attribute(css(".daily"), "href") == "?puzzle=daily-{before}"
   wait(6s)
-  expect tab.attribute("Today's puzzle", "href") == "?puzzle=daily-2027-{after}"
+  expect tab.attribute(css(".daily"), "href") == "?puzzle=daily-{after}"
 }
 
-test "today is the player's own day" {
+test "today is the player's own day, and a date has one puzzle everywhere" {
+  set_time_limit(2m)
   tab = open_blank_tab()
   tab.set_time_zone("Pacific/Honolulu")
   tab.visit("/")
   open_todays_puzzle(tab)
-  expect tab.address() == "/?puzzle=daily-2027-02-28"
-  expect_board(tab, designed(:tricky, 20270228))
+  expect tab.address() == "/?puzzle=daily-fiendish-2027-02-28"
+  expect_board(tab, designed(:fiendish, 20270228))
+  expect tab.texts(css(".puzzle-name")) == ["Daily 2027-02-28, Fiendish"]
+
+  london = open_blank_tab(browser: "london")
+  london.set_time_zone("Europe/London")
+  london.visit("/")
+  open_todays_puzzle(london)
+  wait(2h)
+  open_todays_puzzle(tab)
+  for player in [london, tab] {
+    expect_board(player, designed(:gentle, 20270301))
+    expect player.texts(css(".puzzle-name")) == ["Daily 2027-03-01, Gentle"]
+  }
 }
 
 // The worker's script fails to load this many times.
@@ -179,7 +204,8 @@ test "asking for a puzzle that never comes loses neither its address nor the gam
   tab.click(css(".tile:nth-child(1 of :not(.given))"))
   marked = tab.screen()
   tab.click("Puzzles")
-  (button, key) = each(("Today's puzzle", "daily-2027-03-01"), ("Fiendish 7×7", "fiendish-"))
+  (button, key) =
+    each(("Today's puzzle Gentle 5×5", "daily-gentle-2027-03-01"), ("Fiendish 7×7", "fiendish-"))
   tab.click(button)
   expect tab.address().starts_with("/?puzzle={key}")
   tab.back()

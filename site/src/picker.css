@@ -80,5 +80,17 @@ li {
 .endless {
   display: grid;
   grid-template-columns: repeat(auto-fit, minmax(8.5rem, 1fr));
+  grid-auto-rows: 1fr;
   gap: 0.5rem;
+}
+
+.daily {
+  flex-direction: column;
+  gap: 0;
+  padding-block: 0.3rem;
+  line-height: 1.2;
+
+  small {
+    color: var(--quiet);
+  }
 }

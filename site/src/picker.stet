@@ -1,7 +1,7 @@
 // The dialog in which a puzzle is chosen.
 import icons { Icon }
 import locale
-import time
+import time { Date }
 import ./choice { Choice }
 import ./endless { Level }
 import ./gallery { Exhibit }
@@ -28,29 +28,36 @@ pub view Picker(on.close) {
   </Sheet>
 }
 
-fn todays_puzzle() -> Choice {
-  Choice.daily(:tricky, locale.local_date(Clock.now()) else time.date(Clock.now()))
-}
+fn players_date() -> Date { locale.local_date(Clock.now()) else time.date(Clock.now()) }
+
+fn level_and_size(level: Level) -> Text { "{level.title} {level.side}×{level.side}" }
 
 view EndlessPuzzles(on.open) {
-  var daily = todays_puzzle()
+  var today = players_date()
+
+  live daily = choice.puzzle_of(@today)
 
   // One long wait until midnight would be late if the device slept meanwhile.
   task follow_calendar {
     loop {
       await sleep(1s)
-      @daily = todays_puzzle()
+      @today = players_date()
     }
   }
 
   <h3>"Without end"</h3>
   <p class="muted">
-    "These are made on the spot. Send a friend the address, and they get the same one."
+    "These are made on the spot. Send a friend the address, and they get the same one. Today's "
+    "puzzle is gentle on Monday and Tuesday, tricky from Wednesday to Friday, and fiendish on "
+    "Saturday and Sunday."
   </p>
   <div class="endless">
-    <a class="button" href="?puzzle={@daily.key()}" on.click={on.open()}>
-      "Today's puzzle"
-      if is_solved(@daily) { " ✓" }
+    <a class="button daily" href="?puzzle={@daily.key()}" on.click={on.open()}>
+      <span>
+        "Today's puzzle"
+        if is_solved(@daily) { " ✓" }
+      </span>
+      <small>{level_and_size(choice.daily_level(@today))}</small>
     </a>
     for level in Level.all {
       <button
@@ -59,7 +66,7 @@ view EndlessPuzzles(on.open) {
           on.open()
         }
       >
-        "{level.title} {level.side}×{level.side}"
+        {level_and_size(level)}
       </button>
     }
   </div>

@@ -24,6 +24,12 @@ pub fn wait_for_board(tab: BrowserTab) {
   expect becomes_true(10s, () => tab.count(css(".tile")) > 0)
 }
 
+pub fn open_todays_puzzle(tab: BrowserTab) {
+  tab.click("Puzzles")
+  tab.click(css(".daily"))
+  wait_for_board(tab)
+}
+
 // Chooses a mirror by its number on the board.
 pub fn choose(tab: BrowserTab, gem: Str) { tab.click(css(".number-badge[data-gem={gem}]")) }
 
