@@ -1,5 +1,6 @@
-import test_tabs { BrowserTab, css, open_blank_tab, open_tab }
-import ./steps { choose }
+import test_tabs { BoundingBox, BrowserTab, css, open_blank_tab, open_tab, wait }
+import ./gems { Gem }
+import ./steps { choose, wait_for_board }
 
 with test_tabs
 
@@ -156,6 +157,38 @@ test "a phone shows the whole board, a mirror's link buttons and a trial's butto
 
   expect tab.count(css(".notice.alarm")) == 1 and tab.bounding_boxes(css(".link-button")) == places
   expect_on_first_screen(tab, ["Drop it", "Keep it"])
+}
+
+fn is_within(inner: BoundingBox, outer: BoundingBox) -> Bool {
+  outer.x <= inner.x
+    and inner.x + inner.width <= outer.x + outer.width
+    and outer.y <= inner.y
+    and inner.y + inner.height <= outer.y + outer.height
+}
+
+test "a phone shows the whole of Saturday's button and name, and any mirror's links in a trial" {
+  set_time_limit(2m)
+  tab = phone_at("/")
+  wait(24h * 5)
+  tab.tap("Puzzles")
+  tab.focus("Today's puzzle Fiendish 7×7")
+  button = tab.bounding_box(css(".daily"))
+  expect tab.bounding_boxes(css(".daily > *")).all(words => is_within(words, button))
+  expect not tab.overflows_horizontally(css("dialog"))
+  tab.tap("Today's puzzle Fiendish 7×7")
+  wait_for_board(tab)
+
+  name = css(".puzzle-name", text: "Daily 2027-03-06, Fiendish")
+  expect is_within(tab.bounding_box(name), tab.bounding_box(css(".masthead")))
+  expect not tab.overflows_horizontally(name) and not tab.overflows_horizontally(css("html"))
+  expect not tab.bounding_box(name).overlaps(tab.bounding_box("How to play"))
+
+  tab.tap("Suppose")
+  for gem in Gem.all {
+    tab.tap(css(".number-badge[data-gem={gem.name}]"))
+    expect tab.is_visible("{gem.title} mirror")
+    expect_on_first_screen(tab, ["Drop it", "Keep it"])
+  }
 }
 
 test "a phone shows a hint's buttons too, and Rule it out" {

@@ -1,12 +1,7 @@
 import test_tabs { BrowserTab, becomes_true, css, open_tab }
-import ./steps { link, wait_for_board, win_stairs }
+import ./steps { link, wait_for_board, walk_to_the_end, win_stairs }
 
 with test_tabs
-
-fn walk_to_the_end(tab: BrowserTab) {
-  tab.click("Walk me through it")
-  while tab.is_visible("Do it for me") { tab.click("Do it for me") }
-}
 
 test "winning names the picture, counts the lies and leads to the next puzzle" {
   tab = open_tab("/")

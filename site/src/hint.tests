@@ -63,11 +63,18 @@ test "hints alone win endless puzzles at every level" {
   expect wins_by_hints(Game(designed(level, each(50_000..50_008))))
 }
 
-test "hints alone win the daily puzzle" {
+test "hints alone win the daily puzzle, and the tricky one that its date used to have" {
   set_time_limit(2m)
   day = each("2027-01-09", "2027-01-10", "2027-12-31", "2028-02-29", "0000-01-01", "9999-12-31")
   date = Date.parse(day) else panic("it's a date")
-  expect wins_by_hints(Game(designed(:tricky, choice.daily_seed(date))))
+  level = each(choice.daily_level(date), Level.tricky)
+  expect wins_by_hints(Game(designed(level, choice.daily_seed(date))))
+}
+
+test "hints alone win each day's puzzle for a week" {
+  set_time_limit(2m)
+  date = Date.of(2027, 3, each(1..=7)) else panic("it's a date")
+  expect wins_by_hints(Game(designed(choice.daily_level(date), choice.daily_seed(date))))
 }
 
 // Marks that are right stay on the board, so the reasoning has to go on from an unusual place.

@@ -67,3 +67,8 @@ pub fn win_stairs(tab: BrowserTab) {
   choose(tab, "ruby")
   tab.click("This one is honest")
 }
+
+pub fn walk_to_the_end(tab: BrowserTab) {
+  tab.click("Walk me through it")
+  while tab.is_visible("Do it for me") { tab.click("Do it for me") }
+}
