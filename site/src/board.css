@@ -35,6 +35,10 @@
   text {
     dominant-baseline: central;
   }
+
+  .row-number {
+    text-anchor: end;
+  }
 }
 
 /* A finished picture is mounted on white card, in a gilt frame. */

@@ -63,7 +63,7 @@ view Coordinates(side: Side) {
     for line in 0..side {
       middle = line * cell_size + cell_size / 2
       <text x={middle} y="-32">{grid.column_name(line)}</text>
-      <text x="-32" y={middle}>"{line + 1}"</text>
+      <text class="row-number" x={-layout.row_number_gap} y={middle}>"{line + 1}"</text>
     }
   </g>
 }

@@ -32,6 +32,23 @@ test "each mirror's name is by its number, on the board and in the row, with non
   }
 }
 
+// No. 13 has Violet at the left edge, under row 2's number, and No. 17 has Cobalt under row 5's.
+test "no name covers a row's number or a column's letter, on a phone or a desktop" {
+  set_time_limit(2m)
+  tab = open_tab("/?puzzle={each(1, 5, 9, 13, 17, 18)}")
+  for (width, height) in [(1280, 800), (360, 740)] {
+    tab.resize(width, height)
+    expect_clear_coordinates(tab)
+  }
+}
+
+fn expect_clear_coordinates(tab: BrowserTab) {
+  names = tab.bounding_boxes(css(".name-tag"))
+  for label in tab.bounding_boxes(css(".coordinates text")) {
+    expect label.x >= 0.0 and not names.any(name => name.overlaps(label))
+  }
+}
+
 test "a diagonal mirror's patch is the cells on both sides, and not those under the glass" {
   tab = open_tab("/")
   choose(tab, "ruby")

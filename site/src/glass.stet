@@ -91,6 +91,9 @@ pub view Badge(at: Int, clue: Clue) {
 pub view NameTag(at: Int, clue: Clue) {
   live width = 14 + 10 * gem(at).title.size
 
+  // At the left edge, a long name moves right to keep off its row's number.
+  live middle = if clue.mirror.head.column == 0 { max(0, @width / 2 + 2 - layout.row_number_gap) } else { 0 }
+
   <g
     class="name-tag"
     class.retired={is_retired(at)}
@@ -98,7 +101,7 @@ pub view NameTag(at: Int, clue: Clue) {
     transform={layout.corner(clue.mirror.head).transform()}
     aria-hidden="true"
   >
-    <rect x={-@width / 2} y="-44" width={@width} height="23" rx="8"/>
-    <text y="-33">{gem(at).title}</text>
+    <rect x={@middle - @width / 2} y="-44" width={@width} height="23" rx="8"/>
+    <text x={@middle} y="-33">{gem(at).title}</text>
   </g>
 }

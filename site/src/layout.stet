@@ -5,6 +5,9 @@ import ./mirror { Mirror, Pair }
 
 pub const cell_size = 100
 
+// How far left of the grid the rows' numbers end.
+pub const row_number_gap = 32
+
 pub data Point { x: Int, y: Int }
 
 pub fn corner(spot: Spot) -> Point {
