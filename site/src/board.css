@@ -3,6 +3,7 @@
   --trim: 1;
   display: block;
   width: 100%;
+  overflow: visible; /* A raised name on the top edge reaches just past the margin. */
   touch-action: manipulation;
   user-select: none;
   -webkit-tap-highlight-color: transparent;

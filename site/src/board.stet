@@ -12,6 +12,9 @@ import ./tiles { Tiles }
 const margin = 52
 
 pub view Board() {
+  // The mirror whose number has the focus ring.
+  var ringed: Int? = none
+
   live side = session.clues.side
   live extent = @side * cell_size + 2 * margin
 
@@ -39,7 +42,9 @@ pub view Board() {
     if session.is_won { <Gleam/> }
     <HintedCells side={@side}/>
     for at, clue in session.clues.mirrors key at { <Glass at={at} clue={clue}/> }
-    for at, clue in session.clues.mirrors key at { <NameTag at={at} clue={clue}/> }
+    for at, clue in session.clues.mirrors key at {
+      <NameTag at={at} clue={clue} has_ring={@ringed == at}/>
+    }
     for at, clue in session.clues.mirrors key at { <Arrows at={at} clue={clue}/> }
     for at, clue in session.clues.mirrors key at {
       if session.focus != at { <PendingLinks at={at} clue={clue}/> }
@@ -50,7 +55,9 @@ pub view Board() {
     if session.verdict is :knotted(knots) { <Knots knots={knots}/> }
 
     // No thread, rope or outline is drawn over a number or a sign.
-    for at, clue in session.clues.mirrors key at { <Badge at={at} clue={clue}/> }
+    for at, clue in session.clues.mirrors key at {
+      <Badge at={at} clue={clue} ringed={edit @ringed}/>
+    }
     if session.focus is some(at) {
       <Beads key={at} at={at} clue={session.clues.mirrors[at]}/>
     }

@@ -1,5 +1,5 @@
 // These read the drawing back, and compare it with positions that were worked out by hand.
-import test_tabs { BrowserTab, css, open_tab }
+import test_tabs { BrowserTab, css, open_tab, wait }
 import ./gallery
 import ./game { Move }
 import ./gems { Gem }
@@ -47,6 +47,51 @@ fn expect_clear_coordinates(tab: BrowserTab) {
   for label in tab.bounding_boxes(css(".coordinates text")) {
     expect label.x >= 0.0 and not names.any(name => name.overlaps(label))
   }
+}
+
+// A box leaves out its shape's stroke, so this asks for room for that too, in the drawing's units.
+fn expect_name_above(tab: BrowserTab, name: Str, shape: Str, half_stroke: F64) {
+  wait(1s)
+  badge = ".number-badge[data-gem={name.lower_ascii()}]"
+  unit = tab.bounding_box(css("{badge} .reach")).width / 64.0
+  tag = tab.bounding_box(css(".name-tag", text: name))
+  expect tag.y + tag.height <= tab.bounding_box(css("{badge} {shape}")).y - half_stroke * unit
+}
+
+// Lime is in the middle of No. 18, Violet is at its left edge and Ruby is at its top.
+test "a chosen number and its focus ring cover none of its name, on a phone or a desktop" {
+  set_time_limit(2m)
+  tab = open_tab("/?puzzle=18")
+  (width, height) = each((1280, 800), (360, 740))
+  tab.resize(width, height)
+  for name in ["Lime", "Violet", "Ruby"] {
+    choose(tab, name.lower_ascii())
+    expect_name_above(tab, name, ".disc", 1.7)
+    expect_name_above(tab, name, ".ring", 1.5)
+    expect_clear_coordinates(tab)
+    expect tab.texts(css(".name-tag.raised")) == [name]
+  }
+
+  // The ring outlasts the choice, and a choice from the row has no ring.
+  choose(tab, "ruby")
+  expect_name_above(tab, "Ruby", ".ring", 1.5)
+  tab.click("Choose Lime mirror, 4 lies")
+  expect_name_above(tab, "Lime", ".disc", 1.7)
+  expect tab.texts(css(".name-tag.raised")) == ["Lime"] and not tab.is_visible(css(".ring"))
+}
+
+test "neither a diamond nor an alarm's thick edge covers a name, chosen or not" {
+  set_time_limit(2m)
+  tab = open_tab("/")
+  tab.click("Suppose")
+  link(tab, "lime", "B1 and D3 as same")
+  expect_name_above(tab, "Lime", ".disc", 5.1)
+  choose(tab, "amber")
+  tab.click("This one is honest")
+  expect_name_above(tab, "Amber", ".diamond", 1.5)
+  choose(tab, "sky")
+  expect_name_above(tab, "Lime", ".disc", 4.5)
+  expect_name_above(tab, "Amber", ".diamond", 1.5)
 }
 
 test "a diagonal mirror's patch is the cells on both sides, and not those under the glass" {

@@ -59,6 +59,7 @@
 
 .number-badge {
   cursor: pointer;
+  outline: none;
 
   text {
     fill: var(--ink);
@@ -74,6 +75,11 @@
 
   > * {
     scale: var(--trim);
+    transition: translate 0.15s;
+  }
+
+  &.raised > * {
+    translate: 0 calc(-12px * var(--trim));
   }
 
   rect {
@@ -93,6 +99,19 @@
   fill: transparent;
 }
 
+/* The browser's own focus ring would be a square around the reach, and cut through the name. */
+.ring {
+  display: none;
+  fill: none;
+  stroke: var(--brass);
+  stroke-width: 3;
+  scale: var(--trim);
+
+  :focus > & {
+    display: inline;
+  }
+}
+
 .disc {
   fill: currentColor;
   stroke: var(--ink);
@@ -104,6 +123,11 @@
 [aria-pressed="true"] .disc {
   stroke: white;
   scale: calc(1.12 * var(--trim));
+}
+
+/* A diamond already reaches as far as a raised name allows. */
+[aria-pressed="true"] .diamond {
+  scale: var(--trim);
 }
 
 .dimmed .disc {

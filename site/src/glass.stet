@@ -57,7 +57,7 @@ pub view Glass(at: Int, clue: Clue) {
   </g>
 }
 
-pub view Badge(at: Int, clue: Clue) {
+pub view Badge(at: Int, clue: Clue, edit ringed: Int?) {
   live is_trial = session.position.has_trial_name(at)
 
   <g
@@ -76,8 +76,11 @@ pub view Badge(at: Int, clue: Clue) {
     on.keydown.enter={session.toggle_selected(at)}
     on.pointerenter={if not event.touch { session.glimpse(at) }}
     on.pointerleave={session.glimpse(none)}
+    on.focus={@ringed = at}
+    on.blur={@ringed = none}
   >
     <circle class="reach" r="32"/>
+    <circle class="ring" r="30.5"/>
     if @is_trial {
       <path class="disc diamond" d={layout.diamond_path(31)}/>
     } else {
@@ -87,15 +90,27 @@ pub view Badge(at: Int, clue: Clue) {
   </g>
 }
 
+// Whether its number is drawn larger: it's chosen, has an alarm's thick edge, or is a diamond.
+fn is_enlarged(at: Int) -> Bool {
+  session.selected == at
+    or session.readings[at].standing is :too_many | :too_few
+    or session.position.has_trial_name(at)
+}
+
 // Hints call a mirror by this. It's above the number, where none of the mirror's own beads is.
-pub view NameTag(at: Int, clue: Clue) {
+pub view NameTag(at: Int, clue: Clue, has_ring: Bool) {
   live width = 14 + 10 * gem(at).title.size
 
   // At the left edge, a long name moves right to keep off its row's number.
-  live middle = if clue.mirror.head.column == 0 { max(0, @width / 2 + 2 - layout.row_number_gap) } else { 0 }
+  live middle = if clue.mirror.head.column == 0 {
+    max(0, @width / 2 + 2 - layout.row_number_gap)
+  } else {
+    0
+  }
 
   <g
     class="name-tag"
+    class.raised={has_ring or is_enlarged(at)}
     class.retired={is_retired(at)}
     style.color={gem(at).color}
     transform={layout.corner(clue.mirror.head).transform()}

@@ -10,6 +10,7 @@ import zlib
 os.chdir(os.path.join(os.path.dirname(os.path.abspath(__file__)), "..", ".."))
 
 ALARM = (0xFF, 0x33, 0x55)
+BRASS = (0xE2, 0xB6, 0x59)
 
 
 class Photo:
@@ -131,6 +132,16 @@ def check_circle():
             assert ALARM in sides, f"the rope from {front} to {back} looks like {sides}"
 
 
+def check_chosen_name():
+    photo = Photo(18, 7, 'tab.press_in(css(".number-badge[data-gem=lime]"), "enter")')
+    assert BRASS in [photo.color_at(x, 100) for x in range(228, 234)], "Lime's number has no focus ring"
+
+    # The name is lime on ink. A white edge or a brass ring across it would be at least as red as green.
+    name = [photo.color_at(x, y) for x in range(178, 223) for y in range(46, 66)]
+    assert any(green > 200 for _, green, _ in name), "Lime's name isn't above its number"
+    assert all(red < green for red, green, _ in name), "something is drawn over Lime's name"
+
+
 def beside_curve(start, pull, end, t):
     """The points on each side of a rope, past its white dashes and within its glow."""
     x, y = ((1 - t) ** 2 * a + 2 * t * (1 - t) * b + t * t * c for a, b, c in zip(start, pull, end))
@@ -142,3 +153,4 @@ def beside_curve(start, pull, end, t):
 check_shades()
 check_trial_shades()
 check_circle()
+check_chosen_name()
