@@ -42,10 +42,28 @@ table level_on(weekday: Int) -> Level {
   else  => :fiendish
 }
 
-pub fn daily_level(date: Date) -> Level { level_on(date.weekday()) }
+pub fn daily_level(date: Date) -> Level {
+  // Day 4 was Monday 1970-01-05.
+  spec since_monday = (date.day_number() - 4).floor_mod(7)
+  claim (result == :gentle) == (since_monday < 2)
+  claim (result == :fiendish) == (since_monday >= 5)
+
+  level_on(date.weekday())
+}
 
 // What Today's puzzle opens on this date.
 pub fn puzzle_of(date: Date) -> Choice { :daily(daily_level(date), date) }
+
+pub proof fn no_day_repeats_another(a: Date, b: Date) {
+  claim (puzzle_of(a) == puzzle_of(b)) == (a == b)
+}
+
+// Within a week, no day is easier than the one before it.
+pub proof fn the_week_only_grows_harder(earlier: Date, later: Date) {
+  claim if earlier.weekday() <= later.weekday() {
+    daily_level(earlier).side <= daily_level(later).side
+  }
+}
 
 pub fn daily_seed(date: Date) -> Int { date.year * 10_000 + date.month * 100 + date.day }
 
