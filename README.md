@@ -23,7 +23,7 @@ It's written in Stet, whose pages are experimental. It has been tried only in Ch
   you've taken that step, or changed a mark that was there when you asked. *Walk me through it* gives
   one hint after another.
 - **Each mirror's name** is written by its number, on the board and in the row of mirrors. On the
-  board, neither the number nor its focus ring covers the name, and no name covers a row's number.
+  board, a chosen number and its focus ring keep off the name, and no name covers a row's number.
 - **Puzzles** has eighteen pictures, a daily puzzle, and endless ones in three sizes. It marks the
   pictures that need a supposition. Each puzzle has its own address. Undo lasts until you reload, open
   another puzzle, or play the same one in another tab.
@@ -131,22 +131,25 @@ reaches what the page draws or the handlers that pass moves to the game.
 - **In a puzzle that's composed, a mirror's gem follows from where it stands.** The givens alone catch
   no suspect lying, and the solver settles every cell with the foresight that was asked for
   (compose.stet). Its way from there to the board, as text, is only tested, and so is the gallery.
-- **Each date has its own seed** (choice.stet). That the page uses it is only tested.
+- **Each date has its own seed, and the level that the week gives it,** so no day is easier than an
+  earlier one of its week (choice.stet). That the page uses them, and that another seed makes another
+  puzzle, are only tested.
 
 ### Only tested
 
 - **A circle is highlighted in full.** Every cell, rope and sign is read back, for long circles and
   for many at once.
 - **A bead lies between its two cells,** nearer its own glass than their middles are, and hides no
-  other bead, no number and no middle of a cell. This is tried on the gallery, on seven crowded daily
+  other bead, no number and no middle of a cell. This is tried on the gallery, on seven crowded tricky
   puzzles and on crowded boards drawn at random. That every bead finds room is checked on every call.
 - **The honest mirror starts as a mystery.** There are at least two suspects, the givens clear none,
   and no gem is the honest one in half of a level's puzzles. This is tried on the gallery, and on
   twenty puzzles of each level. It does lean, as *A known limit* says.
 - **An address always gives the same puzzle.** The gallery and thirteen seeds of each level are
   pinned, and the page's Wasm is compared with the native code. A change that touched only other
-  seeds would get by.
+  seeds would get by. An address with just a date is still tricky, and keeps its saved game.
 - **The daily puzzle changes each day,** at the player's own midnight, even in a list that's open.
+  Eight days in a row give eight puzzles, and players in two time zones get the same one for a date.
 - **The game in hand isn't lost** when other tabs save other puzzles, when the storage is emptied, or
   when a puzzle that was asked for never comes. That one keeps its address, to be tried again.
 - **Hints alone finish a puzzle,** so none needs a guess, or more than one supposed link at a time.
@@ -161,8 +164,13 @@ reaches what the page draws or the handlers that pass moves to the game.
   supposition alone until an alarm shows, on the gallery with marks drawn at random. *Show me* leads to
   it at every "Suppose…" hint of the gallery's walkthroughs, and of eight endless puzzles.
 - **A phone of 360 by 740 shows the whole board,** the chosen mirror's link buttons and the trial's
-  buttons without scrolling. This is tried on No. 6 and No. 18. The end of a long hint or alarm can
-  still be below the screen, and while one shows, the card leaves out its sentence of counts.
+  buttons without scrolling. This is tried on No. 6, No. 18 and a Saturday's puzzle. The end of a long
+  hint or alarm can still be below the screen, and while one shows, the card leaves out its sentence of
+  counts.
+- **A chosen number and its focus ring cover none of its name,** which rises to make room. This is
+  tried on three mirrors of No. 18. No name covers a row's number or a column's letter, which is tried
+  on six pictures. Both are measured on a desktop and a phone. An arrow, bead or rope can still cross
+  a name.
 - The rest of what the page shows: its drawings, counts and sentences, undo, saving, and two tabs at
   once.
 
@@ -177,9 +185,10 @@ Two things are, both on the board:
 
 `stet test` reads those colors from the style sheets (colors.tests), which would miss a rule that
 overrode them. `stet test --scripts` reads them from screenshots too (site/test/colors.py, which needs
-Python 3). That script also sees that a trial shade looks like a given one around its diamond, and
-that the circle leaves two numbers clear. Nothing checks any other color, such as those of the gems,
-the beads, the finished picture, or the cells on a mirror's card, in *Puzzles* and in *How to play*.
+Python 3). That script also sees that a trial shade looks like a given one around its diamond, that
+the circle leaves two numbers clear, and that a chosen number has a focus ring that's clear of its
+name. Nothing checks any other color, such as those of the gems, the beads, the finished picture, or
+the cells on a mirror's card, in *Puzzles* and in *How to play*.
 
 ## A known limit
 
