@@ -79,61 +79,64 @@ A trial lets you try a supposition on the board, and take it back whole.
 
 ### Proved
 
-These hold for calls that return. No proof says that a call ends, or that it doesn't panic, and none
-reaches what the page draws or the handlers that pass moves to the game.
+The proofs are about the game's rules. Drawing the page, its words, passing it your clicks and keys, and
+the browser's storage are only tested. No proof says that the code finishes, or that it never panics.
+
+Single moves are proved, one at a time. Playing several at once, as *Do it for me* and *Follow links*
+do, is only tested, and so is handing a move on to an open trial.
 
 - **Each mirrored pair is counted once.** A mirror pairs each cell of its patch with that cell's true
-  reflection, and no cell is in two of its pairs (mirror.stet). Its tally counts a pair once, though
-  it's both linked and shaded (reading.stet). The shape of a patch is only tested.
-- **A puzzle fits its board.** Its cells fill the grid, and each mirror has just its own pairs on
-  that grid, and at least one. There are no more mirrors than gems, and no two share a pair or a
-  place for their numbers (puzzle.stet).
+  reflection, and no cell is in two of its pairs. A pair that you've both linked and shaded still counts
+  once (mirror.stet, reading.stet). The shape of a patch is only tested.
+- **A puzzle fits its board.** Its cells fill the grid. It has at most ten mirrors, and each has at
+  least one pair, all on the grid. No two mirrors share a pair, or a place for their numbers
+  (puzzle.stet).
 - **A puzzle has one answer, and exactly one mirror has no mismatches in it.** That mirror's number is
-  missing, and the other numbers and the givens are true. Each puzzle is checked for this and for its
-  fit as it's opened, by a search that's proved to miss no second answer, and there's no other way to
-  get one onto the board (puzzle.stet, rivals.stet). That the check lets good puzzles through is only
-  tested.
+  missing, and the other numbers and the givens are true. Every puzzle is checked for this and for its
+  fit as it opens, by a search that's proved to miss no second answer (puzzle.stet, rivals.stet). That
+  the check lets good puzzles through is only tested.
 - **Some cells are always given, so swapping black and white never makes a second answer.** No move,
   and no saved game, can change a given (puzzle.stet, game.stet).
-- **A move that's allowed makes its own mark, and changes no other,** unless it wins, or changes a
-  trial's supposition. Any other move does nothing. A game that's resumed from its marks is as it was
-  left, and so is its trial (game.stet, trial.stet, position.stet).
-- **While a trial lasts, no sure mark changes, and dropping it leaves the marks exactly as they were.**
-  Every sure mark stays on the board, and no move but a winning one ends the trial. The first shade or
-  link is the supposition, and changing it or rubbing it out clears the other trial marks. A trial
-  opens just when there's none, no alarm shows and the game isn't won (trial.stet, position.stet).
-  That the locks refuse no more than they should is only tested.
-- **If the sure marks are right, *Rule it out* never makes a wrong one,** whatever else was tried. It
+- **A move makes its own mark, and changes no other,** unless it wins, or changes a trial's
+  supposition. A move that isn't allowed does nothing. A game that's rebuilt from its saved marks is as
+  you left it, and so is its trial (game.stet, trial.stet, position.stet).
+- **While a trial lasts, no sure mark changes, and dropping it leaves your marks exactly as they were.**
+  You can open one just when there's none, no alarm shows and the game isn't won. No shade, link or name
+  ends it, except by winning. Your first shade or link is the supposition, and changing it or rubbing it
+  out clears the other trial marks (trial.stet, position.stet). That no other move clears them, and that
+  a trial locks no more than it should, are only tested.
+- **If your sure marks are right, *Rule it out* never makes a wrong one,** whatever else you tried. It
   makes the supposition's opposite, and keeps no trial mark (deduce.stet, trial.stet, position.stet).
   When it's offered is only tested.
-- **A half-done game is never dropped while a solved one could go instead,** other than the one just
-  played, which is always kept. Recording a game loses no other until there are a hundred others, and
-  then only the solved one that was recorded longest ago, or the oldest of all if none is solved. The
-  rest keep their order, and a solved puzzle stays solved (progress.stet). That the page records a win
-  as one, writes to the browser's storage and reads it back is only tested.
-- **An impossible circle is reported just when no pattern keeps all of the player's marks,** unless
-  the game is won. Each one that's handed to the board is whole: it has every link of the circle that
-  was found and each of their cells, its links are the player's own, it has no gap, and it can't be
-  kept (circles.stet, game.stet, verdict.stet). That a clash can always be traced to a circle is
-  checked on every call. Which circles are chosen, and drawing them, are only tested.
+- **An unsolved game is never dropped while a solved one could go instead.** The game just played is
+  always kept, and none goes until there are a hundred others. Then just one does: the solved one that
+  you played longest ago, or the oldest of all if none is solved. A solved puzzle stays solved, so it can
+  go while you're replaying it (progress.stet). That the page records your win is only tested.
+- **An impossible circle is reported just when your shades and links contradict each other,** unless
+  the game is won. Each circle is whole, with every link and cell and no gap. Its links are your own,
+  and it really is impossible (circles.stet, game.stet, verdict.stet). That a contradiction can be traced
+  to a circle is checked on every call. Which circles are chosen is only tested.
 - **Right marks set off no alarm.** They make no circle and break no number, and the honest mirror
-  isn't called a liar (verdict.stet). That a broken number is noticed is only tested.
-- **A hint never makes a wrong sure mark, or rubs out a right one** (hint.stet, deduce.stet). In a
-  trial it calls nothing a slip, and touches no sure mark unless it wins the game, which clears the
-  links as any win does. Its trial marks are right if the marks on the board are. A hint that's judged
-  to still apply after a move is still as right, and whatever followed from the marks that it was given
-  for still follows. One from a trial never applies outside a trial. *Follow links* shades only blank
-  cells, and only as the marks force them (game.stet). That there's a hint until the game is won is
-  checked on every call. A hint's reason and its words, that the page drops one that no longer applies,
-  and that *Follow links* misses no cell, are only tested.
-- **A game is won just when** every cell is shaded, the shading keeps the rules, and the mirror that's
-  named tells no lies (game.stet, verdict.stet).
-- **In a puzzle that's composed, a mirror's gem follows from where it stands.** The givens alone catch
-  no suspect lying, and the solver settles every cell with the foresight that was asked for
-  (compose.stet). Its way from there to the board, as text, is only tested, and so is the gallery.
-- **Each date has its own seed, and the level that the week gives it,** so no day is easier than an
-  earlier one of its week (choice.stet). That the page uses them, and that another seed makes another
-  puzzle, are only tested.
+  isn't called a liar (verdict.stet). That wrong marks set off the alarms other than a circle, such as a
+  broken number, is only tested.
+- **Outside a trial, a hint offers only right marks, and rubs out only wrong ones.** That stays true
+  while you make other moves, for as long as the hint is judged to still apply (hint.stet, deduce.stet).
+  That there's a hint until you win is checked on every call. Its reason, that it gets you further, and
+  that the page drops it once it no longer applies, are only tested.
+- **In a trial, a hint changes no sure mark,** unless it wins, which clears the links as any win does.
+  It calls nothing a slip, and never applies outside a trial. The marks that it offers are right if
+  those on the board are (hint.stet).
+- ***Follow links* picks only blank cells, and only the shades that your marks force** (game.stet). That
+  it misses no cell is only tested.
+- **A game is won just when** every cell is shaded, the shading keeps the rules, and the mirror that
+  you've named tells no lies (game.stet, verdict.stet).
+- **A new puzzle's mirrors are named in reading order, whichever is honest,** and no pair of givens shows
+  a ? mirror lying. The solver checks each new puzzle, and one that it can't finish is never used
+  (compose.stet). That the solver reasons no harder than the level allows is only tested. So are the
+  gallery, and that a new puzzle reaches the board unchanged.
+- **Each date has the level that the week gives it, and a seed of its own,** the number that its puzzle
+  is made from. So no day is easier than an earlier one of its week (choice.stet). That *Today's puzzle*
+  uses that level and seed, and that another seed makes another puzzle, are only tested.
 
 ### Only tested
 
