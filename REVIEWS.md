@@ -17,7 +17,7 @@ One small bug. I saw no wrong answer and no panic, and lost no marks except as t
 
 ### Gaps, for the owner to decide
 
-README.md allows each of these, and I saw each one.
+README.md rules none of these out, and I saw each one.
 
 1. ***Start over* can lose a game for good.** It doesn't ask, and it's beside *Redo*. In No. 18, take
    twelve hints, press it, open No. 2 and go back. The board has just its givens, and Undo is disabled.
@@ -35,7 +35,7 @@ README.md allows each of these, and I saw each one.
 
 All but the last of these used the released page, in Chromium.
 
-- **Random play,** about 36,000 presses over the gallery and 20 daily and endless puzzles, on a desktop
+- **Random play,** about 32,000 presses over the gallery and 20 daily and endless puzzles, on a desktop
   and at 360 by 740. A separate model checked reflections, the one answer, givens, circles, wins, sure
   marks in a trial, hints, *Rule it out*, what's saved, and that the phone's buttons show.
 - **Saving:** two tabs, a frozen tab, Back to a cached page that another tab had overtaken, storage
