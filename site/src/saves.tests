@@ -1,4 +1,9 @@
+import json
+import random
 import test_tabs { BrowserTab, css, open_tab }
+import ./gallery
+import ./grid { Shade }
+import ./progress { Progress }
 import ./steps { notice, shade_by_keys }
 
 with test_tabs
@@ -60,4 +65,83 @@ test "a win is saved after a failed save, and the warning goes until the next on
   tab.visit("/?puzzle=2")
   tab.click("A1, blank")
   expect is_warning(tab)
+}
+
+// The shades of each puzzle that has been played, by its number.
+type Boards = Map<Int, List<Shade?>>
+
+// What one tab has on its board, and the moves that it has had no room for.
+data Player {
+  number: Int,
+  board: List<Shade?>,
+  unsaved: Boards = Map(),
+  is_board_ahead: Bool = false,
+  is_warned: Bool = false,
+}
+
+fn givens(number: Int) -> List<Shade?> { gallery.exhibits[number - 1].puzzle().clues.givens }
+
+fn stored_boards(tab: BrowserTab) -> Boards {
+  games = json.decode<Progress>(tab.stored(:local, "progress") else "\{}").games
+  Map.of(games, game => (game.puzzle.to_int() else panic("it's a picture"), game.marks.shades))
+}
+
+fn shows(tab: BrowserTab, board: [Shade?]) -> Bool {
+  every cell, shade in board {
+    tab.name_of(css("#cell-{cell}")).contains(shade.map(it => it.name) else "blank")
+  }
+}
+
+// One tab shades in black and the other in white, so it's plain whose move was kept.
+test "every move is saved once there's room, and undoes nothing that another tab saved" {
+  set_time_limit(2m)
+  tabs = [open_tab("/?puzzle=1"), open_tab("/?puzzle=2")]
+  var players = [Player { number: 1, board: givens(1) }, Player { number: 2, board: givens(2) }]
+  var rng = random.new(each(0..8)), saved = Boards(), is_full = false
+  for _ in 0..40 {
+    actor = rng.below(2)
+    tab = tabs[actor]
+    var player = copy players[actor]
+    match rng.below(12) {
+      0..=2 => {
+        is_full = not is_full
+        for open in tabs { open.set_storage_full(is_full) }
+      }
+      3..=4 => {
+        number = (player.number + rng.below(2)) % 3 + 1
+        tab.click("Puzzles")
+        tab.click("No. {number}")
+        player.number = number
+        player.board = player.unsaved.get(number) else saved.get(number) else givens(number)
+        player.is_board_ahead = false
+      }
+      5 if not is_full => {
+        tab.store(:local, "progress", none)
+        saved.clear()
+      }
+      else => {
+        cell = player.board.find(none) else continue
+        tab.press_in(css("#cell-{cell}"), ["b", "w"][actor])
+        player.board[cell] = Shade.all[actor]
+        player.unsaved[player.number] = player.board
+        player.is_board_ahead = is_full
+        player.is_warned = is_full
+        if not is_full {
+          // The other tab's own moves in these puzzles give way, unless they're still on its board.
+          edit other = players[1 - actor]
+          for number, board in replace(edit player.unsaved, Map()) {
+            saved[number] = board
+            _ = other.unsaved.swap_remove(number)
+            if other.number == number and not other.is_board_ahead { other.board = board }
+          }
+        }
+      }
+    }
+
+    players[actor] = player
+    expect stored_boards(tab) == saved
+    for at, open in tabs {
+      expect shows(open, players[at].board) and is_warning(open) == players[at].is_warned
+    }
+  }
 }
