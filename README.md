@@ -30,6 +30,10 @@ It's written in Stet, whose pages are experimental. It has been tried only in Ch
 - **Your marks are kept** by the browser for a hundred puzzles. When another needs room, the solved
   one that you played longest ago makes way, even if you were replaying it. It then reopens with just
   its givens, and still counts as solved. Only if none is solved does the oldest half-done game go.
+- **If there's no room to save,** the page warns you, and holds your games and wins while its tab is
+  open. The first move that finds room saves them, keeps what other tabs have saved, and clears the
+  warning. If another tab has meanwhile saved the same puzzle, its game stands, unless yours is still on
+  the board and you play on. A win counts either way.
 
 It can all be done from the keyboard, and *How to play* lists the keys.
 
@@ -228,7 +232,8 @@ It's all in site/src.
 | The rules | grid, mirror, clues, puzzle, rivals, ties, circles, game, trial, position |
 | Reasoning and hints | deduce, reading, verdict, hint, words, hint_words |
 | Making puzzles | placement, compose, endless (Wasm, in a worker), gallery, notation |
-| The page's state | session, coach, lobby, choice, progress |
+| The page's state | session, coach, lobby, choice |
+| Saving | progress, ledger, saves |
 | The board | board, tiles, glass, threads, knots, layout, gems |
 | Around the board | app, toolbar, trial_bar, notice, card, legend, finale, picker, help, sheet |
 

@@ -15,15 +15,19 @@ SavedGame is Json
 pub data Progress { games: List<SavedGame> = [], solved: List<Text> = [] }
 Progress is Json
 
+pub fn Progress.game_for(self, key: Str) -> SavedGame? {
+  @games.first_where(game => game.puzzle == key)
+}
+
 // A game that isn't kept is told apart from one that was started over.
 pub fn Progress.marks_for(self, key: Str) -> Marks? {
   claim (result is none) == every game in @games { game.puzzle != key }
 
-  @games.first_where(game => game.puzzle == key)?.marks
+  @game_for(key)?.marks
 }
 
 pub fn Progress.trial_for(self, key: Str) -> SavedTrial? {
-  (try @games.first_where(game => game.puzzle == key)).trial
+  (try @game_for(key)).trial
 }
 
 pub fn Progress.last_played(self) -> Text? { @games.last()?.puzzle }

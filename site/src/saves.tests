@@ -4,7 +4,7 @@ import test_tabs { BrowserTab, css, open_tab }
 import ./gallery
 import ./grid { Shade }
 import ./progress { Progress }
-import ./steps { notice, shade_by_keys }
+import ./steps { notice, shade_by_keys, win_stairs }
 
 with test_tabs
 
@@ -144,4 +144,32 @@ test "every move is saved once there's room, and undoes nothing that another tab
       expect shows(open, players[at].board) and is_warning(open) == players[at].is_warned
     }
   }
+}
+
+test "a win and a game that there was no room for are saved by a move in another puzzle" {
+  tab = open_tab("/?puzzle=1")
+  tab.set_storage_full(true)
+  win_stairs(tab)
+  tab.click("Puzzles")
+  tab.click("No. 2")
+  tab.set_storage_full(false)
+  is_overtaken = each(false, true)
+  if is_overtaken { shade_by_keys(open_tab("/?puzzle=1"), "B1 w") }
+  expect solved_count(tab) == "1 of 18 solved"
+  tab.click("A1, blank")
+  tab.visit("/?puzzle=1")
+  expect tab.is_visible(if is_overtaken { "D4, blank" } else { "D4, black" })
+  expect tab.is_visible("B1, white") and solved_count(tab) == "1 of 18 solved"
+}
+
+test "a move keeps what was saved while its tab wasn't listening" {
+  tab = if each(false, true) { after_a_failed_save() } else { open_tab("/?puzzle=1") }
+  tab.set_storage_full(false)
+  theirs = `{"games":[{"puzzle":"18","marks":{"shades":["white"]}}],"solved":["2"]}`
+  tab.store(:local, "progress", theirs, is_heard: false)
+  shade_by_keys(tab, "D4 b")
+  tab.reload()
+  expect tab.is_visible("D4, black") and solved_count(tab) == "1 of 18 solved"
+  tab.visit("/?puzzle=18")
+  expect tab.is_visible("A1, white")
 }

@@ -1,5 +1,4 @@
 // The game that's on the board.
-import storage
 import extra/undo { History }
 import ./choice { Choice }
 import ./coach
@@ -9,9 +8,9 @@ import ./grid { Cell, Shade }
 import ./layout
 import ./mirror { Pair }
 import ./position { Position }
-import ./progress { Progress }
 import ./puzzle { Puzzle }
 import ./reading
+import ./saves
 import ./ties { Relation }
 import ./verdict as verdicts
 
@@ -23,9 +22,12 @@ var history = History<Position>()
 pub var selected: Int? = none
 var glimpsed: Int? = none
 
-live saved = storage.slot("progress", Progress {}, on.outside_change: take_saved_marks())
+live saved = saves.keeper(on.outside_change: take_saved_marks())
 
-pub live progress = @saved.value
+// Whether there was no room to save the last move on this board.
+var is_unsaved = false
+
+pub live progress = @saved.progress
 pub live game = @position.board()
 pub live clues = @game.puzzle.clues
 pub live beads = layout.beads(@clues)
@@ -47,20 +49,21 @@ pub fn open(chosen: Choice, take puzzle: Puzzle) {
     @choice = chosen
     @position = :plain(Game(puzzle))
     @history.clear()
+    @is_unsaved = false
   }
 
   take_saved_marks()
 }
 
 fn save() {
-  (key, marks, is_solved) = (@choice.key(), copy @position.sure().marks, @is_won)
-  trial = @position.saved_trial()
-  @saved.change(it => it.record(key, marks, is_solved, trial))
+  @is_unsaved =
+    not @saved.save(@choice.key(), @position.sure().marks, @is_won, @position.saved_trial())
 }
 
 // If another tab has changed this game, Undo here would erase its work. If the game has gone from
-// storage, the board has the only copy, which the next move saves again.
+// storage, or never got there, the board has the only copy, which the next move saves again.
 fn take_saved_marks() {
+  if @is_unsaved { return }
   marks = @progress.marks_for(@choice.key()) else return
   theirs = Position.resume(@game.puzzle, marks, @progress.trial_for(@choice.key()))
   if theirs == @position { return }

@@ -3,7 +3,7 @@ import random
 import test_tabs { BrowserTab, css, open_blank_tab, open_tab }
 import ./game { Marks }
 import ./helpers { designed }
-import ./progress { SavedGame }
+import ./progress { Progress, SavedGame }
 import ./steps {
   choose, link, notice, shade_by_keys, shade_stairs, supposed, wait_for_board, win_stairs,
 }

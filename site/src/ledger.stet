@@ -1,0 +1,55 @@
+// What one tab knows of the saved games, some of which it may have had no room to save.
+import ./progress { Progress }
+
+// `stored` is what the storage last held, and `unsaved` has the games and wins that it still lacks.
+pub data Ledger { stored: Progress = Progress {}, unsaved: Progress = Progress {} }
+
+// An unsaved game gives way if another tab has since saved the same puzzle, but its win doesn't.
+pub fn Ledger.hear(edit self, newest: Progress) {
+  claim @stored == newest and @unsaved.solved == old @unsaved.solved
+  claim every game in @unsaved.games {
+    newest.game_for(game.puzzle) is none
+      or newest.game_for(game.puzzle) == (old @stored).game_for(game.puzzle)
+  }
+
+  @unsaved.games.retain(game => {
+    theirs = newest.game_for(game.puzzle)
+    theirs is none or theirs == @stored.game_for(game.puzzle)
+  })
+
+  @stored = newest
+}
+
+// What's to be saved.
+pub fn Ledger.whole(self) -> Progress {
+  // The game that was played last is there whole, and so is every win.
+  claim if @unsaved.games.last() is some(game) { result.game_for(game.puzzle) == game }
+  claim every key: Text {
+    result.solved.has(key) == (@stored.solved.has(key) or @unsaved.solved.has(key))
+  }
+
+  // Nothing that's stored of another puzzle is undone, unless there would be over a hundred games.
+  claim if @stored.games.size + @unsaved.games.size <= 100 {
+    every game in @stored.games {
+      result.games.has(game) or @unsaved.game_for(game.puzzle) is not none
+    }
+  }
+
+  var whole = copy @stored
+  for key in @unsaved.solved {
+    if not whole.solved.has(key) { whole.solved.push(key) }
+  }
+
+  for at, played in @unsaved.games {
+    invariant whole.games.size <= @stored.games.size + at
+    invariant if @stored.games.size + at <= 100 {
+      every game in @stored.games {
+        whole.games.has(game) or @unsaved.game_for(game.puzzle) is not none
+      }
+    }
+
+    whole.record(played.puzzle, played.marks, false, played.trial)
+  }
+
+  whole
+}
