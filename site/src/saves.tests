@@ -1,10 +1,10 @@
 import json
 import random
-import test_tabs { BrowserTab, css, open_tab }
+import test_tabs { BrowserTab, css, open_blank_tab, open_tab }
 import ./gallery
 import ./grid { Shade }
 import ./progress { Progress }
-import ./steps { notice, shade_by_keys, win_stairs }
+import ./steps { notice, shade_by_keys, supposed, win_stairs }
 
 with test_tabs
 
@@ -172,4 +172,60 @@ test "a move keeps what was saved while its tab wasn't listening" {
   expect tab.is_visible("D4, black") and solved_count(tab) == "1 of 18 solved"
   tab.visit("/?puzzle=18")
   expect tab.is_visible("A1, white")
+}
+
+const b1_white = `"marks":{"shades":[null,"white"]}`
+
+// No. 18 has A1 white, Nos. 2 and 3 are solved, and No. 1's game has these fields.
+fn save_with(fields: Str) -> Text {
+  `{"games":[{"puzzle":"18","marks":{"shades":["white"]}},{"puzzle":"1",`
+    + fields
+    + `}],"solved":["2","3"]}`
+}
+
+fn open_with_save(text: Str?) -> BrowserTab {
+  tab = open_blank_tab()
+  tab.store(:local, "progress", text)
+  tab.visit("/?puzzle=1")
+  tab
+}
+
+fn own_shades(tab: BrowserTab) -> Int { tab.count(css(".tile:is(.black, .white):not(.given)")) }
+
+fn says_unread(tab: BrowserTab) -> Bool {
+  tab.has_text(css("body"), "Your saved games couldn't be read")
+}
+
+test "a damaged trial costs only that trial, and a damaged game only that game" {
+  (fields, b1) = each((b1_white + `,"trial":5`, "white"), (Text(`"marks":5`), "blank"))
+  tab = open_with_save(save_with(fields))
+  expect tab.is_visible("B1, {b1}") and own_shades(tab) == if b1 == "white" { 1 } else { 0 }
+  expect supposed(tab) == "" and not says_unread(tab)
+  if each(false, true) {
+    shade_by_keys(tab, "D4 b")
+    tab.reload()
+    expect tab.is_visible("B1, {b1}") and tab.is_visible("D4, black")
+  }
+
+  expect solved_count(tab) == "2 of 18 solved"
+  tab.visit("/?puzzle=18")
+  expect tab.is_visible("A1, white")
+}
+
+test "a save that was cut short is set aside, and the player is told until there's a new one" {
+  sound = save_with(b1_white)
+  cut = sound[..sound.size - 9]
+  tab = open_with_save(cut)
+  expect own_shades(tab) == 0 and says_unread(tab)
+  shade_by_keys(tab, "B1 w")
+  tab.reload()
+  expect tab.is_visible("B1, white") and not says_unread(tab)
+  expect tab.stored(:local, "progress.unread") == cut
+}
+
+test "nothing is said of a sound save, or of none" {
+  tab = open_with_save(each(none, some(save_with(b1_white))))
+  expect not says_unread(tab)
+  shade_by_keys(tab, "D4 b")
+  expect not says_unread(tab)
 }
