@@ -15,6 +15,9 @@ SavedGame is Json
 pub data Progress { games: List<SavedGame> = [], solved: List<Text> = [] }
 Progress is Json
 
+// Returns none if the text can't be read at all.
+pub fn from_text(text: Str) -> Progress? { json.try_decode<Progress>(text) }
+
 pub fn Progress.game_for(self, key: Str) -> SavedGame? {
   @games.first_where(game => game.puzzle == key)
 }
@@ -26,9 +29,7 @@ pub fn Progress.marks_for(self, key: Str) -> Marks? {
   @game_for(key)?.marks
 }
 
-pub fn Progress.trial_for(self, key: Str) -> SavedTrial? {
-  (try @game_for(key)).trial
-}
+pub fn Progress.trial_for(self, key: Str) -> SavedTrial? { (try @game_for(key)).trial }
 
 pub fn Progress.last_played(self) -> Text? { @games.last()?.puzzle }
 

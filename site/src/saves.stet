@@ -1,5 +1,4 @@
 // Keeps the player's progress in the browser, where other tabs save theirs too.
-import json
 import storage
 import ./game { Marks }
 import ./ledger { Ledger }
@@ -35,5 +34,5 @@ pub helper keeper(on.outside_change) {
 
 fn stored_progress() -> Progress {
   text = Storage.get(:local, name) else return Progress {}
-  json.try_decode<Progress>(text) else Progress {}
+  progress.from_text(text) else Progress {}
 }
