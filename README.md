@@ -34,6 +34,8 @@ It's written in Stet, whose pages are experimental. It has been tried only in Ch
   open. The first move that finds room saves them, keeps what other tabs have saved, and clears the
   warning. If another tab has meanwhile saved the same puzzle, its game stands, unless yours is still on
   the board and you play on. A win counts either way.
+- **Damage to a save costs only what can't be read:** a trial, a game or a ✓. If the save can't be read
+  at all, the page says so and starts afresh, as *Known limits* explains.
 
 It can all be done from the keyboard, and *How to play* lists the keys.
 
@@ -151,7 +153,7 @@ do, is only tested, and so is handing a move on to an open trial.
   puzzles and on crowded boards drawn at random. That every bead finds room is checked on every call.
 - **The honest mirror starts as a mystery.** There are at least two suspects, the givens clear none,
   and no gem is the honest one in half of a level's puzzles. This is tried on the gallery, and on
-  twenty puzzles of each level. It does lean, as *A known limit* says.
+  twenty puzzles of each level. It does lean, as *Known limits* says.
 - **An address always gives the same puzzle.** The gallery and thirteen seeds of each level are
   pinned, and the page's Wasm is compared with the native code. A change that touched only other
   seeds would get by. An address with just a date is still tricky, and keeps its saved game.
@@ -197,13 +199,18 @@ the circle leaves two numbers clear, and that a chosen number has a focus ring t
 name. Nothing checks any other color, such as those of the gems, the beads, the finished picture, or
 the cells on a mirror's card, in *Puzzles* and in *How to play*.
 
-## A known limit
+## Known limits
 
 **The honest mirror can be guessed a little too often.** In 5,000 puzzles of each level, it was the
 last suspect in reading order in 62% of the gentle ones, where 50% would be fair, and in 43% to 45%
 of the others, where 33% would. Picking the suspect that faces the fewest givens does a little
 better: 67%, and 45% to 47%. The owner has chosen to leave this, since every address has to keep its
 puzzle, and a guess wins nothing without the pattern.
+
+**A save that can't be read at all loses every game and ✓.** That's one that isn't JSON, as when it's
+cut short, or whose games or solved puzzles aren't a list. The page doesn't guess at it. It tells you,
+and starts afresh. Your next move sets the old text aside in the browser's storage, under
+`progress.unread`, and nothing on the page brings it back.
 
 ## Choices where the brief is silent
 

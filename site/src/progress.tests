@@ -61,3 +61,6 @@ test "a save that's cut short anywhere isn't guessed at" {
   text = json.encode(Progress { games: [full_game("1"), full_game("2")], solved: ["3"] })
   for size in 0..text.size { expect from_text(text[..size]) is none }
 }
+
+expect from_text(`{"solved":["2",5,null,"3"]}`) == Progress { solved: ["2", "3"] }
+expect from_text(each("", "null", "[]", `{"games":5}`, `{"games":[],"solved":5}`)) is none

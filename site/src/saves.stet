@@ -1,38 +1,58 @@
 // Keeps the player's progress in the browser, where other tabs save theirs too.
 import storage
+import widgets/toasts
 import ./game { Marks }
 import ./ledger { Ledger }
-import ./progress { Progress }
+import ./progress { Progress, from_text }
 import ./trial { SavedTrial }
 
 const name = "progress"
 
 // After a save has failed, a slot stops hearing other tabs, and its `change` saves nothing once
-// they've written. So the slot is only used to write and to warn, and the storage is read here.
+// they've written. So the storage is read here. The slot writes, warns when it can't, and sets
+// aside a text that can't be read.
 pub helper keeper(on.outside_change) {
-  live slot = storage.slot(name, Progress {})
+  live slot = storage.slot(name, Progress {}, from_text: from_text)
   live other_tabs = storage.watch(name, on.outside_change: hear_other_tab())
-  var ledger = Ledger { stored: stored_progress() }
+  var stored_text = Storage.get(:local, name)
+  var ledger = Ledger { stored: @slot.value }
 
   pub live progress = @ledger.whole()
 
+  task check_first_reading {
+    if @slot.is_unreadable { report_unreadable() }
+  }
+
+  fn catch_up() {
+    text = Storage.get(:local, name)
+    if text == @stored_text { return }
+    @stored_text = text
+    newest = if text is some(written) { from_text(written) } else { Progress {} }
+    if newest is none { report_unreadable() }
+    @ledger.hear(newest else Progress {})
+  }
+
   fn hear_other_tab() {
-    @ledger.hear(stored_progress())
+    catch_up()
     on.outside_change()
   }
 
   // Returns false if there's no room. The game is then saved with the next one that finds some.
   pub fn save(key: Str, marks: Marks, is_won: Bool, trial: SavedTrial?) -> Bool {
-    @ledger.hear(stored_progress())
+    catch_up()
     @ledger.unsaved.record(key, marks, is_won, trial)
     @slot.set(@progress)
     if @slot.has_failed { return false }
     @ledger = Ledger { stored: @progress }
+    @stored_text = Storage.get(:local, name)
     true
   }
 }
 
-fn stored_progress() -> Progress {
-  text = Storage.get(:local, name) else return Progress {}
-  progress.from_text(text) else Progress {}
+fn report_unreadable() {
+  toasts.show(
+    "Your saved games couldn't be read, so you're starting afresh.",
+    kind: :warning,
+    duration: 0s,
+  )
 }

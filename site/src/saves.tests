@@ -229,3 +229,14 @@ test "nothing is said of a sound save, or of none" {
   shade_by_keys(tab, "D4 b")
   expect not says_unread(tab)
 }
+
+test "a save that's torn while the page is open is told of once, and the board is saved afresh" {
+  tab = after_a_failed_save()
+  tab.store(:local, "progress", "torn", is_heard: each(false, true))
+  shade_by_keys(tab, "D4 b")
+  tab.set_storage_full(false)
+  shade_by_keys(tab, "C4 b")
+  expect tab.count(css("[data-kind=warning]")) == 1 and says_unread(tab) and not is_warning(tab)
+  tab.reload()
+  expect own_shades(tab) == 4 and tab.stored(:local, "progress.unread") == "torn"
+}
