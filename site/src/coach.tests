@@ -9,7 +9,7 @@ import ./hint
 import ./hint_words
 import ./mirror { Pair }
 import ./progress { Progress, SavedGame }
-import ./steps { link, notice, save_marks, shade_by_keys, supposed }
+import ./steps { choose, link, notice, save_marks, shade_by_keys, supposed }
 import ./ties { Relation }
 import ./words
 
@@ -347,4 +347,52 @@ test "a hint that's showing is always the hint for marks that are still on the b
 
     for move in given.moves { start.play(move) }
   }
+}
+
+fn slip_at_b1() -> BrowserTab {
+  tab = open_tab("/")
+  shade_by_keys(tab, "B1 b, B1 h")
+  tab
+}
+
+test "a hint about a wrong shade stays while other marks are added, until it's mended" {
+  tab = slip_at_b1()
+  shade_by_keys(tab, "D4 b")
+  expect notice(tab) == "A slip | B1 has the wrong shade."
+  expect tab.attribute(css(".pointed"), "transform") == "translate(150 50)"
+  b1 = each("blank", "white")
+  if b1 == "blank" { tab.click("Do it for me") } else { shade_by_keys(tab, "B1 w") }
+  expect tab.is_visible("B1, {b1}") and tab.is_visible("D4, black")
+  expect notice(tab).starts_with("Find the honest mirror") and tab.count(css(".pointed")) == 0
+}
+
+test "an alarm that a later move sets off is shown over a hint about a slip" {
+  tab = slip_at_b1()
+  shade_by_keys(tab, "A2 w")
+  expect notice(tab).starts_with("No honest mirror is left")
+  tab.click("Hint")
+  shade_by_keys(tab, "D4 b")
+  expect notice(tab) == "A slip | B1 has the wrong shade."
+  link(tab, "amber", "A1 and B1 as same")
+  expect notice(tab).starts_with("An impossible circle")
+}
+
+test "a hint about a wrong link stays until it's rubbed out" {
+  tab = open_tab("/")
+  link(tab, "sky", "B3 and B4 as opposite")
+  shade_by_keys(tab, "D4 h, D4 b")
+  expect notice(tab) == "A slip | The link between B3 and B4 is wrong."
+  link(tab, "sky", "B3 and B4 as opposite")
+  expect notice(tab).starts_with("Find the honest mirror")
+}
+
+test "a hint about a wrong name stays until another mirror is named" {
+  tab = open_tab("/")
+  choose(tab, "amber")
+  tab.click("This one is honest")
+  shade_by_keys(tab, "D4 h, D4 b")
+  expect notice(tab) == "A slip | Amber isn't the honest mirror."
+  choose(tab, "ruby")
+  tab.click("This one is honest")
+  expect notice(tab).starts_with("Find the honest mirror")
 }
