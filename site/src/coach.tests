@@ -11,6 +11,7 @@ import ./mirror { Pair }
 import ./progress { Progress, SavedGame }
 import ./steps { choose, link, notice, save_marks, shade_by_keys, supposed }
 import ./ties { Relation }
+import ./verdict
 import ./words
 
 with test_tabs
@@ -395,4 +396,44 @@ test "a hint about a wrong name stays until another mirror is named" {
   choose(tab, "ruby")
   tab.click("This one is honest")
   expect notice(tab).starts_with("Find the honest mirror")
+}
+
+// It may be right or wrong, and changes no mark that's there.
+fn added_mark(game: Game, edit rng: Rng) -> Move {
+  loop {
+    move = any_move(game, edit rng)
+    after = game.after(move)
+    if after != game and is_still_on(after, game) { return move }
+  }
+}
+
+test "whatever is added, a slip's hint shows unless there's a new alarm, and rubs out just the slip" {
+  set_time_limit(2m)
+  var rng = random.new(each(0..4))
+  tab = open_tab("/?puzzle=6")
+  for _ in 0..6 {
+    var asked = Game(gallery.exhibits[5].puzzle())
+    while hint.next(asked)?.is_about_mistake() != true or rng.chance(0.5) {
+      asked.play(added_mark(asked, edit rng))
+    }
+
+    save_marks(tab, "6", asked.marks)
+    tab.press("h")
+    var game = copy asked
+    for _ in 0..3 {
+      make(tab, edit game, added_mark(game, edit rng))
+      (then, now) = (verdict.of(asked), verdict.of(game))
+      if now == then or not now.is_alarm() {
+        expect notice(tab) == hint_for(asked)
+      } else if then is not :knotted(_) {
+        expect notice(tab).starts_with(words.describe(game, now).0)
+      }
+    }
+
+    if tab.is_visible("Do it for me") {
+      tab.click("Do it for me")
+      slip = hint.next(asked) else panic("the game isn't won")
+      expect saved_game(tab).marks == game.after(slip.moves[0]).marks
+    }
+  }
 }

@@ -141,6 +141,15 @@ pub proof fn spoils_no_sure_mark(asked: Position, given: Hint, now: Position) {
   }
 }
 
+// While marks are only added, a hint goes only once its step is taken. That never mends a slip.
+pub proof fn stays_while_marks_are_added(asked: Game, given: Hint, now: Game) {
+  require next(asked) == given, now.puzzle == asked.puzzle
+  require now.marks.include(asked.marks), not now.is_won()
+
+  claim given.still_applies(:plain(asked), :plain(now))
+    or (given.is_carried_out(now) and not given.is_about_mistake())
+}
+
 // Shading both cells of a pair does as well as linking them.
 fn Hint.is_carried_out(self, game: Game) -> Bool {
   @moves.all(move => match move {
