@@ -20,8 +20,9 @@ It's written in Stet, whose pages are experimental. It has been tried only in Ch
   links settle.
 - **Name** the honest mirror on its card, whenever you like. You win with that and the pattern.
 - **Hint** explains the next step from your own marks, or points out a wrong one. It stays until
-  you've taken that step, or changed a mark that was there when you asked. *Walk me through it* gives
-  one hint after another.
+  you've taken that step, or changed a mark that was there when you asked, such as the wrong one. An
+  alarm that a later move sets off is shown over it, and a further circle is a new alarm. *Walk me
+  through it* gives one hint after another.
 - **Each mirror's name** is written by its number, on the board and in the row of mirrors. On the
   board, a chosen number and its focus ring keep off the name, and no name covers a row's number.
 - **Puzzles** has eighteen pictures, a daily puzzle, and endless ones in three sizes. It marks the

@@ -378,6 +378,17 @@ test "an alarm that a later move sets off is shown over a hint about a slip" {
   expect notice(tab).starts_with("An impossible circle")
 }
 
+test "a hint about a slip outlasts its circle being shortened, but gives way to a second circle" {
+  tab = open_tab("/")
+  link(tab, "sky", "A3 and A4 as same")
+  link(tab, "lime", "A3 and B4 as opposite")
+  shade_by_keys(tab, "A3 h, A3 w")
+  expect notice(tab) == "A slip | The link between A3 and A4 is wrong."
+  link(tab, "sky", "C3 and C4 as same")
+  shade_by_keys(tab, "C4 w")
+  expect notice(tab).starts_with("2 impossible circles")
+}
+
 test "a hint about a wrong link stays until it's rubbed out" {
   tab = open_tab("/")
   link(tab, "sky", "B3 and B4 as opposite")
@@ -403,7 +414,7 @@ fn added_mark(game: Game, edit rng: Rng) -> Move {
   loop {
     move = any_move(game, edit rng)
     after = game.after(move)
-    if after != game and is_still_on(after, game) { return move }
+    if is_still_on(after, game) and not is_still_on(game, after) { return move }
   }
 }
 

@@ -9,7 +9,7 @@ import ./position { Position }
 import ./reading
 import ./ties { Tie }
 import ./trial { Trial }
-import ./verdict
+import ./verdict { Verdict }
 
 // Why a trial has no next step.
 pub type Obstacle = no_supposition | alarm | no_plain_step
@@ -53,6 +53,9 @@ spec fn Hint.is_right(self, game: Game) -> Bool {
 pub fn next(game: Game) -> Hint? {
   claim (result is none) == game.is_won()
   claim if result is some(given) { given.is_right(game) }
+  claim if result is some(given) and given.is_about_mistake() {
+    given.moves.first() is some(:shade(_, none) | :link(_, none) | :trust(none))
+  }
 
   if game.is_won() { return none }
   if mistake(game) is some(found) { return found }
@@ -105,7 +108,11 @@ pub fn Hint.is_about_mistake(self) -> Bool {
   @advice is :wrong_shade(_) | :wrong_link(_) | :wrong_trust
 }
 
-pub fn Hint.answers_alarm(self) -> Bool { @is_about_mistake() or @advice == :stuck(:alarm) }
+// A hint has no answer to an alarm that was set off after it was given.
+pub fn Hint.answers_alarm(self, given_in: Position, alarm: Verdict) -> Bool {
+  (@is_about_mistake() or @advice == :stuck(:alarm))
+    and not alarm.is_new_since(verdict.of(given_in.board()))
+}
 
 // Whether a hint that was given in one position is still worth showing in another.
 pub fn Hint.still_applies(self, given_in: Position, now: Position) -> Bool {
@@ -125,7 +132,7 @@ pub fn Hint.still_applies(self, given_in: Position, now: Position) -> Bool {
 
   now.supposes_as(given_in)
     and now.board().marks.include(given_in.board().marks)
-    and not (@is_about_mistake() or @is_carried_out(now.board()) or now.board().is_won())
+    and not (@is_carried_out(now.board()) or now.board().is_won())
 }
 
 // A hint never makes a wrong sure mark, or rubs out a right one, however long it has been showing.
@@ -146,8 +153,11 @@ pub proof fn stays_while_marks_are_added(asked: Game, given: Hint, now: Game) {
   require next(asked) == given, now.puzzle == asked.puzzle
   require now.marks.include(asked.marks), not now.is_won()
 
-  claim given.still_applies(:plain(asked), :plain(now))
-    or (given.is_carried_out(now) and not given.is_about_mistake())
+  claim if given.still_applies(:plain(asked), :plain(now)) returns stays {
+    stays or (not given.is_about_mistake() and given.is_carried_out(now))
+  }
+
+  prove if given.is_about_mistake() { helps(given.moves[0], now) and not given.is_carried_out(now) }
 }
 
 // Shading both cells of a pair does as well as linking them.

@@ -10,10 +10,10 @@ pub view Notice() {
   live is_alarm = session.verdict.is_alarm()
 
   // An alarm matters more than a hint, unless the hint is about it or the mistake that set it off.
-  live lesson = if @is_alarm and coach.current?.hint.answers_alarm() != true {
-    none
-  } else {
-    coach.current
+  live lesson = match coach.current {
+    some(given) if @is_alarm and not given.hint.answers_alarm(given.position, session.verdict) =>
+      none
+    else => coach.current
   }
 
   <section

@@ -53,6 +53,14 @@ pub type Verdict =
 
 pub fn Verdict.is_alarm(self) -> Bool { self is :knotted(_) | :breached(_) | :trusts_liar(_) }
 
+// A mark that only gives a circle a shorter way round sets off nothing new.
+pub fn Verdict.is_new_since(self, earlier: Verdict) -> Bool {
+  match (self, earlier) {
+    (:knotted(knots), :knotted(earlier_knots)) => knots.size > earlier_knots.size
+    else => self != earlier
+  }
+}
+
 pub fn of(game: Game) -> Verdict {
   claim (result == :won) == game.is_won()
   claim (result is :knotted(_)) == (not game.is_won() and not game.marks.can_be_kept())
