@@ -184,3 +184,34 @@ test "ruling out can win the game" {
   tab.click("Puzzles")
   expect tab.is_visible("Stairs")
 }
+
+fn blame(tab: BrowserTab) -> Text { tab.texts(css(".notice .aside")).join("") }
+
+test "a mirror that was named before the trial is blamed, with another mark only if there is one" {
+  tab = open_tab("/")
+  choose(tab, "amber")
+  tab.click("This one is honest")
+  tab.click("Suppose")
+  link(tab, "amber", "A3 and B3 as opposite")
+  has_other = each(false, true)
+  if has_other { shade_by_keys(tab, "D4 b") }
+  expect notice(tab).starts_with("Amber isn't honest")
+  if each(false, true) { tab.click("Hint") }
+  culprit = if has_other { "The name or another trial mark" } else { "The name" }
+  expect blame(tab)
+    == "You named that mirror before the trial. {culprit} may be to blame, so your supposition can't be ruled out."
+  expect notice(tab).contains("trial mark") == has_other and not tab.is_visible("Rule it out")
+}
+
+test "only another trial mark is blamed for any other alarm, or for a name given in the trial" {
+  tab = open_tab("/")
+  tab.click("Suppose")
+  if each(false, true) {
+    shade_by_keys(tab, "D4 b, B1 b, A2 w")
+  } else {
+    link(tab, "amber", "A3 and B3 as opposite")
+    tab.click("This one is honest")
+  }
+
+  expect blame(tab) == "Another trial mark may be to blame, so your supposition can't be ruled out."
+}
