@@ -31,9 +31,7 @@ pub view Notice() {
       }
       <h2>{heading}</h2>
       <p>{detail}</p>
-      if @is_alarm and session.position is :trying(_) {
-        <p class="aside">{words.blame(session.can_rule_out)}</p>
-      }
+      if session.blame is some(blamed) { <p class="aside">{words.blame(blamed)}</p> }
     </div>
     <div class="row">
       if @lesson is some(given) {

@@ -151,6 +151,22 @@ pub fn Position.can_rule_out(self) -> Bool {
   self is :trying(trial) and verdict.of(trial.board).is_alarm() and trial.is_refuted()
 }
 
+// What an alarm in a trial may be put down to. The name is one from before the trial.
+pub type Blame = supposition | name | other_mark | name_or_other_mark
+
+pub fn Position.blame(self) -> Blame? {
+  spec found = verdict.of(@board())
+  spec is_unexplained = self is :trying(_) and found.is_alarm() and not @can_rule_out()
+  claim (result == :supposition) == @can_rule_out()
+  claim (result is some(:name | :name_or_other_mark))
+    == (is_unexplained and found is :trusts_liar(at) and @sure().marks.trusted == at)
+  claim (result is some(:other_mark | :name_or_other_mark))
+    == (is_unexplained and self is :trying(trial) and trial.marks_more_than_it_supposes())
+
+  if self is :plain(_) or not verdict.of(@board()).is_alarm() { return none }
+  if @can_rule_out() { :supposition } else { :other_mark }
+}
+
 pub fn Position.ruled_out(self) -> Position {
   spec answer = @sure().puzzle.answer
   claim if not @can_rule_out() { result == self }

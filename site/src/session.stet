@@ -37,7 +37,8 @@ pub live is_won = @verdict == :won
 pub live focus = if @glimpsed is none { @selected } else { @glimpsed }
 pub live followed_links = @position.followed_links()
 pub live can_suppose = @position.can_suppose()
-pub live can_rule_out = @position.can_rule_out()
+pub live blame = @position.blame()
+pub live can_rule_out = @blame == :supposition
 pub live can_undo = @history.can_undo()
 pub live can_redo = @history.can_redo()
 

@@ -121,6 +121,19 @@ pub fn Trial.play(edit self, move: Move) {
   }
 }
 
+// Whether a shade, a link or a name on the board is neither sure nor the supposition.
+pub spec fn Trial.marks_more_than_it_supposes(self) -> Bool {
+  (any cell, shade in @board.marks.shades {
+    shade is some(tried)
+      and shade != @sure.marks.shades[cell]
+      and @supposition != Supposition.shade(cell, tried)
+  })
+    or (any link in @board.marks.links {
+      not @sure.marks.links.has(link) and @supposition != Supposition.link(link.pair, link.relation)
+    })
+    or @board.marks.trusted != @sure.marks.trusted
+}
+
 // Whether the supposition breaks a rule by plain steps, with the sure shades and links and no other
 // trial mark.
 pub fn Trial.is_refuted(self) -> Bool {

@@ -5,6 +5,7 @@ import ./game { Game }
 import ./gems { gem }
 import ./grid { Side, cell_name }
 import ./mirror { Pair }
+import ./position { Blame }
 import ./reading { Reading }
 import ./ties { Relation, Tie }
 import ./trial { Supposition }
@@ -33,9 +34,17 @@ pub fn supposed(supposition: Supposition?, side: Side) -> Text {
 }
 
 // What an alarm in a trial says about the supposition.
-pub table blame(can_rule_out: Bool) -> Str {
-  true  => "Your supposition breaks a rule without any other trial mark, so you can rule it out."
-  false => "Another trial mark may be to blame, so your supposition can't be ruled out."
+pub fn blame(blamed: Blame) -> Text {
+  named = "You named that mirror before the trial."
+  culprit = match blamed {
+    :supposition =>
+      return "Your supposition breaks a rule without any other trial mark, so you can rule it out."
+    :name => "{named} The name"
+    :other_mark => "Another trial mark"
+    :name_or_other_mark => "{named} The name or another trial mark"
+  }
+
+  "{culprit} may be to blame, so your supposition can't be ruled out."
 }
 
 // What's written on a mirror. The missing numbers are filled in once the game is won.
