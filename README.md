@@ -73,7 +73,8 @@ A trial lets you try a supposition on the board, and take it back whole.
 - ***Rule it out*** drops the trial, and makes the supposition's opposite a sure mark. It's offered
   just when an alarm shows and the supposition, with only your sure shades and links, breaks a rule by
   *plain steps*. Those are the steps that hints give without supposing, as many as it takes. At any
-  other alarm, the page says that another trial mark may be to blame.
+  other alarm, the page says what else may be to blame: your name from before the trial, if the alarm is
+  that that mirror lies, and another trial mark, if there is one.
 - **Opening, each move and each ending are one step to undo.** *Start over* ends the trial too. A
   trial is saved with its game, and a game that was saved before there were trials has only sure marks.
 - **In a trial, *Hint* gives the next plain step** from all the marks, and *Do it for me* makes trial

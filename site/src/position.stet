@@ -163,8 +163,17 @@ pub fn Position.blame(self) -> Blame? {
   claim (result is some(:other_mark | :name_or_other_mark))
     == (is_unexplained and self is :trying(trial) and trial.marks_more_than_it_supposes())
 
-  if self is :plain(_) or not verdict.of(@board()).is_alarm() { return none }
-  if @can_rule_out() { :supposition } else { :other_mark }
+  :trying(trial) = self else return none
+  alarm = verdict.of(trial.board)
+  if not alarm.is_alarm() { return none }
+  if @can_rule_out() { return :supposition }
+  is_sure_name = alarm is :trusts_liar(at) and trial.sure.marks.trusted == at
+  match (is_sure_name, trial.has_other_marks()) {
+    (true, true) => :name_or_other_mark
+    (true, false) => :name
+    (false, true) => :other_mark
+    (false, false) => none
+  }
 }
 
 pub fn Position.ruled_out(self) -> Position {

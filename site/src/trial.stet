@@ -134,6 +134,13 @@ pub spec fn Trial.marks_more_than_it_supposes(self) -> Bool {
     or @board.marks.trusted != @sure.marks.trusted
 }
 
+pub fn Trial.has_other_marks(self) -> Bool {
+  claim result == @marks_more_than_it_supposes()
+
+  supposed = @supposition else return false
+  not @sure.after(supposed.move()).marks.include(@board.marks)
+}
+
 // Whether the supposition breaks a rule by plain steps, with the sure shades and links and no other
 // trial mark.
 pub fn Trial.is_refuted(self) -> Bool {
