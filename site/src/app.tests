@@ -120,6 +120,28 @@ test "the commands fit their row at every width" {
   }
 }
 
+// All six are on one line, inside their row and clear of each other, and none is cut short.
+fn expect_commands_to_fit(tab: BrowserTab, width: Int, height: Int) {
+  tab.resize(width, height)
+  (row, commands) = (tab.bounding_box(css(".toolbar")), tab.bounding_boxes(css(".toolbar button")))
+  expect commands.size == 6 and is_within(row, tab.bounding_box(css("html")))
+  for at, box in commands {
+    expect is_within(box, row) and box.y == row.y
+    expect not commands[..at].any(earlier => earlier.overlaps(box))
+  }
+
+  expect not tab.overflows_horizontally(css("html, .toolbar button"))
+}
+
+test "the commands fit a tablet's touch screen, and a phone's" {
+  tab = phone_at("/?puzzle=1")
+  for (width, height) in [
+    (1180, 820), (1194, 834), (1366, 1024), (1920, 1080), (480, 800), (500, 800), (320, 640),
+  ] {
+    expect_commands_to_fit(tab, width, height)
+  }
+}
+
 fn phone_at(address: Str) -> BrowserTab {
   tab = open_blank_tab()
   tab.add_touch_screen()
