@@ -112,14 +112,6 @@ test "the largest puzzle and the dialogs fit a small phone" {
   }
 }
 
-test "the commands fit their row at every width" {
-  tab = open_tab("/?puzzle=18")
-  for width in [340, 479, 480, 896, 1151, 1152] {
-    tab.resize(width, 800)
-    expect not tab.overflows_horizontally(css(".toolbar"))
-  }
-}
-
 // All six are on one line, inside their row and clear of each other, and none is cut short.
 fn expect_commands_to_fit(tab: BrowserTab, width: Int, height: Int) {
   tab.resize(width, height)
@@ -131,6 +123,17 @@ fn expect_commands_to_fit(tab: BrowserTab, width: Int, height: Int) {
   }
 
   expect not tab.overflows_horizontally(css("html, .toolbar button"))
+}
+
+// The layout changes only at a whole number of rems, so this tries both sides of each.
+test "the commands fit their row at every width" {
+  set_time_limit(2m)
+  tab = if each(false, true) { phone_at("/?puzzle=18") } else { open_tab("/?puzzle=18") }
+  expect_commands_to_fit(tab, 340, 800)
+  for rems in 20..=88 {
+    expect_commands_to_fit(tab, rems * 16, 800)
+    expect_commands_to_fit(tab, rems * 16 + 15, 800)
+  }
 }
 
 test "the commands fit a tablet's touch screen, and a phone's" {
