@@ -1,9 +1,25 @@
 .toolbar {
   display: flex;
   gap: 0.4rem;
+  container-type: inline-size;
+
+  /* Whatever else makes the row too long, these give way. */
+  > .icon {
+    flex-shrink: 1;
+    min-width: 0;
+  }
 
   > :not(.icon) + .icon {
     margin-left: auto;
+  }
+}
+
+/* A finger gets larger buttons. In a short row they keep their size, and the words lose their icons. */
+@media (pointer: coarse) {
+  @container (width < 31rem) {
+    .toolbar > :not(.icon) :global(svg) {
+      display: none;
+    }
   }
 }
 
@@ -18,8 +34,7 @@
     }
 
     > .icon {
-      flex: 0 1 2.1rem;
-      min-width: 0;
+      flex-basis: 2.1rem;
     }
 
     > :not(.icon) {
