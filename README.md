@@ -33,8 +33,8 @@ It's written in Stet, whose pages are experimental. It has been tried only in Ch
   its givens, and still counts as solved. Only if none is solved does the oldest half-done game go.
 - **If there's no room to save,** the page warns you, and holds your games and wins while its tab is
   open. The first move that finds room saves them, keeps what other tabs have saved, and clears the
-  warning. If another tab has meanwhile saved the same puzzle, its game stands, unless yours is still on
-  the board and you play on. A win counts either way.
+  warning. If another tab has meanwhile saved the same puzzle, its game stands, unless you play on
+  without having left yours. A win counts either way.
 - **Damage to a save costs only what can't be read:** a trial, a game or a ✓. If the save can't be read
   at all, the page says so and starts afresh, as *Known limits* explains.
 
@@ -73,8 +73,8 @@ A trial lets you try a supposition on the board, and take it back whole.
 - ***Rule it out*** drops the trial, and makes the supposition's opposite a sure mark. It's offered
   just when an alarm shows and the supposition, with only your sure shades and links, breaks a rule by
   *plain steps*. Those are the steps that hints give without supposing, as many as it takes. At any
-  other alarm, the page says what else may be to blame: your name from before the trial, if the alarm is
-  that that mirror lies, and another trial mark, if there is one.
+  other alarm, the page says what else may be to blame. That's the name, if the alarm is that a mirror
+  named before the trial lies, and another trial mark, if there is one.
 - **Opening, each move and each ending are one step to undo.** *Start over* ends the trial too. A
   trial is saved with its game, and a game that was saved before there were trials has only sure marks.
 - **In a trial, *Hint* gives the next plain step** from all the marks, and *Do it for me* makes trial
@@ -116,10 +116,17 @@ do, is only tested, and so is handing a move on to an open trial.
 - **If your sure marks are right, *Rule it out* never makes a wrong one,** whatever else you tried. It
   makes the supposition's opposite, and keeps no trial mark (deduce.stet, trial.stet, position.stet).
   When it's offered is only tested.
+- **At an alarm where it isn't offered, another trial mark is blamed just when there is one,** and the
+  name just when the alarm is that a mirror named before the trial lies (position.stet).
 - **An unsolved game is never dropped while a solved one could go instead.** The game just played is
   always kept, and none goes until there are a hundred others. Then just one does: the solved one that
   you played longest ago, or the oldest of all if none is solved. A solved puzzle stays solved, so it can
   go while you're replaying it (progress.stet). That the page records your win is only tested.
+- **What a tab saves has its latest game whole, and every win,** whether that was stored or still waiting
+  for room. It keeps each stored game of a puzzle that the tab has no unsaved moves in, if the stored and
+  the unsaved games come to a hundred or fewer. An unsaved game is given up once another tab's save of
+  that puzzle is heard (ledger.stet). That the page reads the storage before each save, and keeps its
+  other unsaved games, is only tested.
 - **An impossible circle is reported just when your shades and links contradict each other,** unless
   the game is won. Each circle is whole, with every link and cell and no gap. Its links are your own,
   and it really is impossible (circles.stet, game.stet, verdict.stet). That a contradiction can be traced
@@ -131,6 +138,8 @@ do, is only tested, and so is handing a move on to an open trial.
   while you make other moves, for as long as the hint is judged to still apply (hint.stet, deduce.stet).
   That there's a hint until you win is checked on every call. Its reason, that it gets you further, and
   that the page drops it once it no longer applies, are only tested.
+- **Outside a trial, adding marks ends a hint only if that takes its step or wins,** and it never takes
+  the step of a hint about a slip (hint.stet). Whether the hint or an alarm is shown is only tested.
 - **In a trial, a hint changes no sure mark,** unless it wins, which clears the links as any win does.
   It calls nothing a slip, and never applies outside a trial. The marks that it offers are right if
   those on the board are (hint.stet).
@@ -163,6 +172,11 @@ do, is only tested, and so is handing a move on to an open trial.
   Eight days in a row give eight puzzles, and players in two time zones get the same one for a date.
 - **The game in hand isn't lost** when other tabs save other puzzles, when the storage is emptied, or
   when a puzzle that was asked for never comes. That one keeps its address, to be tried again.
+- **While there's room, every move is saved, whatever failed before.** Two tabs play three puzzles at
+  random while the storage fills and empties. What's stored, their boards and their warnings are compared
+  with a model after each step.
+- **In a save that can be read, damage to one game costs no other game and no ✓,** and damage to a trial
+  costs no sure mark. This is tried with JSON drawn at random, in each field and list of a game.
 - **Hints alone finish a puzzle,** so none needs a guess, or more than one supposed link at a time.
   This is tried on the gallery, on endless puzzles of each level and on daily ones, and from wrong
   marks too.
@@ -178,6 +192,8 @@ do, is only tested, and so is handing a move on to an open trial.
   buttons without scrolling. This is tried on No. 6, No. 18 and a Saturday's puzzle. The end of a long
   hint or alarm can still be below the screen, and while one shows, the card leaves out its sentence of
   counts.
+- **All six commands fit their row,** by touch and with a mouse. This is tried at two widths in every
+  sixteen from 320 to 1423, and on seven touch screens up to 1920.
 - **A chosen number and its focus ring cover none of its name,** which rises to make room. This is
   tried on three mirrors of No. 18. No name covers a row's number or a column's letter, which is tried
   on six pictures. Both are measured on a desktop and a phone. An arrow, bead or rope can still cross
@@ -212,7 +228,17 @@ puzzle, and a guess wins nothing without the pattern.
 **A save that can't be read at all loses every game and ✓.** That's one that isn't JSON, as when it's
 cut short, or whose games or solved puzzles aren't a list. The page doesn't guess at it. It tells you,
 and starts afresh. Your next move sets the old text aside in the browser's storage, under
-`progress.unread`, and nothing on the page brings it back.
+`progress.unread`, and nothing on the page brings it back. Damage that leaves a game readable goes
+unnoticed, so a game that's been given another's address can open in its place.
+
+The owner has chosen to leave these too:
+
+- *Start over* doesn't ask, so only Undo takes it back.
+- *Rule it out* trusts the sure marks, even wrong ones.
+- A saved game with no marks counts among the hundred.
+- *Puzzles* doesn't list a half-done endless puzzle, or an earlier day's.
+- A phone held sideways has to scroll.
+- A screen reader is told of a sure ★ only on its mirror's card, and forced colors aren't catered for.
 
 ## Choices where the brief is silent
 

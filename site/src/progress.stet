@@ -36,6 +36,11 @@ fn game_from_text(text: Str) -> SavedGame? {
 }
 
 pub fn Progress.game_for(self, key: Str) -> SavedGame? {
+  claim match result {
+    some(game) => game.puzzle == key and @games.has(game)
+    none => every game in @games { game.puzzle != key }
+  }
+
   @games.first_where(game => game.puzzle == key)
 }
 
