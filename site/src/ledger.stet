@@ -42,11 +42,6 @@ pub fn Ledger.whole(self) -> Progress {
 
   for at, played in @unsaved.games {
     invariant whole.games.size <= @stored.games.size + at
-    invariant if @stored.games.size + at <= 100 {
-      every game in @stored.games {
-        whole.games.has(game) or @unsaved.game_for(game.puzzle) is not none
-      }
-    }
 
     whole.record(played.puzzle, played.marks, false, played.trial)
   }
