@@ -1,15 +1,18 @@
-import json
 import random { Rng }
 import test_tabs { BrowserTab, css, open_tab }
 import ./gallery
 import ./game { Game, Link, Marks }
 import ./gems { gem }
 import ./grid { Shade }
+import ./helpers { random_move }
 import ./hint
 import ./hint_words
 import ./mirror { Pair }
 import ./progress { Progress, SavedGame }
-import ./steps { choose, link, notice, save_marks, shade_by_keys, supposed }
+import ./steps {
+  cell_labels, choose, link, notice, open_card, save_marks, shade_by_keys, stored_progress,
+  supposed,
+}
 import ./ties { Relation }
 import ./verdict
 import ./words
@@ -154,10 +157,6 @@ fn take_hints(tab: BrowserTab) {
   }
 }
 
-fn hourglass_cells(tab: BrowserTab) -> List<Text> {
-  List.filled_by(25, cell => tab.name_of(css("#cell-{cell}")))
-}
-
 test "hints follow a wrong supposition with trial marks, and find the slip once it's kept" {
   tab = open_tab("/?puzzle=6")
   tab.click("Suppose")
@@ -165,7 +164,7 @@ test "hints follow a wrong supposition with trial marks, and find the slip once 
   take_hints(tab)
   expect notice(tab).starts_with("No plain step is left")
     and tab.is_visible("A2, black, trial mark")
-  cells = hourglass_cells(tab)
+  cells = cell_labels(tab)
   expect cells.all(it => ["blank", "given", "trial mark"].any(end => it.ends_with(end)))
   expect tab.count(css(".pending .bead")) == tab.count(css(".pending .bead .diamond"))
 
@@ -173,9 +172,9 @@ test "hints follow a wrong supposition with trial marks, and find the slip once 
   tab.click("Puzzles")
   tab.click("No. 1")
   tab.back()
-  expect hourglass_cells(tab) == cells and supposed(tab) == "B1 is supposed white."
+  expect cell_labels(tab) == cells and supposed(tab) == "B1 is supposed white."
   tab.click("Keep it")
-  expect hourglass_cells(tab) == cells.map(it => it.replace(", trial mark", ""))
+  expect cell_labels(tab) == cells.map(it => it.replace(", trial mark", ""))
   tab.click("Hint")
   expect notice(tab).starts_with("A slip")
 }
@@ -222,14 +221,10 @@ fn hourglass_at_its_supposition() -> BrowserTab {
   tab
 }
 
-fn saved_game(tab: BrowserTab) -> SavedGame {
-  json.decode<Progress>(tab.stored(:local, "progress") else "\{}").games[0]
-}
-
 test "Show me tries a hint's supposition until it's ruled out, and the walkthrough goes on" {
   tab = hourglass_at_its_supposition()
   expect tab.texts(css(".notice button")) == ["Do it for me", "Show me", "I'll take it from here"]
-  before = saved_game(tab).marks
+  before = stored_progress(tab).games[0].marks
   tab.click("Show me")
   expect supposed(tab) == "D4 and C5 are supposed opposite." and not tab.is_visible("Rule it out")
   while tab.is_visible("Do it for me") { tab.click("Do it for me") }
@@ -238,7 +233,7 @@ test "Show me tries a hint's supposition until it's ruled out, and the walkthrou
   expect tab.is_visible("C4 and D5, opposite, trial mark")
   tab.click("Rule it out")
   d4_is_c5 = Link { pair: Pair { front: 18, back: 22 }, relation: :same }
-  expect saved_game(tab)
+  expect stored_progress(tab).games[0]
     == SavedGame { puzzle: "6", marks: Marks { ..before, links: before.links + [d4_is_c5] } }
   expect notice(tab).contains("Your links run C4 = C5 = D4.")
 }
@@ -290,29 +285,22 @@ test "every picture is won with Show me and Rule it out at each supposition" {
   expect (ruled_out > 0) == [6, 9, 10, 11, 12, 14, 15, 16, 17, 18].has(number)
 }
 
-// Half of these rub out or turn over a mark, and the rest mark anything in any way.
-fn any_move(game: Game, edit rng: Rng) -> Move {
-  links = game.marks.links
-  pairs = game.puzzle.clues.mirrors.flat_map(clue => clue.pairs)
-  cell = rng.below(game.marks.shades.size)
-  match rng.below(4) {
-    0 if rng.choice(links) is some(made) => :link(made.pair, made.relation.other())
-    0 | 1 => :shade(cell, none)
-    2 => :shade(cell, Shade.all[rng.below(2)])
-    else => :link(pairs[rng.below(pairs.size)], Relation.all[rng.below(2)])
-  }
-}
-
 fn make(tab: BrowserTab, edit game: Game, move: Move) {
   clues = game.puzzle.clues
   match move {
     :shade(cell, shade) =>
       tab.press_in(css("#cell-{cell}"), shade.map(it => it.name[..1]) else "backspace")
-    :link(pair, some(relation)) if game.link_on(pair) != relation => {
+    // A button that's pressed again rubs its mark out.
+    :link(pair, relation) => if relation != game.link_on(pair) {
       (at, _) = clues.pair_between(pair.front, pair.back) else panic("it's a mirrored pair")
-      link(tab, gem(at).name, "{words.pair_name(pair, clues.side)} as {relation.name}")
+      pressed = relation else game.link_on(pair) else panic("they aren't both none")
+      link(tab, gem(at).name, "{words.pair_name(pair, clues.side)} as {pressed.name}")
     }
-    else => {}
+    :trust(at) => if at != game.marks.trusted {
+      pressed = at else game.marks.trusted else panic("they aren't both none")
+      open_card(tab, gem(pressed).name)
+      tab.click("This one is honest")
+    }
   }
 
   game.play(move)
@@ -325,6 +313,7 @@ fn hint_for(game: Game) -> Text {
 
 fn is_still_on(board: Game, earlier: Game) -> Bool {
   earlier.marks.links.all(made => board.marks.links.has(made))
+    and (earlier.marks.trusted is none or earlier.marks.trusted == board.marks.trusted)
     and every cell, shade in earlier.marks.shades {
       shade is none or board.marks.shades[cell] == shade
     }
@@ -342,7 +331,14 @@ test "a hint that's showing is always the hint for marks that are still on the b
     var game = copy start, boards: List<Game> = [start]
     while tab.is_visible("Do it for me") {
       expect boards.any(board => is_still_on(game, board) and notice(tab) == hint_for(board))
-      make(tab, edit game, any_move(game, edit rng))
+
+      // Hints rest on links above all, and a move at random would seldom find one that's there.
+      move = match rng.choice(game.marks.links) {
+        some(made) if rng.chance(0.25) => Move.link(made.pair, made.relation.other())
+        else => random_move(game, edit rng)
+      }
+
+      make(tab, edit game, move)
       boards.push(game)
     }
 
@@ -412,7 +408,7 @@ test "a hint about a wrong name stays until another mirror is named" {
 // It may be right or wrong, and changes no mark that's there.
 fn added_mark(game: Game, edit rng: Rng) -> Move {
   loop {
-    move = any_move(game, edit rng)
+    move = random_move(game, edit rng)
     after = game.after(move)
     if is_still_on(after, game) and not is_still_on(game, after) { return move }
   }
@@ -444,7 +440,7 @@ test "whatever is added, a slip's hint shows unless there's a new alarm, and rub
     if tab.is_visible("Do it for me") {
       tab.click("Do it for me")
       slip = hint.next(asked) else panic("the game isn't won")
-      expect saved_game(tab).marks == game.after(slip.moves[0]).marks
+      expect stored_progress(tab).games[0].marks == game.after(slip.moves[0]).marks
     }
   }
 }

@@ -5,7 +5,10 @@ import ./game { Game }
 import ./gems { Gem }
 import ./helpers { designed }
 import ./progress { Progress, SavedGame }
-import ./steps { choose, notice, open_todays_puzzle, supposed, wait_for_board, walk_to_the_end }
+import ./steps {
+  cell_labels, choose, notice, open_todays_puzzle, open_with_save, own_shades, supposed,
+  wait_for_board, walk_to_the_end,
+}
 
 with test_tabs
 
@@ -19,9 +22,8 @@ fn cells_and_mirrors(tab: BrowserTab) -> (Int, Int) {
 
 // Each cell's spoken label, and then the links on each mirror's card.
 fn marks_shown(tab: BrowserTab) -> List<Text> {
-  (cells, mirrors) = cells_and_mirrors(tab)
-  var marks = List.filled_by(cells, cell => tab.name_of(css("#cell-{cell}")))
-  for gem in Gem.all[..mirrors] {
+  var marks = cell_labels(tab)
+  for gem in Gem.all[..tab.count(css(".number-badge"))] {
     if not tab.is_visible("{gem.title} mirror") { choose(tab, gem.name) }
     linked = css(".mirror-card li:has([aria-pressed=true]) > :not([aria-pressed=false])")
     marks.push(tab.texts(linked).join(" "))
@@ -94,21 +96,13 @@ test "Sunday's level and tick leave the button at midnight, in a list that's ope
 }
 
 // The player solved this date's puzzle when it was still tricky, and has begun it again.
-fn tab_with_old_game(day: Int) -> BrowserTab {
+fn save_with_old_game(day: Int) -> Text {
   key = "daily-2027-03-0{day}"
   var game = Game(designed(:tricky, 20270300 + day))
   blank = game.marks.shades.find(none) else panic("not every cell is given")
   game.play(:shade(blank, :black))
-  saved = Progress { games: [SavedGame { puzzle: key, marks: game.marks }], solved: [key] }
-  tab = open_blank_tab()
-  tab.store(:local, "progress", json.encode(saved))
-  wait(24h * (day - 1))
-  tab.visit("/")
-  wait_for_board(tab)
-  tab
+  json.encode(Progress { games: [SavedGame { puzzle: key, marks: game.marks }], solved: [key] })
 }
-
-fn players_shades(tab: BrowserTab) -> Int { tab.count(css(".tile:is(.black, .white):not(.given)")) }
 
 test "a game from when every day was tricky keeps its puzzle, and lends nothing to another level's" {
   set_time_limit(2m)
@@ -117,16 +111,19 @@ test "a game from when every day was tricky keeps its puzzle, and lends nothing 
     (3, "Today's puzzle ✓ Tricky 6×6", 36, 1),
     (6, "Today's puzzle Fiendish 7×7", 49, 0),
   )
-  tab = tab_with_old_game(day)
+  tab = open_with_save("/?puzzle=1", save_with_old_game(day))
+  wait(24h * (day - 1))
+  tab.visit("/")
+  wait_for_board(tab)
   (address, marks) = (tab.address(), marks_shown(tab))
   expect address == "/?puzzle=daily-2027-03-0{day}"
     and tab.count(css(".tile")) == 36
-    and players_shades(tab) == 1
+    and own_shades(tab) == 1
 
   tab.click("Puzzles")
   tab.click(label)
   wait_for_board(tab)
-  expect tab.count(css(".tile")) == cells and players_shades(tab) == shades
+  expect tab.count(css(".tile")) == cells and own_shades(tab) == shades
   tab.click("Suppose")
   tab.visit(address)
   wait_for_board(tab)

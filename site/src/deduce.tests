@@ -1,4 +1,5 @@
 import ./clues { Lies }
+import ./helpers { pattern_of }
 import ./notation
 
 fn reasons(picture: Str, mirrors: Str, foresight: Foresight = 0) -> List<(Int, Reason)> {
@@ -47,8 +48,4 @@ test "each step holds in every answer" (bits: u16, given: u8, shown: u8, foresig
       expect step.pairs.all(pair => link(pair, step.relation).holds_in(pattern))
     }
   }
-}
-
-fn pattern_of(bits: Int) -> List<Shade> {
-  List.filled_by(9, cell => if (bits >> cell) & 1 == 1 { Shade.black } else { :white })
 }

@@ -38,6 +38,11 @@ pub fn stairs_pattern() -> List<Move> {
     + ["C2", "D2", "B3", "D3", "C4", "D4"].map(name => shade(name, :black))
 }
 
+// The 512 ways to shade a grid of three by three, by number.
+pub fn pattern_of(bits: Int) -> List<Shade> {
+  List.filled_by(9, cell => if (bits >> cell) & 1 == 1 { Shade.black } else { :white })
+}
+
 // Makes or rubs out any shade, link or name, right or wrong.
 pub fn random_move(game: Game, edit rng: Rng) -> Move {
   clues = game.puzzle.clues

@@ -4,7 +4,7 @@ import ./gems { gem }
 import ./grid { Shade }
 import ./helpers { designed }
 import ./layout
-import ./steps { open_todays_puzzle, wait_for_board }
+import ./steps { cell_labels, open_todays_puzzle, wait_for_board }
 
 with test_tabs
 
@@ -12,10 +12,11 @@ with test_tabs
 fn expect_board(tab: BrowserTab, puzzle: Puzzle) {
   wait_for_board(tab)
   clues = puzzle.clues
-  expect tab.count(css(".tile")) == clues.givens.size
+  labels = cell_labels(tab)
+  expect labels.size == clues.givens.size
   for cell, given in clues.givens {
     state = given.map(shade => "{shade.name}, given") else "blank"
-    expect tab.name_of(css("#cell-{cell}")) == "{grid.cell_name(cell, clues.side)}, {state}"
+    expect labels[cell] == "{grid.cell_name(cell, clues.side)}, {state}"
   }
 
   faces = clues.mirrors.map(clue => clue.number.map(number => "{number}") else "?")

@@ -1,3 +1,4 @@
+import ./helpers { pattern_of }
 import ./notation
 
 test "clues with two answers are refused" {
@@ -48,10 +49,6 @@ test "there are no more mirrors than gems" {
   ten = "A2-1x1? B1|1x1 C1|1x1 D1|1x1 B2|1x1 C2|1x1 D2|1x1 B3|1x1 C3|1x1 D3|1x1"
   expect notation.read(picture, ten) is not none
   expect notation.read(picture, "{ten} B4|1x1") is none
-}
-
-fn pattern_of(bits: Int) -> List<Shade> {
-  List.filled_by(9, cell => if (bits >> cell) & 1 == 1 { Shade.black } else { :white })
 }
 
 // The claims show that no bad puzzle gets in. This shows that no good one is kept out.

@@ -1,10 +1,11 @@
-import json
 import random
 import test_tabs { BrowserTab, css, open_blank_tab, open_tab }
 import ./gallery
 import ./grid { Shade }
-import ./progress { Progress }
-import ./steps { notice, shade_by_keys, supposed, win_stairs }
+import ./steps {
+  cell_labels, notice, open_with_save, own_shades, shade_by_keys, stored_progress, supposed,
+  win_stairs,
+}
 
 with test_tabs
 
@@ -82,14 +83,13 @@ data Player {
 fn givens(number: Int) -> List<Shade?> { gallery.exhibits[number - 1].puzzle().clues.givens }
 
 fn stored_boards(tab: BrowserTab) -> Boards {
-  games = json.decode<Progress>(tab.stored(:local, "progress") else "\{}").games
+  games = stored_progress(tab).games
   Map.of(games, game => (game.puzzle.to_int() else panic("it's a picture"), game.marks.shades))
 }
 
 fn shows(tab: BrowserTab, board: [Shade?]) -> Bool {
-  every cell, shade in board {
-    tab.name_of(css("#cell-{cell}")).contains(shade.map(it => it.name) else "blank")
-  }
+  labels = cell_labels(tab)
+  every cell, shade in board { labels[cell].contains(shade.map(it => it.name) else "blank") }
 }
 
 // One tab shades in black and the other in white, so it's plain whose move was kept.
@@ -183,22 +183,13 @@ fn save_with(fields: Str) -> Text {
     + `}],"solved":["2","3"]}`
 }
 
-fn open_with_save(text: Str?) -> BrowserTab {
-  tab = open_blank_tab()
-  tab.store(:local, "progress", text)
-  tab.visit("/?puzzle=1")
-  tab
-}
-
-fn own_shades(tab: BrowserTab) -> Int { tab.count(css(".tile:is(.black, .white):not(.given)")) }
-
 fn says_unread(tab: BrowserTab) -> Bool {
   tab.has_text(css("body"), "Your saved games couldn't be read")
 }
 
 test "a damaged trial costs only that trial, and a damaged game only that game" {
   (fields, b1) = each((b1_white + `,"trial":5`, "white"), (Text(`"marks":5`), "blank"))
-  tab = open_with_save(save_with(fields))
+  tab = open_with_save("/?puzzle=1", save_with(fields))
   expect tab.is_visible("B1, {b1}") and own_shades(tab) == if b1 == "white" { 1 } else { 0 }
   expect supposed(tab) == "" and not says_unread(tab)
   if each(false, true) {
@@ -215,7 +206,7 @@ test "a damaged trial costs only that trial, and a damaged game only that game" 
 test "a save that was cut short is set aside, and the player is told until there's a new one" {
   sound = save_with(b1_white)
   cut = sound[..sound.size - 9]
-  tab = open_with_save(cut)
+  tab = open_with_save("/?puzzle=1", cut)
   expect own_shades(tab) == 0 and says_unread(tab)
   shade_by_keys(tab, "B1 w")
   tab.reload()
@@ -224,7 +215,7 @@ test "a save that was cut short is set aside, and the player is told until there
 }
 
 test "nothing is said of a sound save, or of none" {
-  tab = open_with_save(each(none, some(save_with(b1_white))))
+  tab = open_with_save("/?puzzle=1", each(none, some(save_with(b1_white))))
   expect not says_unread(tab)
   shade_by_keys(tab, "D4 b")
   expect not says_unread(tab)

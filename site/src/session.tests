@@ -1,11 +1,11 @@
-import json
 import random
 import test_tabs { BrowserTab, css, open_blank_tab, open_tab }
 import ./game { Marks }
 import ./helpers { designed }
 import ./progress { Progress, SavedGame }
 import ./steps {
-  choose, link, notice, shade_by_keys, shade_stairs, supposed, wait_for_board, win_stairs,
+  cell_labels, choose, link, notice, open_with_save, own_shades, shade_by_keys, shade_stairs,
+  store_progress, stored_progress, supposed, wait_for_board, win_stairs,
 }
 
 with test_tabs
@@ -51,10 +51,6 @@ test "a move in another puzzle's tab leaves this one's history alone" {
   expect not first.is_disabled("Undo") and first.is_visible("D4, black")
 }
 
-fn stored_progress(tab: BrowserTab) -> Progress {
-  json.decode<Progress>(tab.stored(:local, "progress") else "\{}")
-}
-
 fn saved_keys(tab: BrowserTab) -> List<Text> { stored_progress(tab).games.map(game => game.puzzle) }
 
 fn gentle_keys() -> List<Text> { List.filled_by(99, at => "gentle-{at + 1}") }
@@ -79,7 +75,7 @@ test "a half-done game outlasts the solved ones that were played after it" {
     kept.solved.push(key)
   }
 
-  tab.store(:local, "progress", json.encode(kept))
+  store_progress(tab, kept)
   tab.visit("/?puzzle=1")
   tab.click("D4, blank")
 
@@ -87,20 +83,20 @@ test "a half-done game outlasts the solved ones that were played after it" {
   expect tab.is_visible("A1, black")
   tab.visit("/?puzzle=gentle-1")
   wait_for_board(tab)
-  expect tab.count(css(".tile:is(.black, .white):not(.given)")) == 0
+  expect own_shades(tab) == 0
   expect tab.is_visible("Walk me through it") and stored_progress(tab).solved == gentle_keys()
   tab.visit("/?puzzle=gentle-2")
   wait_for_board(tab)
   expect notice(tab).contains("is the honest mirror")
 }
 
-fn unsolved_games(keys: [Text]) -> Text {
-  json.encode(Progress { games: keys.map(key => SavedGame { puzzle: key, marks: Marks {} }) })
+fn unsolved_games(keys: [Text]) -> Progress {
+  Progress { games: keys.map(key => SavedGame { puzzle: key, marks: Marks {} }) }
 }
 
 test "with none solved, only a new puzzle drops a game, and that's the oldest" {
   tab = open_tab("/?puzzle=2")
-  tab.store(:local, "progress", unsolved_games(["18", "2"] + gentle_keys()[..98]))
+  store_progress(tab, unsolved_games(["18", "2"] + gentle_keys()[..98]))
   tab.click("A1, blank")
   expect saved_keys(tab) == ["18"] + gentle_keys()[..98] + ["2"]
   tab.visit("/?puzzle=1")
@@ -110,7 +106,7 @@ test "with none solved, only a new puzzle drops a game, and that's the oldest" {
 
 test "a solved puzzle that's being replayed makes way first, and stays solved" {
   tab = open_tab("/?puzzle=1")
-  tab.store(:local, "progress", unsolved_games(gentle_keys()))
+  store_progress(tab, unsolved_games(gentle_keys()))
   win_stairs(tab)
   tab.click("Start over")
   tab.click("D4, blank")
@@ -128,7 +124,7 @@ fn play_elsewhere(tab: BrowserTab, count: Int) {
   var kept = stored_progress(tab)
   for seed in 0..count { kept.record("gentle-{seed}", Marks { trusted: 1 }, false) }
 
-  tab.store(:local, "progress", json.encode(kept))
+  store_progress(tab, kept)
 }
 
 test "an open board keeps its marks when another tab's game takes its place in storage" {
@@ -142,35 +138,29 @@ test "an open board keeps its marks when another tab's game takes its place in s
 test "only a move in the same puzzle, whatever else befalls the storage, changes an open board" {
   set_time_limit(2m)
   tab = open_tab("/?puzzle=1")
-  var rng = random.new(each(0..3)), boards: List<Text> = []
+  var rng = random.new(each(0..3)), boards: List<List<Text>> = []
   for _ in 0..8 {
-    boards.push(board_of(tab))
+    boards.push(cell_labels(tab))
     tab.click(css("#cell-{[1, 5, 15][rng.below(3)]}"))
-    before = board_of(tab)
+    before = cell_labels(tab)
     play_elsewhere(tab, rng.below(150))
     if rng.chance(0.5) {
       tab.store(:local, "progress", [none, some("\{}"), "torn"][rng.below(3)])
     }
 
-    expect board_of(tab) == before
+    expect cell_labels(tab) == before
   }
 
   for earlier in reverse boards {
     tab.click("Undo")
-    expect board_of(tab) == earlier
+    expect cell_labels(tab) == earlier
   }
 }
 
-fn board_of(tab: BrowserTab) -> Text {
-  List.filled_by(16, cell => tab.name_of(css("#cell-{cell}"))).join("; ")
-}
-
 test "saved marks that break the rules are dropped" {
-  tab = open_blank_tab()
   link_text = `{"pair":{"front":0,"back":99},"relation":"same"}`
   marks = `{"shades":["black","white"],"links":[` + link_text + `],"trusted":2}`
-  tab.store(:local, "progress", `{"games":[{"puzzle":"1","marks":` + marks + `}]}`)
-  tab.visit("/")
+  tab = open_with_save("/", `{"games":[{"puzzle":"1","marks":` + marks + `}]}`)
   expect tab.is_visible("A1, white, given") and tab.is_visible("B1, white")
   expect tab.texts(css(".number-badge")) == ["?", "?", "5", "1"]
   expect notice(tab).starts_with("Find the honest mirror")
@@ -210,11 +200,9 @@ test "a tab hears another open or keep a trial, though no mark comes or goes" {
 }
 
 test "a game that was saved before there were trials has only sure marks" {
-  tab = open_blank_tab()
   link_text = `{"pair":{"front":8,"back":9},"relation":"opposite"}`
   marks = `{"shades":["white","white"],"links":[` + link_text + `],"trusted":0}`
-  tab.store(:local, "progress", `{"games":[{"puzzle":"1","marks":` + marks + `}],"solved":[]}`)
-  tab.visit("/")
+  tab = open_with_save("/", `{"games":[{"puzzle":"1","marks":` + marks + `}],"solved":[]}`)
   expect supposed(tab) == ""
   tab.click("Suppose")
   tab.click("Drop it")
@@ -236,7 +224,7 @@ test "a saved trial that doesn't fit its game is dropped, and the sure marks sta
     }
   }
 
-  tab.store(:local, "progress", json.encode(kept))
+  store_progress(tab, kept)
   expect supposed(tab) == "" and tab.is_visible("B2, white") and tab.is_visible("B1, blank")
 }
 

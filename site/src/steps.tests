@@ -1,23 +1,40 @@
-// Things that a player does, for the page tests.
+// Things that a player does and sees, for the page tests.
 import json
 import test_tabs { BrowserTab, becomes_true, css, open_blank_tab }
 import ./game { Marks }
-import ./helpers { cell }
+import ./grid { cell_name }
+import ./helpers { cell, stairs_pattern }
 import ./progress { Progress, SavedGame }
 import ./ties { Relation }
 
-// Opens a puzzle that the player left with these marks.
-pub fn open_with_marks(key: Str, marks: Marks) -> BrowserTab {
-  tab = open_blank_tab()
-  save_marks(tab, key, marks)
-  tab.visit("/?puzzle={key}")
-  tab
+pub fn stored_progress(tab: BrowserTab) -> Progress {
+  json.decode<Progress>(tab.stored(:local, "progress") else "\{}")
 }
 
 // A page that's open takes this as another tab's doing.
-pub fn save_marks(tab: BrowserTab, key: Str, marks: Marks) {
-  saved = Progress { games: [SavedGame { puzzle: key, marks }] }
+pub fn store_progress(tab: BrowserTab, saved: Progress) {
   tab.store(:local, "progress", json.encode(saved))
+}
+
+fn just_one_game(key: Str, marks: Marks) -> Progress {
+  Progress { games: [SavedGame { puzzle: key, marks }] }
+}
+
+pub fn save_marks(tab: BrowserTab, key: Str, marks: Marks) {
+  store_progress(tab, just_one_game(key, marks))
+}
+
+// Opens the page in a browser whose storage already holds this text.
+pub fn open_with_save(address: Str, text: Str?) -> BrowserTab {
+  tab = open_blank_tab()
+  tab.store(:local, "progress", text)
+  tab.visit(address)
+  tab
+}
+
+// Opens a puzzle that the player left with these marks.
+pub fn open_with_marks(key: Str, marks: Marks) -> BrowserTab {
+  open_with_save("/?puzzle={key}", json.encode(just_one_game(key, marks)))
 }
 
 pub fn wait_for_board(tab: BrowserTab) {
@@ -33,9 +50,14 @@ pub fn open_todays_puzzle(tab: BrowserTab) {
 // Chooses a mirror by its number on the board.
 pub fn choose(tab: BrowserTab, gem: Str) { tab.click(css(".number-badge[data-gem={gem}]")) }
 
+// Chooses a mirror, unless it's chosen already.
+pub fn open_card(tab: BrowserTab, gem: Str) {
+  if tab.count(css(".number-badge[data-gem={gem}][aria-pressed=true]")) == 0 { choose(tab, gem) }
+}
+
 // Presses a button on a mirror's card, as in `link(tab, "sky", "A3 and A4 as same")`.
 pub fn link(tab: BrowserTab, gem: Str, how: Str) {
-  if tab.count(css(".number-badge[data-gem={gem}][aria-pressed=true]")) == 0 { choose(tab, gem) }
+  open_card(tab, gem)
   tab.click("Link {how}")
 }
 
@@ -44,6 +66,16 @@ pub table sign(relation: Relation) -> Str {
   :same     => "M-8 -4H8M-8 4H8"
   :opposite => "M-8 -4H8M-8 4H8M4 -10L-4 10"
 }
+
+// What a screen reader says of each cell, such as "A1, white, given".
+pub fn cell_labels(tab: BrowserTab) -> List<Text> {
+  count = tab.count(css(".tile"))
+  expect count > 0
+  List.filled_by(count, at => tab.name_of(css("#cell-{at}")))
+}
+
+// How many cells are shaded, apart from the givens.
+pub fn own_shades(tab: BrowserTab) -> Int { tab.count(css(".tile:is(.black, .white):not(.given)")) }
 
 pub fn notice(tab: BrowserTab) -> Text { tab.texts(css(".notice h2, .notice p")).join(" | ") }
 
@@ -57,9 +89,10 @@ pub fn shade_by_keys(tab: BrowserTab, marks: Str) {
 
 // Fills in the pattern of Stairs, which helpers.tests shows.
 pub fn shade_stairs(tab: BrowserTab) {
-  for name in ["B1", "C1", "A2", "B2", "A3"] { tab.press_in("{name}, blank", "w") }
-
-  for name in ["C2", "D2", "B3", "D3", "C4", "D4"] { tab.press_in("{name}, blank", "b") }
+  for move in stairs_pattern() {
+    :shade(at, some(shade)) = move else panic("a pattern has only shades")
+    tab.press_in("{cell_name(at, 4)}, blank", shade.name[..1])
+  }
 }
 
 pub fn win_stairs(tab: BrowserTab) {
