@@ -3,7 +3,6 @@ import test_tabs { BrowserTab, css, open_tab }
 import ./gallery
 import ./game { Game, Link, Marks }
 import ./gems { gem }
-import ./grid { Shade }
 import ./helpers { random_move }
 import ./hint
 import ./hint_words
@@ -13,7 +12,6 @@ import ./steps {
   cell_labels, choose, link, notice, open_card, save_marks, shade_by_keys, stored_progress,
   supposed,
 }
-import ./ties { Relation }
 import ./verdict
 import ./words
 

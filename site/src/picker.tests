@@ -1,5 +1,5 @@
 import test_tabs { BrowserTab, css, open_tab, wait }
-import ./steps { notice, wait_for_board }
+import ./steps { notice, shade_stairs, wait_for_board, win_stairs }
 
 with test_tabs
 
@@ -88,4 +88,25 @@ test "today's puzzle has its level on its button, and is named for that and the 
   wait_for_board(tab)
   expect tab.address().starts_with("/?puzzle=daily-") and tab.count(css(".tile")) == cells
   expect tab.texts(css(".puzzle-name")) == [name] and tab.title() == "One Honest Mirror: {name}"
+}
+
+test "the gallery shows a picture only once it's been solved" {
+  tab = open_tab("/")
+  tab.click("Puzzles")
+  expect tab.count(css(".exhibits li:first-child .black")) == 4 and not tab.is_visible("Stairs")
+  expect tab.count(css(".exhibits li:first-child .white")) == 1
+  tab.click("Close")
+  win_stairs(tab)
+  tab.click("Start over")
+  tab.reload()
+  tab.click("Puzzles")
+  expect tab.count(css(".exhibits li:first-child .black")) == 10 and tab.is_visible("Stairs")
+  expect tab.texts(css(".solved-count")) == ["1 of 18 solved"]
+}
+
+test "the pattern alone doesn't count as solving a puzzle" {
+  tab = open_tab("/")
+  shade_stairs(tab)
+  tab.click("Puzzles")
+  expect tab.texts(css(".solved-count")) == ["0 of 18 solved"]
 }

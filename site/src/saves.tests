@@ -1,177 +1,208 @@
+// What the page keeps between visits. ledger.tests has what it does when there's no room.
 import random
-import test_tabs { BrowserTab, css, open_blank_tab, open_tab }
-import ./gallery
-import ./grid { Shade }
+import test_tabs { BrowserTab, css, open_tab }
+import ./game { Marks }
+import ./helpers { designed }
+import ./progress { Progress, SavedGame }
 import ./steps {
-  cell_labels, notice, open_with_save, own_shades, shade_by_keys, stored_progress, supposed,
+  after_a_failed_save, cell_labels, choose, is_warning, link, notice, open_with_save, own_shades,
+  shade_by_keys, solved_count, store_progress, stored_progress, supposed, wait_for_board,
   win_stairs,
 }
 
 with test_tabs
 
-fn is_warning(tab: BrowserTab) -> Bool {
-  tab.has_text(css("body"), "Your changes couldn't be saved on this device.")
+test "marks last through a reload, and each puzzle keeps its own" {
+  tab = open_tab("/")
+  tab.click("D4, blank")
+  link(tab, "amber", "A1 and B1 as same")
+  tab.click("This one is honest")
+  tab.visit("/?puzzle=2")
+  expect tab.count(css(".tile.black:not(.given)")) == 0
+  tab.click("A1, blank")
+
+  tab.visit("/")
+  expect tab.address() == "/?puzzle=2" and tab.is_visible("A1, black")
+  tab.visit("/?puzzle=1")
+  choose(tab, "amber")
+  expect tab.is_visible("D4, black") and tab.is_visible("A1 and B1, same")
+  expect tab.texts(css(".number-badge")) == ["?", "★", "5", "1"]
 }
 
-fn solved_count(tab: BrowserTab) -> Text {
-  tab.click("Puzzles")
-  count = tab.texts(css(".solved-count")).join("")
-  tab.click("Close")
-  count
-}
-
-// B1 is saved, and C1 isn't.
-fn after_a_failed_save() -> BrowserTab {
-  tab = open_tab("/?puzzle=1")
-  shade_by_keys(tab, "B1 w")
-  tab.set_storage_full(true)
-  shade_by_keys(tab, "C1 w")
-  expect is_warning(tab)
-  tab
-}
-
-fn shade_a1_in_another_tab(key: Str) {
-  other = open_tab("/?puzzle={key}")
-  other.right_click("A1, blank")
-  other.close()
-}
-
-test "once there's room, a move saves its whole game, and keeps what another tab has saved" {
-  tab = after_a_failed_save()
-  tab.click("Dismiss")
-  tab.set_storage_full(false)
-  shade_a1_in_another_tab("18")
-  shade_by_keys(tab, "D4 b")
+test "an undo is saved too" {
+  tab = open_tab("/")
+  tab.click("D4, blank")
+  tab.click("Undo")
   tab.reload()
-  expect tab.is_visible("B1, white") and tab.is_visible("C1, white") and tab.is_visible("D4, black")
-  tab.visit("/?puzzle=18")
-  expect tab.is_visible("A1, white")
+  expect tab.is_visible("D4, blank")
 }
 
-test "a win is saved after a failed save, and the warning goes until the next one" {
-  tab = after_a_failed_save()
-  tab.set_storage_full(false)
-  shade_a1_in_another_tab("18")
-  expect is_warning(tab)
-  while tab.is_enabled("Hint") {
-    tab.click("Hint")
-    tab.click("Do it for me")
-    expect not is_warning(tab)
+test "a trial lasts through a reload, another puzzle and another tab" {
+  tab = open_tab("/")
+  shade_by_keys(tab, "B2 w, B2 s")
+  link(tab, "amber", "A3 and B3 as opposite")
+  shade_by_keys(tab, "D2 b")
+  var back = tab
+  match each(0..3) {
+    0 => tab.reload()
+    1 => {
+      tab.click("Puzzles")
+      tab.click("No. 2")
+      expect supposed(tab) == ""
+      tab.click("A1, blank")
+      tab.back()
+    }
+    else => back = open_tab("/?puzzle=1")
   }
 
-  tab.reload()
-  expect notice(tab).starts_with("Ruby is the honest mirror")
-  expect solved_count(tab) == "1 of 18 solved"
-  tab.set_storage_full(true)
+  expect supposed(back) == "A3 and B3 are supposed opposite."
+  expect back.is_visible("D2, black, trial mark") and back.is_visible("B2, white")
+  back.click("Drop it")
+  expect supposed(tab) == "" and tab.is_visible("B2, white") and tab.is_visible("D2, blank")
+}
+
+test "a game that was saved before there were trials has only sure marks" {
+  link_text = `{"pair":{"front":8,"back":9},"relation":"opposite"}`
+  marks = `{"shades":["white","white"],"links":[` + link_text + `],"trusted":0}`
+  tab = open_with_save("/", `{"games":[{"puzzle":"1","marks":` + marks + `}],"solved":[]}`)
+  expect supposed(tab) == ""
+  tab.click("Suppose")
+  tab.click("Drop it")
+  choose(tab, "amber")
+  expect tab.is_visible("B1, white") and tab.is_visible("A3 and B3, opposite")
+  expect tab.texts(css(".number-badge")) == ["★", "?", "5", "1"]
+}
+
+fn saved_keys(tab: BrowserTab) -> List<Text> { stored_progress(tab).games.map(game => game.puzzle) }
+
+fn gentle_keys() -> List<Text> { List.filled_by(99, at => "gentle-{at + 1}") }
+
+fn won_marks(seed: Int) -> Marks {
+  puzzle = designed(:gentle, seed)
+  Marks { shades: puzzle.answer.map(shade => some(shade)), trusted: puzzle.honest }
+}
+
+test "a half-done game outlasts the solved ones that were played after it" {
+  set_time_limit(2m)
+  tab = open_tab("/?puzzle=18")
+  tab.click("A1, blank")
+  var kept = stored_progress(tab)
+  for at, key in gentle_keys() {
+    // Only the first two are opened again, so the rest needn't be made.
+    kept.games.push(SavedGame {
+      puzzle: key,
+      marks: if at < 2 { won_marks(at + 1) } else { Marks {} },
+    })
+
+    kept.solved.push(key)
+  }
+
+  store_progress(tab, kept)
+  tab.visit("/?puzzle=1")
+  tab.click("D4, blank")
+
+  tab.visit("/?puzzle=18")
+  expect tab.is_visible("A1, black")
+  tab.visit("/?puzzle=gentle-1")
+  wait_for_board(tab)
+  expect own_shades(tab) == 0
+  expect tab.is_visible("Walk me through it") and stored_progress(tab).solved == gentle_keys()
+  tab.visit("/?puzzle=gentle-2")
+  wait_for_board(tab)
+  expect notice(tab).contains("is the honest mirror")
+}
+
+fn unsolved_games(keys: [Text]) -> Progress {
+  Progress { games: keys.map(key => SavedGame { puzzle: key, marks: Marks {} }) }
+}
+
+test "with none solved, only a new puzzle drops a game, and that's the oldest" {
+  tab = open_tab("/?puzzle=2")
+  store_progress(tab, unsolved_games(["18", "2"] + gentle_keys()[..98]))
+  tab.click("A1, blank")
+  expect saved_keys(tab) == ["18"] + gentle_keys()[..98] + ["2"]
+  tab.visit("/?puzzle=1")
+  tab.click("D4, blank")
+  expect saved_keys(tab) == gentle_keys()[..98] + ["2", "1"]
+}
+
+test "a solved puzzle that's being replayed makes way first, and stays solved" {
+  tab = open_tab("/?puzzle=1")
+  store_progress(tab, unsolved_games(gentle_keys()))
+  win_stairs(tab)
+  tab.click("Start over")
+  tab.click("D4, blank")
+  expect saved_keys(tab) == gentle_keys() + ["1"]
   tab.visit("/?puzzle=2")
   tab.click("A1, blank")
-  expect is_warning(tab)
+  expect saved_keys(tab) == gentle_keys() + ["2"]
+  tab.click("Puzzles")
+  tab.click("Stairs")
+  expect tab.address() == "/?puzzle=1" and tab.is_visible("D4, blank")
 }
 
-// The shades of each puzzle that has been played, by its number.
-type Boards = Map<Int, List<Shade?>>
+// Another tab has played these puzzles since the last save.
+fn play_elsewhere(tab: BrowserTab, count: Int) {
+  var kept = stored_progress(tab)
+  for seed in 0..count { kept.record("gentle-{seed}", Marks { trusted: 1 }, false) }
 
-// What one tab has on its board, and the moves that it has had no room for.
-data Player {
-  number: Int,
-  board: List<Shade?>,
-  unsaved: Boards = Map(),
-  is_board_ahead: Bool = false,
-  is_warned: Bool = false,
+  store_progress(tab, kept)
 }
 
-fn givens(number: Int) -> List<Shade?> { gallery.exhibits[number - 1].puzzle().clues.givens }
-
-fn stored_boards(tab: BrowserTab) -> Boards {
-  games = stored_progress(tab).games
-  Map.of(games, game => (game.puzzle.to_int() else panic("it's a picture"), game.marks.shades))
+test "an open board keeps its marks when another tab's game takes its place in storage" {
+  first = open_tab("/")
+  first.click("D4, blank")
+  play_elsewhere(first, 99)
+  open_tab("/?puzzle=2").click("A1, blank")
+  expect first.is_visible("D4, black") and first.is_enabled("Undo")
 }
 
-fn shows(tab: BrowserTab, board: [Shade?]) -> Bool {
-  labels = cell_labels(tab)
-  every cell, shade in board { labels[cell].contains(shade.map(it => it.name) else "blank") }
-}
-
-// One tab shades in black and the other in white, so it's plain whose move was kept.
-test "every move is saved once there's room, and undoes nothing that another tab saved" {
+test "only a move in the same puzzle, whatever else befalls the storage, changes an open board" {
   set_time_limit(2m)
-  tabs = [open_tab("/?puzzle=1"), open_tab("/?puzzle=2")]
-  var players = [Player { number: 1, board: givens(1) }, Player { number: 2, board: givens(2) }]
-  var rng = random.new(each(0..8)), saved = Boards(), is_full = false
-  for _ in 0..40 {
-    actor = rng.below(2)
-    tab = tabs[actor]
-    var player = copy players[actor]
-    match rng.below(12) {
-      0..=2 => {
-        is_full = not is_full
-        for open in tabs { open.set_storage_full(is_full) }
-      }
-      3..=4 => {
-        number = (player.number + rng.below(2)) % 3 + 1
-        tab.click("Puzzles")
-        tab.click("No. {number}")
-        player.number = number
-        player.board = player.unsaved.get(number) else saved.get(number) else givens(number)
-        player.is_board_ahead = false
-      }
-      5 if not is_full => {
-        tab.store(:local, "progress", none)
-        saved.clear()
-      }
-      else => {
-        cell = player.board.find(none) else continue
-        tab.press_in(css("#cell-{cell}"), ["b", "w"][actor])
-        player.board[cell] = Shade.all[actor]
-        player.unsaved[player.number] = player.board
-        player.is_board_ahead = is_full
-        player.is_warned = is_full
-        if not is_full {
-          // The other tab's own moves in these puzzles give way, unless they're still on its board.
-          edit other = players[1 - actor]
-          for number, board in replace(edit player.unsaved, Map()) {
-            saved[number] = board
-            _ = other.unsaved.swap_remove(number)
-            if other.number == number and not other.is_board_ahead { other.board = board }
-          }
-        }
-      }
+  tab = open_tab("/?puzzle=1")
+  var rng = random.new(each(0..3)), boards: List<List<Text>> = []
+  for _ in 0..8 {
+    boards.push(cell_labels(tab))
+    tab.click(css("#cell-{[1, 5, 15][rng.below(3)]}"))
+    before = cell_labels(tab)
+    play_elsewhere(tab, rng.below(150))
+    if rng.chance(0.5) {
+      tab.store(:local, "progress", [none, some("\{}"), "torn"][rng.below(3)])
     }
 
-    players[actor] = player
-    expect stored_boards(tab) == saved
-    for at, open in tabs {
-      expect shows(open, players[at].board) and is_warning(open) == players[at].is_warned
-    }
+    expect cell_labels(tab) == before
+  }
+
+  for earlier in reverse boards {
+    tab.click("Undo")
+    expect cell_labels(tab) == earlier
   }
 }
 
-test "a win and a game that there was no room for are saved by a move in another puzzle" {
-  tab = open_tab("/?puzzle=1")
-  tab.set_storage_full(true)
-  win_stairs(tab)
-  tab.click("Puzzles")
-  tab.click("No. 2")
-  tab.set_storage_full(false)
-  is_overtaken = each(false, true)
-  if is_overtaken { shade_by_keys(open_tab("/?puzzle=1"), "B1 w") }
-  expect solved_count(tab) == "1 of 18 solved"
-  tab.click("A1, blank")
-  tab.visit("/?puzzle=1")
-  expect tab.is_visible(if is_overtaken { "D4, blank" } else { "D4, black" })
-  expect tab.is_visible("B1, white") and solved_count(tab) == "1 of 18 solved"
+test "saved marks that break the rules are dropped" {
+  link_text = `{"pair":{"front":0,"back":99},"relation":"same"}`
+  marks = `{"shades":["black","white"],"links":[` + link_text + `],"trusted":2}`
+  tab = open_with_save("/", `{"games":[{"puzzle":"1","marks":` + marks + `}]}`)
+  expect tab.is_visible("A1, white, given") and tab.is_visible("B1, white")
+  expect tab.texts(css(".number-badge")) == ["?", "?", "5", "1"]
+  expect notice(tab).starts_with("Find the honest mirror")
 }
 
-test "a move keeps what was saved while its tab wasn't listening" {
-  tab = if each(false, true) { after_a_failed_save() } else { open_tab("/?puzzle=1") }
-  tab.set_storage_full(false)
-  theirs = `{"games":[{"puzzle":"18","marks":{"shades":["white"]}}],"solved":["2"]}`
-  tab.store(:local, "progress", theirs, is_heard: false)
-  shade_by_keys(tab, "D4 b")
-  tab.reload()
-  expect tab.is_visible("D4, black") and solved_count(tab) == "1 of 18 solved"
-  tab.visit("/?puzzle=18")
-  expect tab.is_visible("A1, white")
+test "a saved trial that doesn't fit its game is dropped, and the sure marks stay" {
+  tab = open_tab("/")
+  shade_by_keys(tab, "B2 w, B2 s, B1 b")
+  var kept = stored_progress(tab)
+  if edit kept.games[0].trial is some(trial) {
+    match each(0..4) {
+      0 => trial.marks.shades[5] = :black
+      1 => trial.supposition = none
+      2 => trial.supposition = :shade(5, :white)
+      else => trial.supposition = :shade(99, :black)
+    }
+  }
+
+  store_progress(tab, kept)
+  expect supposed(tab) == "" and tab.is_visible("B2, white") and tab.is_visible("B1, blank")
 }
 
 const b1_white = `"marks":{"shades":[null,"white"]}`

@@ -1,6 +1,6 @@
 // Things that a player does and sees, for the page tests.
 import json
-import test_tabs { BrowserTab, becomes_true, css, open_blank_tab }
+import test_tabs { BrowserTab, becomes_true, css, open_blank_tab, open_tab }
 import ./game { Marks }
 import ./grid { cell_name }
 import ./helpers { cell, stairs_pattern }
@@ -104,4 +104,25 @@ pub fn win_stairs(tab: BrowserTab) {
 pub fn walk_to_the_end(tab: BrowserTab) {
   tab.click("Walk me through it")
   while tab.is_visible("Do it for me") { tab.click("Do it for me") }
+}
+
+pub fn solved_count(tab: BrowserTab) -> Text {
+  tab.click("Puzzles")
+  count = tab.texts(css(".solved-count")).join("")
+  tab.click("Close")
+  count
+}
+
+pub fn is_warning(tab: BrowserTab) -> Bool {
+  tab.has_text(css("body"), "Your changes couldn't be saved on this device.")
+}
+
+// B1 is saved, and C1 isn't.
+pub fn after_a_failed_save() -> BrowserTab {
+  tab = open_tab("/?puzzle=1")
+  shade_by_keys(tab, "B1 w")
+  tab.set_storage_full(true)
+  shade_by_keys(tab, "C1 w")
+  expect is_warning(tab)
+  tab
 }
