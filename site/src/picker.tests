@@ -67,29 +67,6 @@ test "leaving while a puzzle is being made calls it off, and keys do nothing mea
   expect tab.count(css(".tile")) == 16 and tab.is_visible("D4, black")
 }
 
-// The clock starts on Monday 2027-03-01.
-test "today's puzzle has its level on its button, and is named for that and the date" {
-  set_time_limit(2m)
-  (days_later, level, name, cells) = each(
-    (0, "Gentle 5×5", "Daily 2027-03-01, Gentle", 25),
-    (305, "Tricky 6×6", "Daily 2027-12-31, Tricky", 36),
-    (306, "Fiendish 7×7", "Daily 2028-01-01, Fiendish", 49),
-    (365, "Gentle 5×5", "Daily 2028-02-29, Gentle", 25),
-  )
-  tab = open_tab("/")
-  wait(24h * days_later)
-  tab.click("Puzzles")
-  expect tab.texts(css(".endless button")) == ["Gentle 5×5", "Tricky 6×6", "Fiendish 7×7"]
-  expect tab.screen().contains(
-    "Today's puzzle is gentle on Monday and Tuesday, tricky from Wednesday to Friday, and fiendish "
-      + "on Saturday and Sunday."
-  )
-  tab.click("Today's puzzle {level}")
-  wait_for_board(tab)
-  expect tab.address().starts_with("/?puzzle=daily-") and tab.count(css(".tile")) == cells
-  expect tab.texts(css(".puzzle-name")) == [name] and tab.title() == "One Honest Mirror: {name}"
-}
-
 test "the gallery shows a picture only once it's been solved" {
   tab = open_tab("/")
   tab.click("Puzzles")

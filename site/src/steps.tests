@@ -2,9 +2,12 @@
 import json
 import test_tabs { BrowserTab, becomes_true, css, open_blank_tab, open_tab }
 import ./game { Marks }
+import ./gems
 import ./grid { cell_name }
 import ./helpers { cell, stairs_pattern }
+import ./layout
 import ./progress { Progress, SavedGame }
+import ./puzzle { Puzzle }
 import ./ties { Relation }
 
 pub fn stored_progress(tab: BrowserTab) -> Progress {
@@ -39,12 +42,6 @@ pub fn open_with_marks(key: Str, marks: Marks) -> BrowserTab {
 
 pub fn wait_for_board(tab: BrowserTab) {
   expect becomes_true(10s, () => tab.count(css(".tile")) > 0)
-}
-
-pub fn open_todays_puzzle(tab: BrowserTab) {
-  tab.click("Puzzles")
-  tab.click(css(".daily"))
-  wait_for_board(tab)
 }
 
 // Chooses a mirror by its number on the board.
@@ -125,4 +122,23 @@ pub fn after_a_failed_save() -> BrowserTab {
   shade_by_keys(tab, "C1 w")
   expect is_warning(tab)
   tab
+}
+
+// The board has this puzzle's givens, glass and numbers, and nothing else is shaded.
+pub fn expect_board(tab: BrowserTab, puzzle: Puzzle) {
+  wait_for_board(tab)
+  clues = puzzle.clues
+  labels = cell_labels(tab)
+  expect labels.size == clues.givens.size
+  for at, given in clues.givens {
+    state = given.map(shade => "{shade.name}, given") else "blank"
+    expect labels[at] == "{cell_name(at, clues.side)}, {state}"
+  }
+
+  faces = clues.mirrors.map(clue => clue.number.map(number => "{number}") else "?")
+  expect tab.texts(css(".number-badge")) == faces
+  for at, clue in clues.mirrors {
+    pane = css(".glass[data-gem={gems.gem(at).name}] .pane")
+    expect tab.attribute(pane, "d") == layout.glass_path(clue.mirror)
+  }
 }
