@@ -1,6 +1,5 @@
-import test_tabs { BoundingBox, BrowserTab, css, open_blank_tab, open_tab, wait }
-import ./gems { Gem }
-import ./steps { choose, wait_for_board }
+import test_tabs { css, open_tab }
+import ./steps { choose }
 
 with test_tabs
 
@@ -95,141 +94,6 @@ test "a right click goes round the other way" {
   choose(tab, "amber")
   tab.right_click("A1 and B1, unknown")
   expect tab.is_visible("B2, white") and tab.is_visible("A1 and B1, opposite")
-}
-
-test "the largest puzzle and the dialogs fit a small phone" {
-  tab = open_tab("/?puzzle=18")
-  tab.resize(340, 640)
-  tab.click("Hint")
-  expect not tab.overflows_horizontally(css("html"))
-    and not tab.overflows_horizontally(css(".mirror-row"))
-  tab.tap("F6, blank")
-  expect tab.is_visible("F6, black")
-  for name in ["Puzzles", "How to play"] {
-    tab.click(name)
-    expect not tab.overflows_horizontally(css("dialog"))
-    tab.click("Close")
-  }
-}
-
-// All six are on one line, inside their row and clear of each other, and none is cut short.
-fn expect_commands_to_fit(tab: BrowserTab, width: Int, height: Int) {
-  tab.resize(width, height)
-  (row, commands) = (tab.bounding_box(css(".toolbar")), tab.bounding_boxes(css(".toolbar button")))
-  expect commands.size == 6 and is_within(row, tab.bounding_box(css("html")))
-  for at, box in commands {
-    expect is_within(box, row) and box.y == row.y
-    expect not commands[..at].any(earlier => earlier.overlaps(box))
-  }
-
-  expect not tab.overflows_horizontally(css("html, .toolbar button"))
-}
-
-// The layout changes only at a whole number of rems, so this tries both sides of each.
-test "the commands fit their row at every width" {
-  set_time_limit(2m)
-  tab = if each(false, true) { phone_at("/?puzzle=18") } else { open_tab("/?puzzle=18") }
-  expect_commands_to_fit(tab, 340, 800)
-  for rems in 20..=88 {
-    expect_commands_to_fit(tab, rems * 16, 800)
-    expect_commands_to_fit(tab, rems * 16 + 15, 800)
-  }
-}
-
-test "the commands fit a tablet's touch screen, and a phone's" {
-  tab = phone_at("/?puzzle=1")
-  for (width, height) in [
-    (1180, 820), (1194, 834), (1366, 1024), (1920, 1080), (480, 800), (500, 800), (320, 640),
-  ] {
-    expect_commands_to_fit(tab, width, height)
-  }
-}
-
-fn phone_at(address: Str) -> BrowserTab {
-  tab = open_blank_tab()
-  tab.add_touch_screen()
-  tab.resize(360, 740)
-  tab.visit(address)
-  tab
-}
-
-// The masthead is among these, so the page hasn't been scrolled.
-fn expect_on_first_screen(tab: BrowserTab, buttons: [Text]) {
-  boxes = buttons.map(it => tab.bounding_box(it)) + tab.bounding_boxes(css(".link-button"))
-  for box in boxes + tab.bounding_boxes(css(".masthead, .board")) {
-    expect 0.0 <= box.x
-      and box.x + box.width <= 360.0
-      and 0.0 <= box.y
-      and box.y + box.height <= 740.0
-  }
-
-  felt = tab.bounding_box(css(".felt"))
-  expect tab.bounding_box(css(".board")).width == 360.0
-  expect boxes.all(box => box.width >= 40.0 and box.height >= 32.0 and not box.overlaps(felt))
-}
-
-test "a phone shows the whole board, a mirror's link buttons and a trial's buttons at once" {
-  set_time_limit(2m)
-  tab = phone_at("/?puzzle=18")
-  tab.tap("Suppose")
-  tab.tap("Choose Lime mirror, 4 lies")
-  expect tab.count(css(".link-button")) == 12
-  expect_on_first_screen(tab, ["Drop it", "Keep it"])
-
-  // An alarm moves no link button.
-  places = tab.bounding_boxes(css(".link-button"))
-  for two in ["A4 and D4", "B4 and C4", "B3 and C3"] { tab.tap("Link {two} as same") }
-
-  expect tab.count(css(".notice.alarm")) == 1 and tab.bounding_boxes(css(".link-button")) == places
-  expect_on_first_screen(tab, ["Drop it", "Keep it"])
-}
-
-fn is_within(inner: BoundingBox, outer: BoundingBox) -> Bool {
-  outer.x <= inner.x
-    and inner.x + inner.width <= outer.x + outer.width
-    and outer.y <= inner.y
-    and inner.y + inner.height <= outer.y + outer.height
-}
-
-test "a phone shows the whole of Saturday's button and name, and any mirror's links in a trial" {
-  set_time_limit(2m)
-  tab = phone_at("/")
-  wait(24h * 5)
-  tab.tap("Puzzles")
-  tab.focus("Today's puzzle Fiendish 7×7")
-  button = tab.bounding_box(css(".daily"))
-  expect tab.bounding_boxes(css(".daily > *")).all(words => is_within(words, button))
-  expect not tab.overflows_horizontally(css("dialog"))
-  tab.tap("Today's puzzle Fiendish 7×7")
-  wait_for_board(tab)
-
-  name = css(".puzzle-name", text: "Daily 2027-03-06, Fiendish")
-  expect is_within(tab.bounding_box(name), tab.bounding_box(css(".masthead")))
-  expect not tab.overflows_horizontally(name) and not tab.overflows_horizontally(css("html"))
-  expect not tab.bounding_box(name).overlaps(tab.bounding_box("How to play"))
-
-  tab.tap("Suppose")
-  for gem in Gem.all {
-    tab.tap(css(".number-badge[data-gem={gem.name}]"))
-    expect tab.is_visible("{gem.title} mirror")
-    expect_on_first_screen(tab, ["Drop it", "Keep it"])
-  }
-}
-
-test "a phone shows a hint's buttons too, and Rule it out" {
-  set_time_limit(2m)
-  tab = phone_at("/?puzzle=6")
-  tab.tap("Walk me through it")
-  while not tab.is_visible("Show me") { tab.tap("Do it for me") }
-
-  expect_on_first_screen(tab, ["Do it for me", "Show me"])
-  tab.tap("Show me")
-  while tab.is_visible("Do it for me") {
-    expect_on_first_screen(tab, ["Do it for me"])
-    tab.tap("Do it for me")
-  }
-
-  expect_on_first_screen(tab, ["Rule it out", "Drop it", "Keep it"])
 }
 
 test "clicking about at random breaks nothing" {

@@ -1,9 +1,6 @@
 // The page makes its puzzles in Wasm, and endless.tests pins what the native code makes.
 import test_tabs { BrowserTab, css, open_blank_tab, open_tab, wait }
-import ./gems { gem }
-import ./grid { Shade }
 import ./helpers { designed }
-import ./layout
 import ./steps { cell_labels, expect_board, wait_for_board }
 
 with test_tabs

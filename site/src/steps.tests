@@ -1,6 +1,6 @@
 // Things that a player does and sees, for the page tests.
 import json
-import test_tabs { BrowserTab, becomes_true, css, open_blank_tab, open_tab }
+import test_tabs { BoundingBox, BrowserTab, becomes_true, css, open_blank_tab, open_tab }
 import ./game { Marks }
 import ./gems
 import ./grid { cell_name }
@@ -141,4 +141,19 @@ pub fn expect_board(tab: BrowserTab, puzzle: Puzzle) {
     pane = css(".glass[data-gem={gems.gem(at).name}] .pane")
     expect tab.attribute(pane, "d") == layout.glass_path(clue.mirror)
   }
+}
+
+pub fn open_by_touch(address: Str, width: Int, height: Int) -> BrowserTab {
+  tab = open_blank_tab()
+  tab.add_touch_screen()
+  tab.resize(width, height)
+  tab.visit(address)
+  tab
+}
+
+pub fn is_within(inner: BoundingBox, outer: BoundingBox) -> Bool {
+  outer.x <= inner.x
+    and inner.x + inner.width <= outer.x + outer.width
+    and outer.y <= inner.y
+    and inner.y + inner.height <= outer.y + outer.height
 }

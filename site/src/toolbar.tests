@@ -1,5 +1,5 @@
-import test_tabs { css, open_tab }
-import ./steps { link, notice, win_stairs }
+import test_tabs { BrowserTab, css, open_tab }
+import ./steps { is_within, link, notice, open_by_touch, win_stairs }
 
 with test_tabs
 
@@ -53,4 +53,38 @@ test "a stray click can't spoil a game that's won" {
   win_stairs(tab)
   tab.click("B2, white")
   expect notice(tab).starts_with("Ruby is the honest mirror")
+}
+
+// All six are on one line, inside their row and clear of each other, and none is cut short.
+fn expect_commands_to_fit(tab: BrowserTab, width: Int, height: Int) {
+  tab.resize(width, height)
+  (row, buttons) = (tab.bounding_box(css(".toolbar")), tab.bounding_boxes(css(".toolbar button")))
+  expect buttons.size == 6 and is_within(row, tab.bounding_box(css("html")))
+  for at, box in buttons {
+    expect is_within(box, row) and box.y == row.y
+    expect not buttons[..at].any(earlier => earlier.overlaps(box))
+  }
+
+  expect not tab.overflows_horizontally(css("html, .toolbar button"))
+}
+
+// The layout changes only at a whole number of rems, so this tries both sides of each.
+test "the commands fit their row at every width" {
+  set_time_limit(2m)
+  address = "/?puzzle=18"
+  tab = if each(false, true) { open_by_touch(address, 360, 740) } else { open_tab(address) }
+  expect_commands_to_fit(tab, 340, 800)
+  for rems in 20..=88 {
+    expect_commands_to_fit(tab, rems * 16, 800)
+    expect_commands_to_fit(tab, rems * 16 + 15, 800)
+  }
+}
+
+test "the commands fit a tablet's touch screen, and a phone's" {
+  tab = open_by_touch("/?puzzle=1", 360, 740)
+  for (width, height) in [
+    (1180, 820), (1194, 834), (1366, 1024), (1920, 1080), (480, 800), (500, 800), (320, 640),
+  ] {
+    expect_commands_to_fit(tab, width, height)
+  }
 }
