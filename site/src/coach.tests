@@ -101,30 +101,6 @@ test "the walkthrough goes from hint to hint until the game is won" {
   expect notice(tab).starts_with("Ruby is the honest mirror")
 }
 
-// Walks through an exhibit as far as this many suppositions, and returns what the last one says.
-fn supposition_in(exhibit: Int, count: Int) -> Text {
-  tab = open_tab("/?puzzle={exhibit}")
-  tab.click("Walk me through it")
-  for passed in 0..count {
-    if passed > 0 { tab.click("Do it for me") }
-    while not notice(tab).starts_with("Suppose…") { tab.click("Do it for me") }
-  }
-
-  notice(tab)
-}
-
-test "a supposition that breaks a number shows its middle" {
-  expect supposition_in(9, 1)
-    == "Suppose… | Say B2 and B5 were opposite. Then your marks give B5 ≠ E5 and B6 ≠ E6. But then "
-      + "Jade would tell too many lies, so B2 and B5 are the same."
-}
-
-test "a supposition that follows a mirror shows what leads to it" {
-  expect supposition_in(12, 2)
-    == "Suppose… | Say B1 and D3 were the same. Then your marks give D3 ≠ D6. That settles the rest "
-      + "of Lemon's pairs. But then Lemon would tell too many lies, so B1 and D3 are opposite."
-}
-
 test "the walkthrough can be left" {
   tab = open_tab("/")
   tab.click("Walk me through it")

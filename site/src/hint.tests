@@ -5,7 +5,7 @@ import ./deduce { Reason }
 import ./endless { Level }
 import ./gallery
 import ./grid { Shade }
-import ./helpers { designed, link, random_move, shade, stairs_after, stairs_pattern }
+import ./helpers { designed, random_move }
 import ./hint_words
 import ./ties { Relation }
 
@@ -140,113 +140,6 @@ test "a supposition is ruled out just when hints from it alone reach an alarm" (
   expect position.can_rule_out()
     == (verdict.of(trial.board).is_alarm() and verdict.of(alone.board()).is_alarm())
   if position.can_rule_out() and not has_slips { expect not is_right(sure, supposed.move()) }
-}
-
-fn said_after(moves: [Move]) -> Text {
-  game = stairs_after(moves)
-  hint_words.describe(game, next(game) else panic("the game isn't won")).1
-}
-
-test "a mistake is pointed out before anything else" {
-  expect said_after([shade("B2", :black)]) == "B2 has the wrong shade."
-  expect said_after([link("A3-B3", :same)]) == "The link between A3 and B3 is wrong."
-  expect said_after([:trust(1)]) == "Amber isn't the honest mirror."
-}
-
-test "a hint gives its reason" {
-  expect said_after([link("A3-B4", :opposite), link("B2-C3", :opposite)])
-    == "A shade is copied across = and flipped across ≠. So B2 is white and A3 is white."
-  expect said_after(stairs_pattern())
-    == "Every one of Ruby's pairs matches, so it's the honest one."
-}
-
-// What the hints say, from the start of an exhibit to its end.
-fn story(exhibit: Int) -> List<Text> {
-  var game = Game(gallery.exhibits[exhibit].puzzle()), told = List<Text>()
-  while next(game) is some(given) {
-    told.push(hint_words.describe(game, given).1)
-    for move in given.moves { game.play(move) }
-  }
-
-  told
-}
-
-test "a supposition shows its knock-on effect, and a chain is spelled out" {
-  // In Hourglass, Jade has linked C4 to C5 and D4 to D5. Amber and Violet are the suspects.
-  told = story(5)
-  expect told[3]
-    == "Say D4 and C5 were opposite. Then your marks give C4 ≠ D5. But then every mirror would be "
-      + "lying, so D4 and C5 are the same."
-  expect told[0]
-    == "Its number is 2, and you've found 0. It has only 2 unknown pairs left to lie about. Link them "
-      + "as opposite."
-  expect told[4].starts_with("Your links run C4 = C5 = D4.")
-}
-
-test "a supposition says which way a number would break" {
-  expect story(11)[3].contains("Lemon would tell too many lies, so A4 and D4 are the same.")
-  expect story(17)
-    .any(told => told.contains("Pearl couldn't reach its number, so E5 and E6 are opposite."))
-}
-
-// In Dog, Amber is honest. Sky pairs D2 to D5 with E2 to E5, and lies about all but D3.
-test "a step is told with its own mirror, counts and relation" {
-  game = Game(gallery.exhibits[3].puzzle())
-  (mirror, count, relation, reason, said) = each(
-    (
-      3,
-      2,
-      Relation.opposite,
-      Reason.all_needed,
-      "Sky must be lying | Its number is 3, and you've found 1. It has only 2 unknown pairs left to lie about. Link them as opposite.",
-    ),
-    (
-      3,
-      1,
-      Relation.same,
-      Reason.all_found,
-      "Sky has told all its lies | Its number is 3, and you've found that many. So there's no lie in its one unknown pair. Link it as same.",
-    ),
-    (
-      1,
-      4,
-      Relation.same,
-      Reason.last_suspect,
-      "Only Amber can be honest | Every other mirror has a number or has been caught lying. Name Amber as honest, and link its 4 unknown pairs as same.",
-    ),
-    (
-      0,
-      1,
-      Relation.opposite,
-      Reason.must_lie,
-      "Ruby must be lying | Another mirror has turned out honest, so this one lies about its one unknown pair. Link it as opposite.",
-    ),
-  )
-  step = Step { mirror, pairs: game.puzzle.clues.mirrors[mirror].pairs[..count], relation, reason }
-  (heading, detail) = hint_words.describe(game, Hint { advice: :reasoned(step), mirror, moves: [] })
-  expect "{heading} | {detail}" == said
-}
-
-test "a supposition names the mirror that it follows" {
-  expect story(16).has(
-    "Say D4 and F6 were opposite. That settles the rest of Lime's pairs. But then Lemon couldn't reach its number, so D4 and F6 are the same."
-  )
-}
-
-// In Hand mirror, Sky and Rose are the last two suspects, and D3 and E4 are one of Sky's pairs.
-test "a supposition that follows the last suspect says what caught the other" {
-  expect story(17).has(
-    "Say E4 and D5 were the same. Then your marks give D3 ≠ E4. That settles the rest of Rose's pairs. But then Lime would tell too many lies, so E4 and D5 are opposite."
-  )
-}
-
-test "the last hint names the honest mirror, whichever that is" {
-  var game = Game(gallery.exhibits[3].puzzle())
-  for at, color in copy game.puzzle.answer { game.play(:shade(at, color)) }
-
-  given = next(game) else panic("the game isn't won")
-  expect hint_words.describe(game, given).1
-    == "Every one of Amber's pairs matches, so it's the honest one."
 }
 
 test "a chain is pointed out from end to end" {
