@@ -12,6 +12,8 @@ import ./endless { Level }
 import ./gallery
 import ./game { Game, Move }
 import ./grid { Cell, Shade }
+import ./hint
+import ./hint_words
 import ./mirror { Pair }
 import ./notation
 import ./puzzle { Puzzle }
@@ -84,4 +86,20 @@ pub fn expect_no_habit(puzzles: [Puzzle]) {
   lasts =
     puzzles.count(it => it.clues.mirrors.find_last_where(clue => clue.number is none) == it.honest)
   expect firsts * 4 <= puzzles.size * 3 and lasts * 4 <= puzzles.size * 3
+}
+
+// The next hint, as the page's notice would give it.
+pub fn hint_for(game: Game) -> Text {
+  (heading, detail) = hint_words.describe(game, hint.next(game) else panic("the game isn't won"))
+  "{heading} | {detail}"
+}
+
+// Whether every earlier mark is still on the board. It's kept apart from `Marks.include`, which it
+// checks.
+pub fn is_still_on(board: Game, earlier: Game) -> Bool {
+  earlier.marks.links.all(made => board.marks.links.has(made))
+    and (earlier.marks.trusted is none or earlier.marks.trusted == board.marks.trusted)
+    and every cell, shade in earlier.marks.shades {
+      shade is none or board.marks.shades[cell] == shade
+    }
 }

@@ -1,7 +1,7 @@
 // Things that a player does and sees, for the page tests.
 import json
 import test_tabs { BoundingBox, BrowserTab, becomes_true, css, open_blank_tab, open_tab }
-import ./game { Marks }
+import ./game { Game, Marks, Move }
 import ./gems
 import ./grid { cell_name }
 import ./helpers { cell, stairs_pattern }
@@ -9,6 +9,7 @@ import ./layout
 import ./progress { Progress, SavedGame }
 import ./puzzle { Puzzle }
 import ./ties { Relation }
+import ./words
 
 pub fn stored_progress(tab: BrowserTab) -> Progress {
   json.decode<Progress>(tab.stored(:local, "progress") else "\{}")
@@ -156,4 +157,26 @@ pub fn is_within(inner: BoundingBox, outer: BoundingBox) -> Bool {
     and inner.x + inner.width <= outer.x + outer.width
     and outer.y <= inner.y
     and inner.y + inner.height <= outer.y + outer.height
+}
+
+// Makes the move on the page, and in `game`, which is what the page has on its board.
+pub fn make_move(tab: BrowserTab, edit game: Game, move: Move) {
+  clues = game.puzzle.clues
+  match move {
+    :shade(at, shade) =>
+      tab.press_in(css("#cell-{at}"), shade.map(it => it.name[..1]) else "backspace")
+    // A button that's pressed again rubs its mark out.
+    :link(pair, relation) => if relation != game.link_on(pair) {
+      (at, _) = clues.pair_between(pair.front, pair.back) else panic("it's a mirrored pair")
+      pressed = relation else game.link_on(pair) else panic("they aren't both none")
+      link(tab, gems.gem(at).name, "{words.pair_name(pair, clues.side)} as {pressed.name}")
+    }
+    :trust(at) => if at != game.marks.trusted {
+      pressed = at else game.marks.trusted else panic("they aren't both none")
+      open_card(tab, gems.gem(pressed).name)
+      tab.click("This one is honest")
+    }
+  }
+
+  game.play(move)
 }
