@@ -4,11 +4,17 @@ import test_tabs { BrowserTab, css, open_tab }
 import ./gallery
 import ./grid { Shade }
 import ./steps {
-  after_a_failed_save, cell_labels, is_warning, notice, shade_by_keys, solved_count,
-  stored_progress, win_stairs,
+  after_a_failed_save, cell_labels, is_warning, notice, own_shades, shade_by_keys, solved_count,
+  stored_progress, supposed, win_stairs,
 }
 
 with test_tabs
+
+// This goes by way of Puzzles, since a reload would lose what's unsaved.
+fn change_to(tab: BrowserTab, number: Int) {
+  tab.click("Puzzles")
+  tab.click(css(".exhibits li:nth-child({number}) a"))
+}
 
 fn shade_a1_in_another_tab(key: Str) {
   other = open_tab("/?puzzle={key}")
@@ -52,8 +58,7 @@ test "a win and a game that there was no room for are saved by a move in another
   tab = open_tab("/?puzzle=1")
   tab.set_storage_full(true)
   win_stairs(tab)
-  tab.click("Puzzles")
-  tab.click("No. 2")
+  change_to(tab, 2)
   tab.set_storage_full(false)
   is_overtaken = each(false, true)
   if is_overtaken { shade_by_keys(open_tab("/?puzzle=1"), "B1 w") }
@@ -73,6 +78,62 @@ test "a move keeps what was saved while its tab wasn't listening" {
   tab.reload()
   expect tab.is_visible("D4, black") and solved_count(tab) == "1 of 18 solved"
   tab.visit("/?puzzle=18")
+  expect tab.is_visible("A1, white")
+}
+
+fn expect_cells(tab: BrowserTab, labels: [Text]) {
+  for label in labels { expect tab.is_visible(label) }
+}
+
+// The second tab has never seen the first's C1.
+fn shade_d4_in_a_second_tab() -> BrowserTab {
+  second = open_tab("/?puzzle=1")
+  expect_cells(second, ["B1, white", "C1, blank"])
+  shade_by_keys(second, "D4 b")
+  second
+}
+
+test "a board keeps its unsaved moves, and its next move replaces another tab's game" {
+  first = after_a_failed_save()
+  first.set_storage_full(false)
+  second = shade_d4_in_a_second_tab()
+  expect_cells(first, ["B1, white", "C1, white", "D4, blank"])
+  expect is_warning(first)
+  shade_by_keys(first, "A2 w")
+  expect not is_warning(first)
+  for tab in [first, second] {
+    expect_cells(tab, ["B1, white", "C1, white", "A2, white", "D4, blank"])
+  }
+}
+
+test "unsaved moves give way to another tab's game if their puzzle is left, before or after" {
+  first = after_a_failed_save()
+  leaves_before = each(true, false)
+  if leaves_before { change_to(first, 2) }
+  first.set_storage_full(false)
+  _ = shade_d4_in_a_second_tab()
+  if not leaves_before { change_to(first, 2) }
+  change_to(first, 1)
+  expect_cells(first, ["B1, white", "D4, black", "C1, blank"])
+}
+
+test "a trial that there was no room for is saved by a move in another puzzle" {
+  tab = open_tab("/?puzzle=1")
+  tab.set_storage_full(true)
+  shade_by_keys(tab, "B1 w")
+  tab.click("Suppose")
+  shade_by_keys(tab, "D4 b")
+  change_to(tab, 2)
+  tab.set_storage_full(false)
+  shade_a1_in_another_tab("18")
+  tab.click("A1, blank")
+  tab.reload()
+  expect tab.is_visible("A1, black")
+  change_to(tab, 1)
+  expect supposed(tab) == "D4 is supposed black."
+  tab.click("Drop it")
+  expect tab.is_visible("B1, white") and own_shades(tab) == 1
+  change_to(tab, 18)
   expect tab.is_visible("A1, white")
 }
 
@@ -117,8 +178,7 @@ test "every move is saved once there's room, and undoes nothing that another tab
       }
       3..=4 => {
         number = (player.number + rng.below(2)) % 3 + 1
-        tab.click("Puzzles")
-        tab.click("No. {number}")
+        change_to(tab, number)
         player.number = number
         player.board = player.unsaved.get(number) else saved.get(number) else givens(number)
         player.is_board_ahead = false

@@ -61,9 +61,48 @@ test "a trial lasts through a reload, another puzzle and another tab" {
   expect supposed(tab) == "" and tab.is_visible("B2, white") and tab.is_visible("D2, blank")
 }
 
+// Players' browsers hold saves in this form, so these tests spell it out.
+const a3_opposite_b3 = `{"pair":{"front":8,"back":9},"relation":"opposite"}`
+const a3_supposed_opposite = `"supposition":{"link":[{"front":8,"back":9},"opposite"]}`
+
+test "a saved game opens with its sure marks and its trial" {
+  tab = open_with_save(
+    "/?puzzle=1",
+    `{"games":[{"puzzle":"1","marks":{"shades":[null,"white"],"trusted":0},`
+      + `"trial":{"marks":{"shades":[null,"white"],"links":[`
+      + a3_opposite_b3
+      + `],"trusted":0},`
+      + a3_supposed_opposite
+      + `}}]}`,
+  )
+  expect tab.is_visible("B1, white") and tab.texts(css(".number-badge")) == ["★", "?", "5", "1"]
+  expect supposed(tab) == "A3 and B3 are supposed opposite."
+}
+
+test "a game and its trial are written under the names that they always had" {
+  tab = open_tab("/?puzzle=1")
+  shade_by_keys(tab, "B1 w")
+  choose(tab, "ruby")
+  tab.click("This one is honest")
+  tab.click("Suppose")
+  link(tab, "amber", "A3 and B3 as opposite")
+  shades = `"shades":["white","white",null,"black",null,null,null,null,`
+    + `null,null,"black",null,"black","black",null,null]`
+  expect tab.stored(:local, "progress")
+    == `{"games":[{"puzzle":"1","marks":{`
+      + shades
+      + `,"links":[],"trusted":0},`
+      + `"trial":{"marks":{`
+      + shades
+      + `,"links":[`
+      + a3_opposite_b3
+      + `],"trusted":0},`
+      + a3_supposed_opposite
+      + `}}],"solved":[]}`
+}
+
 test "a game that was saved before there were trials has only sure marks" {
-  link_text = `{"pair":{"front":8,"back":9},"relation":"opposite"}`
-  marks = `{"shades":["white","white"],"links":[` + link_text + `],"trusted":0}`
+  marks = `{"shades":["white","white"],"links":[` + a3_opposite_b3 + `],"trusted":0}`
   tab = open_with_save("/", `{"games":[{"puzzle":"1","marks":` + marks + `}],"solved":[]}`)
   expect supposed(tab) == ""
   tab.click("Suppose")

@@ -36,6 +36,24 @@ test "Show me tries a hint's supposition until it's ruled out, and the walkthrou
   expect notice(tab).contains("Your links run C4 = C5 = D4.")
 }
 
+test "a walkthrough comes back to its supposition when Show me's trial is dropped" {
+  tab = hourglass_at_its_supposition()
+  tab.click("Show me")
+  tab.click("Drop it")
+  expect notice(tab).starts_with("Suppose… | Say D4 and C5 were opposite.")
+  expect tab.texts(css(".notice button")) == ["Do it for me", "Show me", "I'll take it from here"]
+}
+
+test "taking over in Show me's trial keeps it open, and ends the walkthrough too" {
+  tab = hourglass_at_its_supposition()
+  tab.click("Show me")
+  tab.click("I'll take it from here")
+  expect notice(tab).starts_with("Find the honest mirror")
+  expect supposed(tab) == "D4 and C5 are supposed opposite."
+  tab.click("Drop it")
+  expect notice(tab).starts_with("Find the honest mirror") and supposed(tab) == ""
+}
+
 test "outside a walkthrough, Show me's hints end with its trial" {
   tab = hourglass_at_its_supposition()
   tab.click("I'll take it from here")

@@ -59,6 +59,16 @@ test "an alarm that a later move sets off is shown over a hint about a slip" {
   expect notice(tab).starts_with("An impossible circle")
 }
 
+test "a hint that an alarm hides keeps its outline, and is back once the alarm is undone" {
+  tab = slip_at_b1()
+  shade_by_keys(tab, "A2 w")
+  expect notice(tab).starts_with("No honest mirror is left") and not tab.is_visible("Do it for me")
+  expect tab.attribute(css(".pointed"), "transform") == "translate(150 50)"
+  tab.click("Undo")
+  expect notice(tab) == "A slip | B1 has the wrong shade."
+  expect tab.texts(css(".notice button")) == ["Do it for me", "Hide the hint"]
+}
+
 test "a hint about a slip outlasts its circle being shortened, but gives way to a second circle" {
   tab = open_tab("/")
   link(tab, "sky", "A3 and A4 as same")

@@ -203,6 +203,18 @@ test "a mirror that was named before the trial is blamed, with another mark only
   expect notice(tab).contains("trial mark") == has_other and not tab.is_visible("Rule it out")
 }
 
+test "another trial mark is no longer blamed once it's undone or rubbed out" {
+  tab = open_tab("/")
+  choose(tab, "amber")
+  tab.click("This one is honest")
+  tab.click("Suppose")
+  link(tab, "amber", "A3 and B3 as opposite")
+  shade_by_keys(tab, "D4 b")
+  expect blame(tab).contains("The name or another trial mark may be to blame")
+  if each(false, true) { tab.click("Undo") } else { shade_by_keys(tab, "D4 backspace") }
+  expect blame(tab).contains("The name may be to blame")
+}
+
 test "only another trial mark is blamed for any other alarm, or for a name given in the trial" {
   tab = open_tab("/")
   tab.click("Suppose")
