@@ -1,5 +1,6 @@
-// What's kept between visits. Puzzles are known here by their keys.
-import json { Json, RawJson }
+// What's kept between visits, and which game makes way for a new one. Puzzles are known here by
+// their keys.
+import json { Json }
 import ./game { Marks }
 import ./trial { SavedTrial }
 
@@ -14,26 +15,6 @@ SavedGame is Json
 // The games are in the order that they were last played.
 pub data Progress { games: List<SavedGame> = [], solved: List<Text> = [] }
 Progress is Json
-
-// A save whose entries haven't been read yet, and a game without its trial.
-data Outline is Json { games: List<RawJson> = [], solved: List<RawJson> = [] }
-data SureGame is Json { puzzle: Text, marks: Marks }
-
-// An entry that can't be read is left out. Returns none if the lists themselves can't be.
-pub fn from_text(text: Str) -> Progress? {
-  if json.try_decode<Progress>(text) is some(sound) { return sound }
-  outline = try json.try_decode<Outline>(text)
-  Progress {
-    games: outline.games.filter_map(game => game_from_text(game.text())),
-    solved: outline.solved.filter_map(key => json.try_decode<Text>(key.text())),
-  }
-}
-
-fn game_from_text(text: Str) -> SavedGame? {
-  if json.try_decode<SavedGame>(text) is some(sound) { return sound }
-  sure = try json.try_decode<SureGame>(text)
-  SavedGame { puzzle: sure.puzzle, marks: sure.marks }
-}
 
 pub fn Progress.game_for(self, key: Str) -> SavedGame? {
   claim match result {

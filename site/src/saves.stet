@@ -3,7 +3,8 @@ import storage
 import widgets/toasts
 import ./game { Marks }
 import ./ledger { Ledger }
-import ./progress { Progress, from_text }
+import ./progress { Progress }
+import ./salvage { from_text }
 import ./trial { SavedTrial }
 
 const name = "progress"
