@@ -1,8 +1,20 @@
 // What one tab knows of the saved games, some of which it may have had no room to save.
-import ./progress { Progress }
+import ./progress { Progress, SavedGame }
 
 // `stored` is what the storage last held, and `unsaved` has the games and wins that it still lacks.
 pub data Ledger { stored: Progress = Progress {}, unsaved: Progress = Progress {} }
+
+// Holds a game that has just been played, until it can be saved.
+pub fn Ledger.hold(edit self, played: SavedGame, is_won: Bool) {
+  claim @stored == old @stored and @unsaved.games.last() == played
+  claim every key: Text {
+    @unsaved.solved.has(key)
+      == ((is_won and key == played.puzzle) or (old @unsaved.solved).has(key))
+  }
+
+  @unsaved.record(played)
+  if is_won { @unsaved.record_win(played.puzzle) }
+}
 
 // An unsaved game gives way if another tab has since saved the same puzzle, but its win doesn't.
 pub fn Ledger.hear(edit self, newest: Progress) {
@@ -35,15 +47,14 @@ pub fn Ledger.whole(self) -> Progress {
     }
   }
 
+  // The wins go in first, since they decide which game makes way.
   var whole = copy @stored
-  for key in @unsaved.solved {
-    if not whole.solved.has(key) { whole.solved.push(key) }
-  }
+  for key in @unsaved.solved { whole.record_win(key) }
 
   for at, played in @unsaved.games {
     invariant whole.games.size <= @stored.games.size + at
 
-    whole.record(played.puzzle, played.marks, false, played.trial)
+    whole.record(played)
   }
 
   whole

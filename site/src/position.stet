@@ -2,8 +2,9 @@
 import ./game { Game, Marks, Move }
 import ./grid { Cell }
 import ./mirror { Pair }
+import ./progress { SavedGame }
 import ./puzzle { Puzzle }
-import ./trial { SavedTrial, Trial }
+import ./trial { Trial }
 import ./verdict
 
 pub type Position = plain(Game) | trying(Trial)
@@ -51,27 +52,28 @@ pub fn Position.supposes_as(self, other: Position) -> Bool {
   }
 }
 
-pub fn Position.saved_trial(self) -> SavedTrial? {
-  :trying(trial) = self else return none
-  trial.saved()
+pub fn Position.saved_as(self, key: Str) -> SavedGame {
+  match self {
+    :plain(game) => SavedGame { puzzle: key, marks: game.marks }
+    :trying(trial) => SavedGame { puzzle: key, marks: trial.sure.marks, trial: trial.saved() }
+  }
 }
 
 // A trial that can't be resumed is dropped, and takes no sure mark with it.
-pub fn Position.resume(puzzle: Puzzle, sure_marks: Marks, saved: SavedTrial?) -> Position {
-  claim result.sure() == Game.resume(puzzle, sure_marks)
-  claim if saved is none { result is :plain(_) }
+pub fn Position.resume(puzzle: Puzzle, saved: SavedGame) -> Position {
+  claim result.sure() == Game.resume(puzzle, saved.marks)
+  claim if saved.trial is none { result is :plain(_) }
 
-  sure = Game.resume(puzzle, sure_marks)
-  if saved is some(tried) and Trial.resume(sure, tried) is some(trial) { return :trying(trial) }
+  sure = Game.resume(puzzle, saved.marks)
+  if saved.trial is some(tried) and Trial.resume(sure, tried) is some(trial) { return :trying(trial) }
   :plain(sure)
 }
 
 // A win ends a trial, so no trial is left with one on its board.
-pub proof fn resumes_as_it_was_left(position: Position) {
+pub proof fn resumes_as_it_was_left(position: Position, key: Str) {
   require position is :plain(_) or not position.board().is_won()
 
-  spec sure = position.sure()
-  claim Position.resume(sure.puzzle, sure.marks, position.saved_trial()) == position
+  claim Position.resume(position.sure().puzzle, position.saved_as(key)) == position
 }
 
 pub fn Position.is_untouched(self) -> Bool { self is :plain(game) and game.is_untouched() }

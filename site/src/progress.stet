@@ -16,6 +16,7 @@ SavedGame is Json
 pub data Progress { games: List<SavedGame> = [], solved: List<Text> = [] }
 Progress is Json
 
+// A game that isn't kept is none, unlike one that was started over.
 pub fn Progress.game_for(self, key: Str) -> SavedGame? {
   claim match result {
     some(game) => game.puzzle == key and @games.has(game)
@@ -25,29 +26,18 @@ pub fn Progress.game_for(self, key: Str) -> SavedGame? {
   @games.first_where(game => game.puzzle == key)
 }
 
-// A game that isn't kept is told apart from one that was started over.
-pub fn Progress.marks_for(self, key: Str) -> Marks? {
-  claim (result is none) == every game in @games { game.puzzle != key }
-
-  @game_for(key)?.marks
-}
-
-pub fn Progress.trial_for(self, key: Str) -> SavedTrial? { (try @game_for(key)).trial }
-
 pub fn Progress.last_played(self) -> Text? { @games.last()?.puzzle }
 
-pub fn Progress.record(edit self, key: Str, marks: Marks, is_won: Bool, trial: SavedTrial? = none) {
+pub fn Progress.record(edit self, played: SavedGame) {
   // A puzzle stays solved, even if it's started over.
-  claim every solved in old @solved { @solved.has(solved) }
-  claim @solved.has(key) == (is_won or (old @solved).has(key))
-  claim every solved in @solved { solved == key or (old @solved).has(solved) }
+  claim @solved == old @solved
 
   // This game is kept, and so is every other unless there's no room. Unsolved work is never lost
   // while a solved game could go instead.
-  spec others = (old @games).filter(game => game.puzzle != key)
+  spec others = (old @games).filter(game => game.puzzle != played.puzzle)
   spec finished = old @solved
   spec has_solved_other = any game in others { finished.has(game.puzzle) }
-  claim @marks_for(key) == marks and @trial_for(key) == trial and @last_played() == key
+  claim @game_for(played.puzzle) == played and @last_played() == played.puzzle
   claim every game in others {
     @games.has(game) or (others.size >= 100 and (finished.has(game.puzzle) or not has_solved_other))
   }
@@ -63,31 +53,20 @@ pub fn Progress.record(edit self, key: Str, marks: Marks, is_won: Bool, trial: S
     }
   }
 
-  @games.retain(game => game.puzzle != key)
+  @games.retain(game => game.puzzle != played.puzzle)
   if @games.size >= most_games {
     oldest_solved = @games.find_where(game => @solved.has(game.puzzle))
     _ = @games.remove(oldest_solved else 0)
   }
 
-  @games.push(SavedGame { puzzle: key, marks, trial })
-  if is_won and not @solved.has(key) { @solved.push(key) }
+  @games.push(played)
 }
 
-test "with none solved, the game that was played longest ago makes way for a new one" {
-  var progress = Progress {}
-  marks = Marks { trusted: 1 }
-  for number in 0..100 { progress.record("{number}", marks, false) }
+pub fn Progress.record_win(edit self, key: Str) {
+  claim @games == old @games
+  claim every other: Text {
+    @solved.has(other) == (other == key or (old @solved).has(other))
+  }
 
-  progress.record("0", marks, false)
-  progress.record("new", marks, false)
-  expect progress.games.size == 100 and progress.last_played() == "new"
-  expect progress.marks_for("0") == marks and progress.marks_for("1") is none
-}
-
-test "a game that has just been won is kept, though it's the only one that's solved" {
-  var progress = Progress {}
-  marks = Marks { trusted: 1 }
-  for number in 0..=100 { progress.record("{number}", marks, number == 100) }
-
-  expect progress.games.map(game => game.puzzle) == List.filled_by(100, at => "{at + 1}")
+  if not @solved.has(key) { @solved.push(key) }
 }

@@ -6,7 +6,7 @@ import ./position { Position }
 fn full_game(key: Str) -> SavedGame {
   sure = stairs_after([shade("B1", :white), link("A3-B3", :opposite), :trust(0)])
   position = Position.plain(sure).with_trial().after([link("A2-B2", :same), shade("D4", :black)])
-  SavedGame { puzzle: key, marks: sure.marks, trial: position.saved_trial() }
+  position.saved_as(key)
 }
 
 // Each way to put the junk in a game, with where it starts: in place of the game or of any field,
@@ -37,7 +37,7 @@ fn expect_damage_to_stay_put(junk: Str, place: Int) {
     expect read is some(kept)
       and others.all(other => kept.games.has(other))
       and kept.solved == ["damaged", "2"]
-    if at > trial_start { expect read?.marks_for("damaged") == game.marks }
+    if at > trial_start { expect read?.game_for("damaged")?.marks == game.marks }
   }
 }
 

@@ -1,11 +1,9 @@
 // Keeps the player's progress in the browser, where other tabs save theirs too.
 import storage
 import widgets/toasts
-import ./game { Marks }
 import ./ledger { Ledger }
-import ./progress { Progress }
+import ./progress { Progress, SavedGame }
 import ./salvage { from_text }
-import ./trial { SavedTrial }
 
 const name = "progress"
 
@@ -39,9 +37,9 @@ pub helper keeper(on.outside_change) {
   }
 
   // Returns false if there's no room. The game is then saved with the next one that finds some.
-  pub fn save(key: Str, marks: Marks, is_won: Bool, trial: SavedTrial?) -> Bool {
+  pub fn save(played: SavedGame, is_won: Bool) -> Bool {
     catch_up()
-    @ledger.unsaved.record(key, marks, is_won, trial)
+    @ledger.hold(played, is_won)
     @slot.set(@progress)
     if @slot.has_failed { return false }
     @ledger = Ledger { stored: @progress }

@@ -183,7 +183,9 @@ test "a solved puzzle that's being replayed makes way first, and stays solved" {
 // Another tab has played these puzzles since the last save.
 fn play_elsewhere(tab: BrowserTab, count: Int) {
   var kept = stored_progress(tab)
-  for seed in 0..count { kept.record("gentle-{seed}", Marks { trusted: 1 }, false) }
+  for seed in 0..count {
+    kept.record(SavedGame { puzzle: "gentle-{seed}", marks: Marks { trusted: 1 } })
+  }
 
   store_progress(tab, kept)
 }

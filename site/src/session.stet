@@ -57,16 +57,15 @@ pub fn open(chosen: Choice, take puzzle: Puzzle) {
 }
 
 fn save() {
-  @is_unsaved =
-    not @saved.save(@choice.key(), @position.sure().marks, @is_won, @position.saved_trial())
+  @is_unsaved = not @saved.save(@position.saved_as(@choice.key()), @is_won)
 }
 
 // If another tab has changed this game, Undo here would erase its work. If the game has gone from
 // storage, or never got there, the board has the only copy, which the next move saves again.
 fn take_saved_marks() {
   if @is_unsaved { return }
-  marks = @progress.marks_for(@choice.key()) else return
-  theirs = Position.resume(@game.puzzle, marks, @progress.trial_for(@choice.key()))
+  kept = @progress.game_for(@choice.key()) else return
+  theirs = Position.resume(@game.puzzle, kept)
   if theirs == @position { return }
   @history.clear()
   show(theirs)
