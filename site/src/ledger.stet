@@ -1,8 +1,13 @@
 // What one tab knows of the saved games, some of which it may have had no room to save.
 import ./progress { Progress, SavedGame }
 
-// `stored` is what the storage last held, and `unsaved` has the games and wins that it still lacks.
-pub data Ledger { stored: Progress = Progress {}, unsaved: Progress = Progress {} }
+pub data Ledger {
+  // What the storage held when this tab last looked, as it was written there and as it was read.
+  text: Text?,
+  stored: Progress,
+  // The games and wins that are waiting for room, in any puzzle.
+  unsaved: Progress = Progress {},
+}
 
 // Holds a game that has just been played, until it can be saved.
 pub fn Ledger.hold(edit self, played: SavedGame, is_won: Bool) {
@@ -17,8 +22,8 @@ pub fn Ledger.hold(edit self, played: SavedGame, is_won: Bool) {
 }
 
 // An unsaved game gives way if another tab has since saved the same puzzle, but its win doesn't.
-pub fn Ledger.hear(edit self, newest: Progress) {
-  claim @stored == newest and @unsaved.solved == old @unsaved.solved
+pub fn Ledger.hear(edit self, text: Text?, newest: Progress) {
+  claim @text == text and @stored == newest and @unsaved.solved == old @unsaved.solved
   claim every game in @unsaved.games {
     newest.game_for(game.puzzle) is none
       or newest.game_for(game.puzzle) == (old @stored).game_for(game.puzzle)
@@ -29,6 +34,7 @@ pub fn Ledger.hear(edit self, newest: Progress) {
     theirs is none or theirs == @stored.game_for(game.puzzle)
   })
 
+  @text = text
   @stored = newest
 }
 

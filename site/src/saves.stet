@@ -5,16 +5,19 @@ import ./ledger { Ledger }
 import ./progress { Progress, SavedGame }
 import ./salvage { from_text }
 
-const name = "progress"
+const storage_key = "progress"
 
-// After a save has failed, a slot stops hearing other tabs, and its `change` saves nothing once
-// they've written. So the storage is read here. The slot writes, warns when it can't, and sets
-// aside a text that can't be read.
+fn stored_text() -> Text? { Storage.get(:local, storage_key) }
+
 pub helper keeper(on.outside_change) {
-  live slot = storage.slot(name, Progress {}, from_text: from_text)
-  live other_tabs = storage.watch(name, on.outside_change: hear_other_tab())
-  var stored_text = Storage.get(:local, name)
-  var ledger = Ledger { stored: @slot.value }
+  // The slot makes the first reading, and after that it only writes. It also warns when it can't,
+  // and sets aside a text that can't be read. It's no use as a memory: once a save has failed, it
+  // stops hearing other tabs, and its `change` saves nothing after they've written.
+  live slot = storage.slot(storage_key, Progress {}, from_text: from_text)
+  live other_tabs = storage.watch(storage_key, on.outside_change: hear_other_tab())
+
+  // This is all that the tab knows of the storage.
+  var ledger = Ledger { text: stored_text(), stored: @slot.value }
 
   pub live progress = @ledger.whole()
 
@@ -22,13 +25,13 @@ pub helper keeper(on.outside_change) {
     if @slot.is_unreadable { report_unreadable() }
   }
 
+  // A text is read only once, so the player isn't told twice that it can't be.
   fn catch_up() {
-    text = Storage.get(:local, name)
-    if text == @stored_text { return }
-    @stored_text = text
+    text = stored_text()
+    if text == @ledger.text { return }
     newest = if text is some(written) { from_text(written) } else { Progress {} }
     if newest is none { report_unreadable() }
-    @ledger.hear(newest else Progress {})
+    @ledger.hear(text, newest else Progress {})
   }
 
   fn hear_other_tab() {
@@ -42,8 +45,7 @@ pub helper keeper(on.outside_change) {
     @ledger.hold(played, is_won)
     @slot.set(@progress)
     if @slot.has_failed { return false }
-    @ledger = Ledger { stored: @progress }
-    @stored_text = Storage.get(:local, name)
+    @ledger = Ledger { text: stored_text(), stored: @progress }
     true
   }
 }

@@ -22,10 +22,12 @@ var history = History<Position>()
 pub var selected: Int? = none
 var glimpsed: Int? = none
 
-live saved = saves.keeper(on.outside_change: take_saved_marks())
+live saved = saves.keeper(on.outside_change: take_saved_game())
 
-// Whether there was no room to save the last move on this board.
-var is_unsaved = false
+// Whether there was no room to save the last move on this board. The ledger holds that game too,
+// but gives it up if another tab saves the same puzzle. A board that's ahead doesn't, so its moves
+// never vanish in front of the player, and the next one is saved over the other tab's game.
+var is_board_ahead = false
 
 pub live progress = @saved.progress
 pub live game = @position.board()
@@ -50,20 +52,20 @@ pub fn open(chosen: Choice, take puzzle: Puzzle) {
     @choice = chosen
     @position = :plain(Game(puzzle))
     @history.clear()
-    @is_unsaved = false
+    @is_board_ahead = false
   }
 
-  take_saved_marks()
+  take_saved_game()
 }
 
 fn save() {
-  @is_unsaved = not @saved.save(@position.saved_as(@choice.key()), @is_won)
+  @is_board_ahead = not @saved.save(@position.saved_as(@choice.key()), @is_won)
 }
 
 // If another tab has changed this game, Undo here would erase its work. If the game has gone from
 // storage, or never got there, the board has the only copy, which the next move saves again.
-fn take_saved_marks() {
-  if @is_unsaved { return }
+fn take_saved_game() {
+  if @is_board_ahead { return }
   kept = @progress.game_for(@choice.key()) else return
   theirs = Position.resume(@game.puzzle, kept)
   if theirs == @position { return }
