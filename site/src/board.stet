@@ -76,9 +76,7 @@ view Coordinates(side: Side) {
 }
 
 view HintedCells(side: Side) {
-  lesson = coach.current else return
-
-  for index, cell in lesson.hint.cells() key index {
+  for index, cell in coach.outlined_cells key index {
     <rect
       class="pointed"
       x="-44"

@@ -9,7 +9,7 @@ import ./position { Position }
 import ./reading
 import ./ties { Tie }
 import ./trial { Trial }
-import ./verdict { Verdict }
+import ./verdict
 
 // Why a trial has no next step.
 pub type Obstacle = no_supposition | alarm | no_plain_step
@@ -108,11 +108,8 @@ pub fn Hint.is_about_mistake(self) -> Bool {
   @advice is :wrong_shade(_) | :wrong_link(_) | :wrong_trust
 }
 
-// A hint has no answer to an alarm that was set off after it was given.
-pub fn Hint.answers_alarm(self, given_in: Position, alarm: Verdict) -> Bool {
-  (@is_about_mistake() or @advice == :stuck(:alarm))
-    and not alarm.is_new_since(verdict.of(given_in.board()))
-}
+// Whether it's a kind of hint that's given at an alarm. Outside a trial that's one about a mistake.
+pub fn Hint.deals_with_alarms(self) -> Bool { @is_about_mistake() or @advice == :stuck(:alarm) }
 
 // Whether a hint that was given in one position is still worth showing in another.
 pub fn Hint.still_applies(self, given_in: Position, now: Position) -> Bool {

@@ -7,25 +7,16 @@ import ./session
 import ./words
 
 pub view Notice() {
-  live is_alarm = session.verdict.is_alarm()
-
-  // An alarm matters more than a hint, unless the hint is about it or the mistake that set it off.
-  live lesson = match coach.current {
-    some(given) if @is_alarm and not given.hint.answers_alarm(given.position, session.verdict) =>
-      none
-    else => coach.current
-  }
-
   <section
     class="notice"
-    class.alarm={@is_alarm and @lesson is none}
-    class.hinting={@lesson is not none}
+    class.alarm={session.verdict.is_alarm() and coach.told is none}
+    class.hinting={coach.told is not none}
     class.patterned={session.game.has_pattern()}
     class.trying={session.position is :trying(_)}
     tabindex="-1"
   >
     <div role="status">
-      (heading, detail) = match @lesson {
+      (heading, detail) = match coach.told {
         some(given) => hint_words.describe(given.position.board(), given.hint)
         none => words.describe(session.game, session.verdict)
       }
@@ -34,7 +25,7 @@ pub view Notice() {
       if session.blame is some(blamed) { <p class="aside">{words.blame(blamed)}</p> }
     </div>
     <div class="row">
-      if @lesson is some(given) {
+      if coach.told is some(given) {
         if given.hint.advice is not :stuck(_) {
           <button class="small do-it" on.click={coach.carry_out()}>"Do it for me"</button>
         }

@@ -53,8 +53,9 @@ pub type Verdict =
 
 pub fn Verdict.is_alarm(self) -> Bool { self is :knotted(_) | :breached(_) | :trusts_liar(_) }
 
-// A mark that only gives a circle a shorter way round sets off nothing new.
-pub fn Verdict.is_new_since(self, earlier: Verdict) -> Bool {
+// Whether this alarm tells the player something that the earlier verdict didn't. Circles are
+// compared by their count, since a later mark may give the same circle a shorter way round.
+pub fn Verdict.is_new_alarm_since(self, earlier: Verdict) -> Bool {
   match (self, earlier) {
     (:knotted(knots), :knotted(earlier_knots)) => knots.size > earlier_knots.size
     else => self != earlier
