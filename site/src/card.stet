@@ -18,7 +18,7 @@ pub view MirrorRow() {
 
 view MirrorButton(at: Int, clue: Clue) {
   live reading = session.readings[at]
-  live is_trial = session.position.has_trial_name(at)
+  live is_trial = session.position.has_trial_trust(at)
 
   <button
     class="mirror-button plain"
@@ -62,7 +62,7 @@ pub view MirrorCard() {
 
 view TrustButton(at: Int) {
   live is_trusted = session.game.marks.trusted == at
-  live is_trial = session.position.has_trial_name(at)
+  live is_trial = session.position.has_trial_trust(at)
 
   <button
     class="small"

@@ -12,7 +12,8 @@ pub data Link { pair: Pair, relation: Relation }
 Link is Json
 
 // The shades include the givens, and the links are in the order that they were made. `trusted` is
-// the mirror that the player has named as honest.
+// the mirror that the player has picked as honest. The page calls that naming it, but the code and
+// its saves say trust, and keep "name" for what a thing is called.
 pub data Marks { shades: Sketch = [], links: List<Link> = [], trusted: Int? = none }
 Marks is Json
 
@@ -205,7 +206,7 @@ pub fn Game.is_won(self) -> Bool {
   @has_pattern() and @marks.trusted == @puzzle.honest
 }
 
-// A game is won by any marks that keep the rules and name a mirror with no lies, and by no others.
+// A game is won by any marks that keep the rules and trust a mirror with no lies, and no others.
 pub proof fn is_won_fairly(game: Game, pattern: List<Shade>, trusted: Int) {
   require game.marks.shades.size == pattern.size, game.marks.trusted == trusted
   require every cell, shade in pattern { game.marks.shades[cell] == shade }

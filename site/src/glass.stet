@@ -58,7 +58,7 @@ pub view Glass(at: Int, clue: Clue) {
 }
 
 pub view Badge(at: Int, clue: Clue, edit ringed: Int?) {
-  live is_trial = session.position.has_trial_name(at)
+  live is_trial = session.position.has_trial_trust(at)
 
   <g
     class="number-badge"
@@ -94,7 +94,7 @@ pub view Badge(at: Int, clue: Clue, edit ringed: Int?) {
 fn is_enlarged(at: Int) -> Bool {
   session.selected == at
     or session.readings[at].standing is :too_many | :too_few
-    or session.position.has_trial_name(at)
+    or session.position.has_trial_trust(at)
 }
 
 // Hints call a mirror by this. It's above the number, where none of the mirror's own beads is.

@@ -45,7 +45,7 @@ pub fn pattern_of(bits: Int) -> List<Shade> {
   List.filled_by(9, cell => if (bits >> cell) & 1 == 1 { Shade.black } else { :white })
 }
 
-// Makes or rubs out any shade, link or name, right or wrong.
+// Makes or rubs out any shade, link or trust, right or wrong.
 pub fn random_move(game: Game, edit rng: Rng) -> Move {
   clues = game.puzzle.clues
   pairs = clues.mirrors.flat_map(clue => clue.pairs)

@@ -1,5 +1,5 @@
-// The next thing that a player could do, and why. The answer is used only to spot their mistakes,
-// and not in a trial.
+// The next thing that a player could do, and why. The answer is used only to spot their slips,
+// which are their wrong marks, and not in a trial.
 import ./circles
 import ./deduce { Foresight, Step }
 import ./game { Game, Move }
@@ -21,7 +21,7 @@ pub type Advice =
   | follow
   | chained(List<Tie>)
   | reasoned(Step)
-  | name_it
+  | trust_it
   | stuck(Obstacle)
 
 // The moves act on the advice, and the mirror is the one to look at meanwhile.
@@ -53,12 +53,12 @@ spec fn Hint.is_right(self, game: Game) -> Bool {
 pub fn next(game: Game) -> Hint? {
   claim (result is none) == game.is_won()
   claim if result is some(given) { given.is_right(game) }
-  claim if result is some(given) and given.is_about_mistake() {
+  claim if result is some(given) and given.is_about_slip() {
     given.moves.first() is some(:shade(_, none) | :link(_, none) | :trust(none))
   }
 
   if game.is_won() { return none }
-  if mistake(game) is some(found) { return found }
+  if first_slip(game) is some(found) { return found }
   from_marks(game, deduce.most_foresight) else panic("every puzzle yields to reasoning")
 }
 
@@ -70,7 +70,7 @@ pub fn next_in(position: Position) -> Hint? {
 }
 
 fn in_trial(trial: Trial) -> Hint {
-  claim not result.is_about_mistake()
+  claim not result.is_about_slip()
   claim if trial.board.marks.are_kept_by(trial.board.puzzle.answer) { result.is_right(trial.board) }
 
   if trial.supposition is none { return stuck(:no_supposition) }
@@ -83,7 +83,7 @@ fn stuck(obstacle: Obstacle) -> Hint { Hint { advice: :stuck(obstacle), mirror: 
 // The next step from marks that set off no alarm. It takes them as they are, right or wrong.
 fn from_marks(game: Game, foresight: Foresight) -> Hint? {
   claim if result is some(given) {
-    not given.is_about_mistake()
+    not given.is_about_slip()
       and if game.marks.are_kept_by(game.puzzle.answer) { given.is_right(game) }
   }
 
@@ -95,7 +95,7 @@ fn from_marks(game: Game, foresight: Foresight) -> Hint? {
       reading.right_marks_read_well(game, spotless)
     }
 
-    return Hint { advice: :name_it, mirror: spotless, moves: [:trust(spotless)] }
+    return Hint { advice: :trust_it, mirror: spotless, moves: [:trust(spotless)] }
   }
 
   step = try deduce.next_step(game.puzzle.clues, game.knowledge(), foresight)
@@ -104,12 +104,12 @@ fn from_marks(game: Game, foresight: Foresight) -> Hint? {
   Hint { mirror: step.mirror, moves, advice: :reasoned(step) }
 }
 
-pub fn Hint.is_about_mistake(self) -> Bool {
+pub fn Hint.is_about_slip(self) -> Bool {
   @advice is :wrong_shade(_) | :wrong_link(_) | :wrong_trust
 }
 
-// Whether it's a kind of hint that's given at an alarm. Outside a trial that's one about a mistake.
-pub fn Hint.deals_with_alarms(self) -> Bool { @is_about_mistake() or @advice == :stuck(:alarm) }
+// Whether it's a kind of hint that's given at an alarm. Outside a trial that's one about a slip.
+pub fn Hint.deals_with_alarms(self) -> Bool { @is_about_slip() or @advice == :stuck(:alarm) }
 
 // Whether a hint that was given in one position is still worth showing in another.
 pub fn Hint.still_applies(self, given_in: Position, now: Position) -> Bool {
@@ -151,10 +151,10 @@ pub proof fn stays_while_marks_are_added(asked: Game, given: Hint, now: Game) {
   require now.marks.include(asked.marks), not now.is_won()
 
   claim if given.still_applies(:plain(asked), :plain(now)) returns stays {
-    stays or (not given.is_about_mistake() and given.is_carried_out(now))
+    stays or (not given.is_about_slip() and given.is_carried_out(now))
   }
 
-  prove if given.is_about_mistake() { helps(given.moves[0], now) and not given.is_carried_out(now) }
+  prove if given.is_about_slip() { helps(given.moves[0], now) and not given.is_carried_out(now) }
 }
 
 // Shading both cells of a pair does as well as linking them.
@@ -183,7 +183,7 @@ pub fn Hint.cells(self) -> List<Cell> {
   })
 }
 
-fn mistake(game: Game) -> Hint? {
+fn first_slip(game: Game) -> Hint? {
   claim if result is some(given) {
     given.is_right(game)
   } else {

@@ -135,8 +135,8 @@ test "a supposition is ruled out just when hints from it alone reach an alarm" (
   if rng.chance(0.5) { position = hinted_to_the_end(position) }
   :trying(trial) = position else return
   supposed = trial.supposition else return
-  unnamed = Position.plain(sure.after(:trust(none))).with_trial()
-  alone = hinted_to_the_end(unnamed.after([supposed.move()]))
+  untrusting = Position.plain(sure.after(:trust(none))).with_trial()
+  alone = hinted_to_the_end(untrusting.after([supposed.move()]))
   expect position.can_rule_out()
     == (verdict.of(trial.board).is_alarm() and verdict.of(alone.board()).is_alarm())
   if position.can_rule_out() and not has_slips { expect not is_right(sure, supposed.move()) }

@@ -26,7 +26,7 @@ pub fn describe(game: Game, given: Hint) -> (Text, Text) {
         + "one of {name}'s pairs.",
     )
     :reasoned(step) => describe_step(game, step)
-    :name_it => ("Name the mirror", "Every one of {name}'s pairs matches, so it's the honest one.")
+    :trust_it => ("Name the mirror", "Every one of {name}'s pairs matches, so it's the honest one.")
     :stuck(:no_supposition) => (
       "There's no supposition yet",
       "Shade a cell or link a pair that you'd like to try, and hints will go on from there.",

@@ -16,7 +16,7 @@ fn said_after(moves: [Move]) -> Text {
   describe(game, hint.next(game) else panic("the game isn't won")).1
 }
 
-test "a mistake is pointed out before anything else" {
+test "a slip is pointed out before anything else" {
   expect said_after([shade("B2", :black)]) == "B2 has the wrong shade."
   expect said_after([link("A3-B3", :same)]) == "The link between A3 and B3 is wrong."
   expect said_after([:trust(1)]) == "Amber isn't the honest mirror."

@@ -33,7 +33,7 @@ pub fn Position.has_trial_link(self, pair: Pair) -> Bool {
   @board().link_on(pair) != @sure().link_on(pair)
 }
 
-pub fn Position.has_trial_name(self, at: Int) -> Bool {
+pub fn Position.has_trial_trust(self, at: Int) -> Bool {
   @board().marks.trusted == at and @sure().marks.trusted != at
 }
 
@@ -65,7 +65,10 @@ pub fn Position.resume(puzzle: Puzzle, saved: SavedGame) -> Position {
   claim if saved.trial is none { result is :plain(_) }
 
   sure = Game.resume(puzzle, saved.marks)
-  if saved.trial is some(tried) and Trial.resume(sure, tried) is some(trial) { return :trying(trial) }
+  if saved.trial is some(tried) and Trial.resume(sure, tried) is some(trial) {
+    return :trying(trial)
+  }
+
   :plain(sure)
 }
 
@@ -86,7 +89,7 @@ pub fn Position.can_suppose(self) -> Bool {
 pub fn Position.with_trial(self) -> Position {
   claim result.sure() == @sure() and result.board() == @board()
   claim match self {
-    :plain(game) => (result is :trying(_)) == (verdict.of(game) is :playing | :name_the_mirror)
+    :plain(game) => (result is :trying(_)) == (verdict.of(game) is :playing | :awaits_trust)
     :trying(_) => result == self
   }
 
@@ -153,26 +156,26 @@ pub fn Position.can_rule_out(self) -> Bool {
   self is :trying(trial) and verdict.of(trial.board).is_alarm() and trial.is_refuted()
 }
 
-// What an alarm in a trial may be put down to. The name is one from before the trial.
-pub type Blame = supposition | name | other_mark | name_or_other_mark
+// What an alarm in a trial may be put down to. `trust` is in a mirror from before the trial.
+pub type Blame = supposition | trust | other_mark | trust_or_other_mark
 
 pub fn Position.blame(self) -> Blame? {
   spec found = verdict.of(@board())
   spec is_unexplained = self is :trying(_) and found.is_alarm() and not @can_rule_out()
   claim (result == :supposition) == @can_rule_out()
-  claim (result is some(:name | :name_or_other_mark))
+  claim (result is some(:trust | :trust_or_other_mark))
     == (is_unexplained and found is :trusts_liar(at) and @sure().marks.trusted == at)
-  claim (result is some(:other_mark | :name_or_other_mark))
+  claim (result is some(:other_mark | :trust_or_other_mark))
     == (is_unexplained and self is :trying(trial) and trial.marks_more_than_it_supposes())
 
   :trying(trial) = self else return none
   alarm = verdict.of(trial.board)
   if not alarm.is_alarm() { return none }
   if @can_rule_out() { return :supposition }
-  is_sure_name = alarm is :trusts_liar(at) and trial.sure.marks.trusted == at
-  match (is_sure_name, trial.has_other_marks()) {
-    (true, true) => :name_or_other_mark
-    (true, false) => :name
+  is_sure_trust = alarm is :trusts_liar(at) and trial.sure.marks.trusted == at
+  match (is_sure_trust, trial.has_other_marks()) {
+    (true, true) => :trust_or_other_mark
+    (true, false) => :trust
     (false, true) => :other_mark
     (false, false) => none
   }

@@ -37,10 +37,10 @@ test "a sure shade, link or name is locked, and a try at one isn't the suppositi
 
 test "naming waits for a supposition, and goes with it" {
   expect trial_after([], [:trust(0)]).board().marks.trusted is none
-  named: List<Move> = [link("A1-B1", :same), :trust(0)]
-  expect trial_after([], named).board().marks.trusted == 0
-  expect trial_after([], named + [link("A1-B1", :same)]) == trial_after([], named)
-  expect trial_after([], named + [:link(pair("A1-B1"), none)]) == trial_after([], [])
+  trusting: List<Move> = [link("A1-B1", :same), :trust(0)]
+  expect trial_after([], trusting).board().marks.trusted == 0
+  expect trial_after([], trusting + [link("A1-B1", :same)]) == trial_after([], trusting)
+  expect trial_after([], trusting + [:link(pair("A1-B1"), none)]) == trial_after([], [])
 }
 
 test "a win makes the trial's marks sure, and clears the links" {
@@ -48,7 +48,7 @@ test "a win makes the trial's marks sure, and clears the links" {
   expect won == :plain(stairs_after(stairs_pattern() + [:trust(0)]))
 }
 
-// The cell or pair that a move is on. There's one place for a name.
+// The cell or pair that a move is on. There's one place for a trust.
 fn place_of(move: Move) -> Move {
   match move {
     :shade(cell, _) => :shade(cell, none)
@@ -89,7 +89,7 @@ test "a trial agrees with a plain list of its marks" (seed: u32) {
 }
 
 test "a sure name is no part of the case against a supposition" {
-  // Amber is named wrongly, and the supposition catches it out.
+  // Amber is trusted wrongly, and the supposition catches it out.
   position = trial_after([:trust(1)], [link("A3-B3", :opposite)])
   expect verdict.of(position.board()) == :trusts_liar(1)
   expect not position.can_rule_out() and position.ruled_out() == position

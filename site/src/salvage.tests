@@ -2,7 +2,7 @@ import json { Sample }
 import ./helpers { link, shade, stairs_after }
 import ./position { Position }
 
-// It has a sure shade, link and name, and a trial with more.
+// It has a sure shade, link and trust, and a trial with more.
 fn full_game(key: Str) -> SavedGame {
   sure = stairs_after([shade("B1", :white), link("A3-B3", :opposite), :trust(0)])
   position = Position.plain(sure).with_trial().after([link("A2-B2", :same), shade("D4", :black)])

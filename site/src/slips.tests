@@ -95,7 +95,7 @@ test "whatever is added, a slip's hint shows unless there's a new alarm, and rub
   tab = open_tab("/?puzzle=6")
   for _ in 0..6 {
     var asked = Game(gallery.exhibits[5].puzzle())
-    while hint.next(asked)?.is_about_mistake() != true or rng.chance(0.5) {
+    while hint.next(asked)?.is_about_slip() != true or rng.chance(0.5) {
       asked.play(added_mark(asked, edit rng))
     }
 

@@ -23,7 +23,7 @@ pub fn Supposition.opposite(self) -> Supposition {
   }
 }
 
-// Returns none for a move that names a mirror, or rubs a mark out.
+// Returns none for a move that trusts a mirror, or rubs a mark out.
 fn supposition_of(move: Move) -> Supposition? {
   match move {
     :shade(cell, some(shade)) => :shade(cell, shade)
@@ -88,7 +88,7 @@ pub fn Trial.resume(sure: Game, saved: SavedTrial) -> Trial? {
   Trial { sure, board, supposition: saved.supposition }
 }
 
-// The sure marks are locked, and naming waits for a supposition.
+// The sure marks are locked, and trusting a mirror waits for a supposition.
 pub fn Trial.allows(self, move: Move) -> Bool {
   match move {
     :shade(cell, _) => @sure.can_shade(cell) and @sure.marks.shades[cell] is none
@@ -121,7 +121,7 @@ pub fn Trial.play(edit self, move: Move) {
   }
 }
 
-// Whether a shade, a link or a name on the board is neither sure nor the supposition.
+// Whether a shade, a link or a trust on the board is neither sure nor the supposition.
 pub spec fn Trial.marks_more_than_it_supposes(self) -> Bool {
   (any cell, shade in @board.marks.shades {
     shade is some(tried)

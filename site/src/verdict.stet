@@ -48,7 +48,7 @@ pub type Verdict =
   | knotted(List<Knot>)
   | breached(Breach)
   | trusts_liar(Int)
-  | name_the_mirror
+  | awaits_trust
   | won
 
 pub fn Verdict.is_alarm(self) -> Bool { self is :knotted(_) | :breached(_) | :trusts_liar(_) }
@@ -97,7 +97,7 @@ pub fn of(game: Game) -> Verdict {
 
   if reading.breach(readings) is some(breach) { return :breached(breach) }
   if game.marks.trusted is some(at) and readings[at].standing == :caught { return :trusts_liar(at) }
-  if game.has_pattern() { :name_the_mirror } else { :playing }
+  if game.has_pattern() { :awaits_trust } else { :playing }
 }
 
 fn knot_of(circle: Circle, game: Game) -> Knot {

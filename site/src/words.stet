@@ -39,9 +39,9 @@ pub fn blame(blamed: Blame) -> Text {
   culprit = match blamed {
     :supposition =>
       return "Your supposition breaks a rule without any other trial mark, so you can rule it out."
-    :name => "{named} The name"
+    :trust => "{named} The name"
     :other_mark => "Another trial mark"
-    :name_or_other_mark => "{named} The name or another trial mark"
+    :trust_or_other_mark => "{named} The name or another trial mark"
   }
 
   "{culprit} may be to blame, so your supposition can't be ruled out."
@@ -55,10 +55,10 @@ pub fn mirror_face(game: Game, at: Int) -> Text {
   clue.number.map(number => "{number}") else "?"
 }
 
-pub fn mirror_label(at: Int, clue: Clue, has_trial_name: Bool) -> Text {
+pub fn mirror_label(at: Int, clue: Clue, has_trial_trust: Bool) -> Text {
   count = clue.number.map(number => number.with_noun("lie", "lies")) else "no number"
-  naming = if has_trial_name { ", named honest" } else { "" }
-  "{gem(at).title} mirror, {count}{naming}{trial_suffix(has_trial_name)}"
+  naming = if has_trial_trust { ", named honest" } else { "" }
+  "{gem(at).title} mirror, {count}{naming}{trial_suffix(has_trial_trust)}"
 }
 
 pub fn standing(clue: Clue, reading: Reading) -> Text {
@@ -109,7 +109,7 @@ pub fn describe(game: Game, found: Verdict) -> (Text, Text) {
       "{gem(at).title} isn't honest",
       "You've named it as the honest one, but your marks have it lying about a pair.",
     )
-    :name_the_mirror => ("The pattern fits", "Now, which mirror tells no lies?")
+    :awaits_trust => ("The pattern fits", "Now, which mirror tells no lies?")
     :won => (
       "{gem(game.puzzle.honest).title} is the honest mirror",
       "Every cell that it faces matches its reflection, and each of the others lies.",
