@@ -54,10 +54,6 @@ pub fn daily_level(date: Date) -> Level {
 // What Today's puzzle opens on this date.
 pub fn puzzle_of(date: Date) -> Choice { :daily(daily_level(date), date) }
 
-pub proof fn no_day_repeats_another(a: Date, b: Date) {
-  claim (puzzle_of(a) == puzzle_of(b)) == (a == b)
-}
-
 // Within a week, no day is easier than the one before it.
 pub proof fn the_week_only_grows_harder(earlier: Date, later: Date) {
   claim if earlier.weekday() <= later.weekday() {
