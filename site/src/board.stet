@@ -21,7 +21,7 @@ pub view Board() {
   <svg
     class="board"
     viewBox="{-margin} {-margin} {@extent} {@extent}"
-    class.finished={session.is_won and session.focus is none}
+    class.finished={session.is_won and session.spotlit is none}
     data-side={@side}
     role="group"
     aria-label="Board"
@@ -35,7 +35,7 @@ pub view Board() {
       rx="20"
     />
     <Coordinates side={@side}/>
-    if session.focus is some(at) {
+    if session.spotlit is some(at) {
       <Patch key={at} at={at} clue={session.clues.mirrors[at]}/>
     }
     <Tiles/>
@@ -47,9 +47,9 @@ pub view Board() {
     }
     for at, clue in session.clues.mirrors key at { <Arrows at={at} clue={clue}/> }
     for at, clue in session.clues.mirrors key at {
-      if session.focus != at { <PendingLinks at={at} clue={clue}/> }
+      if session.spotlit != at { <PendingLinks at={at} clue={clue}/> }
     }
-    if session.focus is some(at) {
+    if session.spotlit is some(at) {
       <Threads key={at} at={at} clue={session.clues.mirrors[at]}/>
     }
     if session.verdict is :knotted(knots) { <Knots knots={knots}/> }
@@ -58,7 +58,7 @@ pub view Board() {
     for at, clue in session.clues.mirrors key at {
       <Badge at={at} clue={clue} ringed={edit @ringed}/>
     }
-    if session.focus is some(at) {
+    if session.spotlit is some(at) {
       <Beads key={at} at={at} clue={session.clues.mirrors[at]}/>
     }
     if session.verdict is :knotted(knots) { <KnottedBeads knots={knots}/> }

@@ -5,7 +5,7 @@ import ./game { Move }
 import ./gems { Gem }
 import ./grid { Shade }
 import ./helpers { pair, stairs_after }
-import ./steps { choose, link, open_with_marks, sign, wait_for_board }
+import ./steps { choose, link_on_card, open_with_marks, sign, wait_for_board }
 import ./ties { Relation }
 
 with test_tabs
@@ -84,7 +84,7 @@ test "neither a diamond nor an alarm's thick edge covers a name, chosen or not" 
   set_time_limit(2m)
   tab = open_tab("/")
   tab.click("Suppose")
-  link(tab, "lime", "B1 and D3 as same")
+  link_on_card(tab, "lime", "B1 and D3 as same")
   expect_name_above(tab, "Lime", ".disc", 5.1)
   choose(tab, "amber")
   tab.click("This one is honest")
@@ -105,8 +105,8 @@ test "a diagonal mirror's patch is the cells on both sides, and not those under 
 
 test "each bead and thread shows its own pair's relation" {
   tab = open_tab("/")
-  link(tab, "amber", "A1 and B1 as same")
-  link(tab, "amber", "A3 and B3 as opposite")
+  link_on_card(tab, "amber", "A1 and B1 as same")
+  link_on_card(tab, "amber", "A3 and B3 as opposite")
   expect tab.attribute(css("[transform='translate(100 50)'] .sign"), "d") == sign(:same)
   expect tab.attribute(css("[transform='translate(100 250)'] .sign"), "d") == sign(:opposite)
   expect tab.attribute(css(".thread.opposite .cord"), "d") == "M50 250Q100 250 150 250"
@@ -115,7 +115,7 @@ test "each bead and thread shows its own pair's relation" {
 
 test "a bead in an impossible circle keeps its sign" {
   tab = open_tab("/")
-  link(tab, "amber", "A1 and B1 as same")
+  link_on_card(tab, "amber", "A1 and B1 as same")
   tab.click("B1, blank")
   expect tab.attribute(css(".knotted-bead .sign"), "d") == sign(:same)
 }
@@ -123,7 +123,7 @@ test "a bead in an impossible circle keeps its sign" {
 test "a right click still turns a bead that's in an impossible circle" {
   tab = open_tab("/")
   tab.click("B1, blank")
-  link(tab, "amber", "A1 and B1 as same")
+  link_on_card(tab, "amber", "A1 and B1 as same")
   tab.right_click(css(".knotted-bead"))
   expect tab.count(css(".knot")) == 0
 }
@@ -161,8 +161,8 @@ test "resting on a number shows that mirror, without selecting it" {
 
 test "links that cross each keep a bead of their own, in a circle or out of one" {
   tab = open_tab("/")
-  link(tab, "ruby", "C2 and B3 as opposite")
-  link(tab, "lime", "B2 and C3 as same")
+  link_on_card(tab, "ruby", "C2 and B3 as opposite")
+  link_on_card(tab, "lime", "B2 and C3 as same")
   expect tab.attribute("B2 and C3, same", "transform") == "translate(174 226)"
   expect has_one(tab, ".pending .bead[transform^='translate(200 200)']")
   choose(tab, "ruby")

@@ -5,7 +5,7 @@ import ./gallery
 import ./game { Game }
 import ./helpers { hint_for, is_still_on, random_move }
 import ./hint
-import ./steps { link, make_move, notice, save_marks }
+import ./steps { link_on_card, make_move, notice, save_marks }
 
 with test_tabs
 
@@ -27,7 +27,7 @@ test "a hint selects its mirror, and stays until it's been acted on" {
 
 test "a hint points at the cells that it's about, and can be carried out" {
   tab = open_tab("/")
-  link(tab, "lime", "A3 and B4 as opposite")
+  link_on_card(tab, "lime", "A3 and B4 as opposite")
   tab.press("h")
   expect tab.count(css(".pointed")) == 1
   expect tab.attribute(css(".pointed"), "transform") == "translate(50 250)"
@@ -37,7 +37,7 @@ test "a hint points at the cells that it's about, and can be carried out" {
 
 test "a hint goes when its reason is undone" {
   tab = open_tab("/")
-  link(tab, "lime", "A3 and B4 as opposite")
+  link_on_card(tab, "lime", "A3 and B4 as opposite")
   tab.click("Hint")
   tab.click("Undo")
   expect notice(tab).starts_with("Find the honest mirror")
@@ -45,7 +45,7 @@ test "a hint goes when its reason is undone" {
 
 test "a hint goes when its reason is rubbed out" {
   tab = open_tab("/")
-  link(tab, "lime", "A3 and B4 as opposite")
+  link_on_card(tab, "lime", "A3 and B4 as opposite")
   tab.click("Hint")
   expect notice(tab).starts_with("Follow Lime's links")
   tab.click("Link A3 and B4 as opposite")
@@ -60,13 +60,13 @@ test "a hint keeps its whole argument while the player works on it" {
 
   said = notice(tab)
   expect said.contains("Then your marks give C4 ≠ D5.")
-  link(tab, "violet", "C4 and D5 as same")
+  link_on_card(tab, "violet", "C4 and D5 as same")
   expect notice(tab) == said
 }
 
 test "a hint goes when the game is started over, here or in another tab" {
   tab = open_tab("/")
-  link(tab, "lime", "A3 and B4 as opposite")
+  link_on_card(tab, "lime", "A3 and B4 as opposite")
   tab.click("Hint")
   expect notice(tab).starts_with("Follow Lime's links")
   starter = if each(false, true) { open_tab("/") } else { tab }

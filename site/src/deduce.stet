@@ -54,11 +54,11 @@ spec fn is_hopeless(clues: Clues, known: Groups) -> Bool {
   every pattern: List<Shade> { not is_possible(pattern, clues, known) }
 }
 
-pub fn link(pair: Pair, relation: Relation) -> Tie {
+pub fn link_tie(pair: Pair, relation: Relation) -> Tie {
   Tie { from: pair.front, to: pair.back, relation }
 }
 
-pub fn shading(clues: Clues, cell: Cell, shade: Shade) -> Tie {
+pub fn shade_tie(clues: Clues, cell: Cell, shade: Shade) -> Tie {
   Tie { from: cell, to: clues.cell_count(), relation: ties.relation_of(shade, :white) }
 }
 
@@ -72,7 +72,7 @@ pub fn known_shade(clues: Clues, known: Groups, cell: Cell) -> Shade? {
 pub fn starting_knowledge(clues: Clues) -> Groups {
   var known = Groups(clues.cell_count() + 1)
   for cell, given in clues.givens {
-    if given is some(shade) { known.add(shading(clues, cell, shade)) }
+    if given is some(shade) { known.add(shade_tie(clues, cell, shade)) }
   }
 
   known
@@ -123,7 +123,7 @@ fn Step.apply(self, edit known: Groups) {
     if (old known).allows(pattern) and @is_true_of(pattern) { known.allows(pattern) }
   }
 
-  for pair in @pairs { known.add(link(pair, @relation)) }
+  for pair in @pairs { known.add(link_tie(pair, @relation)) }
 }
 
 data Tally { differing: Int = 0, open: Int = 0 }
@@ -273,7 +273,7 @@ fn supposed_step(clues: Clues, known: Groups, depth: Int) -> Step? {
     for pair in open_pairs(clue, known) {
       for supposed in Relation.all {
         var imagined = copy known
-        imagined.add(link(pair, supposed))
+        imagined.add(link_tie(pair, supposed))
         refutation = refute(clues, imagined, depth) else continue
         return Step {
           mirror: at,

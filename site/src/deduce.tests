@@ -45,7 +45,7 @@ test "each step holds in every answer" (bits: u16, given: u8, shown: u8, foresig
   steps = solve(clues, edit known, foresight)
   for pattern in patterns.filter(candidate => clues.is_answer(candidate)) {
     for step in steps {
-      expect step.pairs.all(pair => link(pair, step.relation).holds_in(pattern))
+      expect step.pairs.all(pair => link_tie(pair, step.relation).holds_in(pattern))
     }
   }
 }

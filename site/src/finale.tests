@@ -1,5 +1,5 @@
 import test_tabs { BrowserTab, becomes_true, css, open_tab }
-import ./steps { link, wait_for_board, walk_to_the_end, win_stairs }
+import ./steps { link_on_card, wait_for_board, walk_to_the_end, win_stairs }
 
 with test_tabs
 
@@ -16,7 +16,7 @@ test "winning names the picture, counts the lies and leads to the next puzzle" {
 
 test "a wrong link doesn't stand in the way of a win, or outlast it" {
   tab = open_tab("/")
-  link(tab, "sky", "A3 and A4 as same")
+  link_on_card(tab, "sky", "A3 and A4 as same")
   win_stairs(tab)
   expect tab.is_visible("Stairs") and tab.count(css(".knot, .thread")) == 0
   tab.click("Choose Sky mirror, 1 lie")

@@ -221,13 +221,13 @@ pub fn Game.ties(self) -> List<Tie> {
   claim every tie: Tie { result.has(tie) == @marks.has_tie(tie) }
   claim every at, tie in result { @marks.has_link(tie) == (at < @marks.links.size) }
 
-  var all = @marks.links.map(link => deduce.link(link.pair, link.relation))
+  var all = @marks.links.map(link => deduce.link_tie(link.pair, link.relation))
   for cell, shade in @marks.shades {
     invariant every tie: Tie {
       all.has(tie) == (@marks.has_link(tie) or (@marks.has_shading(tie) and tie.from < cell))
     }
 
-    if shade is some(chosen) { all.push(deduce.shading(@puzzle.clues, cell, chosen)) }
+    if shade is some(chosen) { all.push(deduce.shade_tie(@puzzle.clues, cell, chosen)) }
   }
 
   all

@@ -5,16 +5,16 @@ import ./layout
 import ./session
 import ./words
 
-fn is_dimmed(at: Int) -> Bool { session.focus is not none and session.focus != at }
+fn is_dimmed(at: Int) -> Bool { session.spotlit is not none and session.spotlit != at }
 
 // A mirror with nothing more to tell steps back, so the board clears as it's solved.
 fn is_spent(at: Int) -> Bool {
-  session.focus != at and session.readings[at].standing is :met | :caught
+  session.spotlit != at and session.readings[at].standing is :met | :caught
 }
 
 // Only the honest mirror stays on a finished picture.
 fn is_retired(at: Int) -> Bool {
-  session.is_won and session.focus != at and session.game.marks.trusted != at
+  session.is_won and session.spotlit != at and session.game.marks.trusted != at
 }
 
 pub view Arrows(at: Int, clue: Clue) {
@@ -22,7 +22,7 @@ pub view Arrows(at: Int, clue: Clue) {
 
   <g
     class="arrows"
-    class.retired={session.focus == at or session.is_won}
+    class.retired={session.spotlit == at or session.is_won}
     class.dimmed={is_dimmed(at)}
     class.spent={is_spent(at)}
     data-gem={gem(at).name}

@@ -192,7 +192,7 @@ fn first_slip(game: Game) -> Hint? {
 
   answer = game.puzzle.answer
   for link in game.marks.links {
-    if deduce.link(link.pair, link.relation).holds_in(answer) { continue }
+    if deduce.link_tie(link.pair, link.relation).holds_in(answer) { continue }
     mirror = game.puzzle.clues.pair_between(link.pair.front, link.pair.back).map(found => found.0)
     return Hint { advice: :wrong_link(link.pair), mirror, moves: [:link(link.pair, none)] }
   }

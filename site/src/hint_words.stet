@@ -90,7 +90,7 @@ fn describe_step(game: Game, step: Step) -> (Text, Text) {
 fn supposition(game: Game, step: Step, refutation: Refutation) -> Text {
   side = game.puzzle.clues.side
   (pair, supposed) = (step.pairs[0], step.relation.other())
-  knock_ons = knock_ons_of(game, deduce.link(pair, supposed), refutation)
+  knock_ons = knock_ons_of(game, deduce.link_tie(pair, supposed), refutation)
 
   var text = "Say {pair_name(pair, side)} were {adjective(supposed)}. "
   if not knock_ons.is_empty() {
@@ -120,7 +120,7 @@ fn knock_ons_of(game: Game, supposed: Tie, refutation: Refutation) -> List<Tie> 
   imagined.add(supposed)
   pairs
     .filter(pair => known.relation(pair.front, pair.back) is none)
-    .filter_map(pair => deduce.link(pair, try imagined.relation(pair.front, pair.back)))
+    .filter_map(pair => deduce.link_tie(pair, try imagined.relation(pair.front, pair.back)))
     .filter(tie => tie != supposed)
 }
 

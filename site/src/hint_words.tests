@@ -177,7 +177,7 @@ fn Reader.suspects(self) -> List<Int> {
 
 fn Reader.suppose(edit self, pair: Pair, relation: Relation) {
   expect not @told.has(pair)
-  @implied.add(deduce.link(pair, relation))
+  @implied.add(deduce.link_tie(pair, relation))
   @told[pair] = relation
 }
 
@@ -207,7 +207,7 @@ fn Reader.check_settled(edit self, at: Int) {
   relation = @forced_on(at) else panic("nothing that was said settles that mirror")
   rest = @clues.mirrors[at].pairs.filter(pair => not @told.has(pair))
   expect not rest.is_empty()
-  for pair in rest { @implied.add(deduce.link(pair, relation)) }
+  for pair in rest { @implied.add(deduce.link_tie(pair, relation)) }
 
   @take_in_all_that_follows()
 }

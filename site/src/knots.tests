@@ -4,7 +4,7 @@ import test_tabs { BrowserTab, css, open_tab }
 import ./gallery
 import ./game { Game }
 import ./grid { Shade }
-import ./steps { link, notice, open_with_marks, sign }
+import ./steps { link_on_card, notice, open_with_marks, sign }
 import ./ties { Relation }
 
 with test_tabs
@@ -36,16 +36,16 @@ fn expect_circle(tab: BrowserTab, at: Int, cells: [Text], links: [Drawn]) {
 }
 
 fn draw_chain_of_five(tab: BrowserTab) {
-  link(tab, "pearl", "E5 and F5 as same")
-  link(tab, "jade", "D3 and F5 as opposite")
-  link(tab, "lime", "D3 and C4 as opposite")
-  link(tab, "jade", "C4 and E6 as opposite")
-  link(tab, "pearl", "E6 and F6 as same")
+  link_on_card(tab, "pearl", "E5 and F5 as same")
+  link_on_card(tab, "jade", "D3 and F5 as opposite")
+  link_on_card(tab, "lime", "D3 and C4 as opposite")
+  link_on_card(tab, "jade", "C4 and E6 as opposite")
+  link_on_card(tab, "pearl", "E6 and F6 as same")
 }
 
 fn draw_circle_of_six(tab: BrowserTab) {
   draw_chain_of_five(tab)
-  link(tab, "cobalt", "E5 and F6 as same")
+  link_on_card(tab, "cobalt", "E5 and F6 as same")
 }
 
 // The positions were worked out by hand.
@@ -78,7 +78,7 @@ test "a circle of six is drawn and told in full" {
 fn suppose_circle_of_six(tab: BrowserTab) {
   draw_chain_of_five(tab)
   tab.click("Suppose")
-  link(tab, "cobalt", "E5 and F6 as same")
+  link_on_card(tab, "cobalt", "E5 and F6 as same")
 }
 
 test "a circle lies behind the numbers, and shows its one trial link, which can be ruled out" {
@@ -96,7 +96,7 @@ test "a circle lies behind the numbers, and shows its one trial link, which can 
 test "a second circle is drawn as fully as the first" {
   // A1 is given as white.
   tab = open_tab("/?puzzle=13")
-  link(tab, "violet", "A1 and A4 as same")
+  link_on_card(tab, "violet", "A1 and A4 as same")
   tab.press_in("A4, blank", "b")
   draw_circle_of_six(tab)
   expect tab.count(css(".knot")) == 2

@@ -1,18 +1,18 @@
 import test_tabs { css, open_tab }
 import ./gallery
 import ./game { Marks }
-import ./steps { choose, link, notice, open_with_marks, save_marks, shade_stairs }
+import ./steps { choose, link_on_card, notice, open_with_marks, save_marks, shade_stairs }
 
 with test_tabs
 
 test "an impossible circle of links is highlighted in full, and nothing else is" {
   tab = open_tab("/")
-  link(tab, "ruby", "B1 and A2 as same")
-  link(tab, "amber", "A2 and B2 as same")
-  link(tab, "lime", "B2 and C3 as opposite")
-  link(tab, "sky", "C3 and C4 as same")
+  link_on_card(tab, "ruby", "B1 and A2 as same")
+  link_on_card(tab, "amber", "A2 and B2 as same")
+  link_on_card(tab, "lime", "B2 and C3 as opposite")
+  link_on_card(tab, "sky", "C3 and C4 as same")
   expect tab.count(css(".knot")) == 0
-  link(tab, "lime", "A2 and C4 as same")
+  link_on_card(tab, "lime", "A2 and C4 as same")
 
   expect notice(tab)
     == "An impossible circle | Follow C4 = C3 ≠ B2 = A2 = C4, and C4 is its own opposite. "
@@ -37,8 +37,8 @@ test "an impossible circle of links is highlighted in full, and nothing else is"
 
 test "links that clash with the shades at their ends are highlighted too" {
   tab = open_tab("/")
-  link(tab, "sky", "A3 and A4 as same")
-  link(tab, "lime", "A3 and B4 as opposite")
+  link_on_card(tab, "sky", "A3 and A4 as same")
+  link_on_card(tab, "lime", "A3 and B4 as opposite")
   expect notice(tab)
     == "An impossible circle | A4 is black and A4 = A3 ≠ B4, which makes B4 white. But it's black. "
       + "A link or a shade is wrong."
@@ -47,9 +47,9 @@ test "links that clash with the shades at their ends are highlighted too" {
 
 test "two circles are both shown, and a bead in one leads to its mirror" {
   tab = open_tab("/")
-  link(tab, "amber", "A1 and B1 as same")
+  link_on_card(tab, "amber", "A1 and B1 as same")
   tab.click("B1, blank")
-  link(tab, "sky", "C3 and C4 as opposite")
+  link_on_card(tab, "sky", "C3 and C4 as opposite")
   tab.click("C4, blank")
   expect tab.count(css(".knot")) == 2 and notice(tab).starts_with("2 impossible circles")
   bead = css(".knotted-bead[transform='translate(100 50)']")
@@ -61,7 +61,7 @@ test "two circles are both shown, and a bead in one leads to its mirror" {
 
 test "a broken number is named" {
   tab = open_tab("/")
-  link(tab, "lime", "B1 and D3 as same")
+  link_on_card(tab, "lime", "B1 and D3 as same")
   expect notice(tab)
     == "Lime's number is broken | All 5 of its pairs differ, but you've left room for only 4."
   expect tab.attribute(css(".number-badge[data-gem=lime]"), "data-standing") == "too_few"
@@ -82,20 +82,20 @@ test "the right pattern asks for the honest mirror, and a liar won't do" {
 
 test "marks that leave no mirror honest, or two, are called out" {
   tab = open_tab("/")
-  for two in ["B1 and A2", "C1 and A3", "C2 and B3"] { link(tab, "ruby", "{two} as same") }
+  for two in ["B1 and A2", "C1 and A3", "C2 and B3"] { link_on_card(tab, "ruby", "{two} as same") }
 
-  for two in ["A1 and B1", "A2 and B2", "A3 and B3"] { link(tab, "amber", "{two} as same") }
+  for two in ["A1 and B1", "A2 and B2", "A3 and B3"] { link_on_card(tab, "amber", "{two} as same") }
 
   expect notice(tab).starts_with("Too many honest mirrors")
-  link(tab, "amber", "A3 and B3 as opposite")
+  link_on_card(tab, "amber", "A3 and B3 as opposite")
   expect notice(tab).starts_with("Find the honest mirror")
-  link(tab, "ruby", "C2 and B3 as opposite")
+  link_on_card(tab, "ruby", "C2 and B3 as opposite")
   expect notice(tab).starts_with("No honest mirror is left")
 }
 
 test "a clash between a black and a white end is told the right way round" {
   tab = open_tab("/")
-  link(tab, "amber", "A1 and B1 as same")
+  link_on_card(tab, "amber", "A1 and B1 as same")
   tab.click("B1, blank")
   expect notice(tab)
     == "An impossible circle | A1 is white and A1 = B1, which makes B1 white. But it's black. A link or a shade is wrong."

@@ -5,9 +5,9 @@ import ./game { Marks }
 import ./helpers { designed }
 import ./progress { Progress, SavedGame }
 import ./steps {
-  after_a_failed_save, cell_labels, choose, is_warning, link, notice, open_with_save, own_shades,
-  shade_by_keys, solved_count, store_progress, stored_progress, supposed, wait_for_board,
-  win_stairs,
+  after_a_failed_save, cell_labels, choose, is_warning, link_on_card, notice, open_with_save,
+  own_shades, shade_by_keys, solved_count, store_progress, stored_progress, supposed,
+  wait_for_board, win_stairs,
 }
 
 with test_tabs
@@ -15,7 +15,7 @@ with test_tabs
 test "marks last through a reload, and each puzzle keeps its own" {
   tab = open_tab("/")
   tab.click("D4, blank")
-  link(tab, "amber", "A1 and B1 as same")
+  link_on_card(tab, "amber", "A1 and B1 as same")
   tab.click("This one is honest")
   tab.visit("/?puzzle=2")
   expect tab.count(css(".tile.black:not(.given)")) == 0
@@ -40,7 +40,7 @@ test "an undo is saved too" {
 test "a trial lasts through a reload, another puzzle and another tab" {
   tab = open_tab("/")
   shade_by_keys(tab, "B2 w, B2 s")
-  link(tab, "amber", "A3 and B3 as opposite")
+  link_on_card(tab, "amber", "A3 and B3 as opposite")
   shade_by_keys(tab, "D2 b")
   var back = tab
   match each(0..3) {
@@ -85,7 +85,7 @@ test "a game and its trial are written under the names that they always had" {
   choose(tab, "ruby")
   tab.click("This one is honest")
   tab.click("Suppose")
-  link(tab, "amber", "A3 and B3 as opposite")
+  link_on_card(tab, "amber", "A3 and B3 as opposite")
   shades = `"shades":["white","white",null,"black",null,null,null,null,`
     + `null,null,"black",null,"black","black",null,null]`
   expect tab.stored(:local, "progress")

@@ -22,6 +22,9 @@ var history = History<Position>()
 pub var selected: Int? = none
 var glimpsed: Int? = none
 
+// The mirror whose patch and beads the board shows.
+pub live spotlit = if @glimpsed is none { @selected } else { @glimpsed }
+
 live saved = saves.keeper(on.outside_change: take_saved_game())
 
 // Whether there was no room to save the last move on this board. The ledger holds that game too,
@@ -36,7 +39,6 @@ pub live beads = layout.beads(@clues)
 pub live readings = reading.of_mirrors(@game)
 pub live verdict = verdicts.of(@game)
 pub live is_won = @verdict == :won
-pub live focus = if @glimpsed is none { @selected } else { @glimpsed }
 pub live followed_links = @position.followed_links()
 pub live can_suppose = @position.can_suppose()
 pub live blame = @position.blame()

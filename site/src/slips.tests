@@ -5,7 +5,9 @@ import ./gallery
 import ./game { Game, Move }
 import ./helpers { hint_for, is_still_on, random_move }
 import ./hint
-import ./steps { choose, link, make_move, notice, save_marks, shade_by_keys, stored_progress }
+import ./steps {
+  choose, link_on_card, make_move, notice, save_marks, shade_by_keys, stored_progress,
+}
 import ./verdict
 import ./words
 
@@ -30,10 +32,10 @@ test "a hint about a wrong shade stays while other marks are added, until it's m
 
 test "a hint about a wrong link stays until it's rubbed out" {
   tab = open_tab("/")
-  link(tab, "sky", "B3 and B4 as opposite")
+  link_on_card(tab, "sky", "B3 and B4 as opposite")
   shade_by_keys(tab, "D4 h, D4 b")
   expect notice(tab) == "A slip | The link between B3 and B4 is wrong."
-  link(tab, "sky", "B3 and B4 as opposite")
+  link_on_card(tab, "sky", "B3 and B4 as opposite")
   expect notice(tab).starts_with("Find the honest mirror")
 }
 
@@ -55,7 +57,7 @@ test "an alarm that a later move sets off is shown over a hint about a slip" {
   tab.click("Hint")
   shade_by_keys(tab, "D4 b")
   expect notice(tab) == "A slip | B1 has the wrong shade."
-  link(tab, "amber", "A1 and B1 as same")
+  link_on_card(tab, "amber", "A1 and B1 as same")
   expect notice(tab).starts_with("An impossible circle")
 }
 
@@ -71,11 +73,11 @@ test "a hint that an alarm hides keeps its outline, and is back once the alarm i
 
 test "a hint about a slip outlasts its circle being shortened, but gives way to a second circle" {
   tab = open_tab("/")
-  link(tab, "sky", "A3 and A4 as same")
-  link(tab, "lime", "A3 and B4 as opposite")
+  link_on_card(tab, "sky", "A3 and A4 as same")
+  link_on_card(tab, "lime", "A3 and B4 as opposite")
   shade_by_keys(tab, "A3 h, A3 w")
   expect notice(tab) == "A slip | The link between A3 and A4 is wrong."
-  link(tab, "sky", "C3 and C4 as same")
+  link_on_card(tab, "sky", "C3 and C4 as same")
   shade_by_keys(tab, "C4 w")
   expect notice(tab).starts_with("2 impossible circles")
 }

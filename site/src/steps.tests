@@ -41,6 +41,24 @@ pub fn open_with_marks(key: Str, marks: Marks) -> BrowserTab {
   open_with_save("/?puzzle={key}", json.encode(just_one_game(key, marks)))
 }
 
+pub fn open_by_touch(address: Str, width: Int, height: Int) -> BrowserTab {
+  tab = open_blank_tab()
+  tab.add_touch_screen()
+  tab.resize(width, height)
+  tab.visit(address)
+  tab
+}
+
+// B1 is saved, and C1 isn't.
+pub fn after_a_failed_save() -> BrowserTab {
+  tab = open_tab("/?puzzle=1")
+  shade_by_keys(tab, "B1 w")
+  tab.set_storage_full(true)
+  shade_by_keys(tab, "C1 w")
+  expect is_warning(tab)
+  tab
+}
+
 pub fn wait_for_board(tab: BrowserTab) {
   expect becomes_true(10s, () => tab.count(css(".tile")) > 0)
 }
@@ -53,36 +71,37 @@ pub fn open_card(tab: BrowserTab, gem: Str) {
   if tab.count(css(".number-badge[data-gem={gem}][aria-pressed=true]")) == 0 { choose(tab, gem) }
 }
 
-// Presses a button on a mirror's card, as in `link(tab, "sky", "A3 and A4 as same")`.
-pub fn link(tab: BrowserTab, gem: Str, how: Str) {
+// Presses a button on a mirror's card, as in `link_on_card(tab, "sky", "A3 and A4 as same")`.
+pub fn link_on_card(tab: BrowserTab, gem: Str, how: Str) {
   open_card(tab, gem)
   tab.click("Link {how}")
 }
 
-// The paths that a bead draws.
-pub table sign(relation: Relation) -> Str {
-  :same     => "M-8 -4H8M-8 4H8"
-  :opposite => "M-8 -4H8M-8 4H8M4 -10L-4 10"
-}
-
-// What a screen reader says of each cell, such as "A1, white, given".
-pub fn cell_labels(tab: BrowserTab) -> List<Text> {
-  count = tab.count(css(".tile"))
-  expect count > 0
-  List.filled_by(count, at => tab.name_of(css("#cell-{at}")))
-}
-
-// How many cells are shaded, apart from the givens.
-pub fn own_shades(tab: BrowserTab) -> Int { tab.count(css(".tile:is(.black, .white):not(.given)")) }
-
-pub fn notice(tab: BrowserTab) -> Text { tab.texts(css(".notice h2, .notice p")).join(" | ") }
-
-// What the trial's bar says, which is nothing if there's no trial.
-pub fn supposed(tab: BrowserTab) -> Text { tab.texts(css(".trial-bar p")).join("") }
-
 // Shades cells of Stairs by their keys, as in `shade_by_keys(tab, "B1 b, A2 w")`.
 pub fn shade_by_keys(tab: BrowserTab, marks: Str) {
   for mark in marks.split_text(", ") { tab.press_in(css("#cell-{cell(mark[..2])}"), mark[3..]) }
+}
+
+// Makes the move on the page, and in `game`, which is what the page has on its board.
+pub fn make_move(tab: BrowserTab, edit game: Game, move: Move) {
+  clues = game.puzzle.clues
+  match move {
+    :shade(at, shade) =>
+      tab.press_in(css("#cell-{at}"), shade.map(it => it.name[..1]) else "backspace")
+    // A button that's pressed again rubs its mark out.
+    :link(pair, relation) => if relation != game.link_on(pair) {
+      (at, _) = clues.pair_between(pair.front, pair.back) else panic("it's a mirrored pair")
+      pressed = relation else game.link_on(pair) else panic("they aren't both none")
+      link_on_card(tab, gems.gem(at).name, "{words.pair_name(pair, clues.side)} as {pressed.name}")
+    }
+    :trust(at) => if at != game.marks.trusted {
+      pressed = at else game.marks.trusted else panic("they aren't both none")
+      open_card(tab, gems.gem(pressed).name)
+      tab.click("This one is honest")
+    }
+  }
+
+  game.play(move)
 }
 
 // Fills in the pattern of Stairs, which helpers.tests shows.
@@ -104,6 +123,21 @@ pub fn walk_to_the_end(tab: BrowserTab) {
   while tab.is_visible("Do it for me") { tab.click("Do it for me") }
 }
 
+pub fn notice(tab: BrowserTab) -> Text { tab.texts(css(".notice h2, .notice p")).join(" | ") }
+
+// What the trial's bar says, which is nothing if there's no trial.
+pub fn supposed(tab: BrowserTab) -> Text { tab.texts(css(".trial-bar p")).join("") }
+
+// What a screen reader says of each cell, such as "A1, white, given".
+pub fn cell_labels(tab: BrowserTab) -> List<Text> {
+  count = tab.count(css(".tile"))
+  expect count > 0
+  List.filled_by(count, at => tab.name_of(css("#cell-{at}")))
+}
+
+// How many cells are shaded, apart from the givens.
+pub fn own_shades(tab: BrowserTab) -> Int { tab.count(css(".tile:is(.black, .white):not(.given)")) }
+
 pub fn solved_count(tab: BrowserTab) -> Text {
   tab.click("Puzzles")
   count = tab.texts(css(".solved-count")).join("")
@@ -113,16 +147,6 @@ pub fn solved_count(tab: BrowserTab) -> Text {
 
 pub fn is_warning(tab: BrowserTab) -> Bool {
   tab.has_text(css("body"), "Your changes couldn't be saved on this device.")
-}
-
-// B1 is saved, and C1 isn't.
-pub fn after_a_failed_save() -> BrowserTab {
-  tab = open_tab("/?puzzle=1")
-  shade_by_keys(tab, "B1 w")
-  tab.set_storage_full(true)
-  shade_by_keys(tab, "C1 w")
-  expect is_warning(tab)
-  tab
 }
 
 // The board has this puzzle's givens, glass and numbers, and nothing else is shaded.
@@ -144,12 +168,10 @@ pub fn expect_board(tab: BrowserTab, puzzle: Puzzle) {
   }
 }
 
-pub fn open_by_touch(address: Str, width: Int, height: Int) -> BrowserTab {
-  tab = open_blank_tab()
-  tab.add_touch_screen()
-  tab.resize(width, height)
-  tab.visit(address)
-  tab
+// The paths that a bead draws.
+pub table sign(relation: Relation) -> Str {
+  :same     => "M-8 -4H8M-8 4H8"
+  :opposite => "M-8 -4H8M-8 4H8M4 -10L-4 10"
 }
 
 pub fn is_within(inner: BoundingBox, outer: BoundingBox) -> Bool {
@@ -157,26 +179,4 @@ pub fn is_within(inner: BoundingBox, outer: BoundingBox) -> Bool {
     and inner.x + inner.width <= outer.x + outer.width
     and outer.y <= inner.y
     and inner.y + inner.height <= outer.y + outer.height
-}
-
-// Makes the move on the page, and in `game`, which is what the page has on its board.
-pub fn make_move(tab: BrowserTab, edit game: Game, move: Move) {
-  clues = game.puzzle.clues
-  match move {
-    :shade(at, shade) =>
-      tab.press_in(css("#cell-{at}"), shade.map(it => it.name[..1]) else "backspace")
-    // A button that's pressed again rubs its mark out.
-    :link(pair, relation) => if relation != game.link_on(pair) {
-      (at, _) = clues.pair_between(pair.front, pair.back) else panic("it's a mirrored pair")
-      pressed = relation else game.link_on(pair) else panic("they aren't both none")
-      link(tab, gems.gem(at).name, "{words.pair_name(pair, clues.side)} as {pressed.name}")
-    }
-    :trust(at) => if at != game.marks.trusted {
-      pressed = at else game.marks.trusted else panic("they aren't both none")
-      open_card(tab, gems.gem(pressed).name)
-      tab.click("This one is honest")
-    }
-  }
-
-  game.play(move)
 }

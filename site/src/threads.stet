@@ -17,9 +17,9 @@ pub view Patch(at: Int, clue: Clue) {
   </g>
 }
 
-// A mirror that's out of focus shows only the links that its cells' shades don't yet bear out.
+// A mirror that isn't spotlit shows only the links that its cells' shades don't yet bear out.
 pub view PendingLinks(at: Int, clue: Clue) {
-  <g class="pending" class.dimmed={session.focus is not none} style.color={gem(at).color}>
+  <g class="pending" class.dimmed={session.spotlit is not none} style.color={gem(at).color}>
     for index, pair in clue.pairs key index {
       relation = session.game.link_on(pair) else continue
       if session.game.shading_of(pair) == relation { continue }

@@ -17,7 +17,7 @@ pub view Tiles() {
 
   // The gaps close at the end, unless a mirror's patch is being shown in them.
   <g
-    class.finished={session.is_won and session.focus is none}
+    class.finished={session.is_won and session.spotlit is none}
     on.keydown.left.prevent={move_cursor(0, -1)}
     on.keydown.right.prevent={move_cursor(0, 1)}
     on.keydown.up.prevent={move_cursor(-1, 0)}

@@ -1,13 +1,13 @@
 import test_tabs { BrowserTab, css, open_tab }
-import ./steps { is_within, link, notice, open_by_touch, win_stairs }
+import ./steps { is_within, link_on_card, notice, open_by_touch, win_stairs }
 
 with test_tabs
 
 test "following links shades along a chain, as one step to undo" {
   tab = open_tab("/")
   expect tab.is_disabled("Follow links") and tab.is_disabled("Undo")
-  link(tab, "lime", "A3 and B4 as opposite")
-  link(tab, "amber", "A3 and B3 as opposite")
+  link_on_card(tab, "lime", "A3 and B4 as opposite")
+  link_on_card(tab, "amber", "A3 and B3 as opposite")
   tab.click("Follow links")
   expect tab.is_visible("A3, white")
     and tab.is_visible("B3, black")
@@ -29,7 +29,7 @@ test "a click that changes nothing leaves nothing to undo" {
 test "starting over clears every mark, and can be undone" {
   tab = open_tab("/")
   tab.click("B2, blank")
-  link(tab, "amber", "A1 and B1 as same")
+  link_on_card(tab, "amber", "A1 and B1 as same")
   tab.click("This one is honest")
   tab.click("Start over")
   expect tab.is_visible("B2, blank") and tab.is_visible("A1 and B1, unknown")

@@ -1,5 +1,5 @@
 import test_tabs { BrowserTab, css, open_tab }
-import ./steps { choose, link, notice, shade_by_keys, shade_stairs, supposed, win_stairs }
+import ./steps { choose, link_on_card, notice, shade_by_keys, shade_stairs, supposed, win_stairs }
 
 with test_tabs
 
@@ -34,7 +34,7 @@ test "a trial locks the sure marks, and is dropped whole, in one step to undo an
 test "opening, each move and keeping are a step each" {
   tab = open_tab("/")
   tab.click("Suppose")
-  link(tab, "amber", "A1 and B1 as same")
+  link_on_card(tab, "amber", "A1 and B1 as same")
   tab.click("D4, blank")
   tab.click("Keep it")
   expect supposed(tab) == "" and tab.is_visible("D4, black") and tab.is_visible("A1 and B1, same")
@@ -54,7 +54,7 @@ test "Suppose and its key do nothing in a trial, at an alarm or after a win" {
   expect tab.is_enabled("Suppose")
   match each(0..3) {
     0 => shade_by_keys(tab, "B1 s, B1 b")
-    1 => link(tab, "lime", "B1 and D3 as same")
+    1 => link_on_card(tab, "lime", "B1 and D3 as same")
     else => win_stairs(tab)
   }
 
@@ -65,7 +65,7 @@ test "Suppose and its key do nothing in a trial, at an alarm or after a win" {
 
 test "following links waits for a supposition, and is dropped with it" {
   tab = open_tab("/")
-  link(tab, "lime", "A3 and B4 as opposite")
+  link_on_card(tab, "lime", "A3 and B4 as opposite")
   tab.click("Suppose")
   tab.press("f")
   expect tab.is_disabled("Follow links") and tab.is_visible("A3, blank")
@@ -99,7 +99,7 @@ test "a win ends a trial, and Undo goes back into it" {
 
 test "a trial link or shade is told from a sure one, on its bead and on the card" {
   tab = open_tab("/")
-  link(tab, "amber", "A1 and B1 as same")
+  link_on_card(tab, "amber", "A1 and B1 as same")
   shade_by_keys(tab, "B2 w, B2 s, B3 b")
   tab.click("Link A2 and B2 as same")
   expect tab.is_visible("A1 and B1, same") and tab.is_visible("A2 and B2, same, trial mark")
@@ -142,7 +142,7 @@ test "a whole pattern that's sure leaves the suspects waiting in a trial" {
   shade_stairs(tab)
   tab.click("Suppose")
   expect tab.is_disabled("It's Ruby")
-  link(tab, "amber", "A1 and B1 as same")
+  link_on_card(tab, "amber", "A1 and B1 as same")
   expect tab.is_enabled("It's Ruby")
 }
 
@@ -176,7 +176,7 @@ test "ruling out can win the game" {
   tab = open_tab("/")
   shade_stairs(tab)
   shade_by_keys(tab, "D4 backspace")
-  link(tab, "ruby", "B1 and A2 as same")
+  link_on_card(tab, "ruby", "B1 and A2 as same")
   tab.click("This one is honest")
   shade_by_keys(tab, "D4 s, D4 w")
   tab.click("Rule it out")
@@ -192,7 +192,7 @@ test "a mirror that was named before the trial is blamed, with another mark only
   choose(tab, "amber")
   tab.click("This one is honest")
   tab.click("Suppose")
-  link(tab, "amber", "A3 and B3 as opposite")
+  link_on_card(tab, "amber", "A3 and B3 as opposite")
   has_other = each(false, true)
   if has_other { shade_by_keys(tab, "D4 b") }
   expect notice(tab).starts_with("Amber isn't honest")
@@ -208,7 +208,7 @@ test "another trial mark is no longer blamed once it's undone or rubbed out" {
   choose(tab, "amber")
   tab.click("This one is honest")
   tab.click("Suppose")
-  link(tab, "amber", "A3 and B3 as opposite")
+  link_on_card(tab, "amber", "A3 and B3 as opposite")
   shade_by_keys(tab, "D4 b")
   expect blame(tab).contains("The name or another trial mark may be to blame")
   if each(false, true) { tab.click("Undo") } else { shade_by_keys(tab, "D4 backspace") }
@@ -221,7 +221,7 @@ test "only another trial mark is blamed for any other alarm, or for a name given
   if each(false, true) {
     shade_by_keys(tab, "D4 b, B1 b, A2 w")
   } else {
-    link(tab, "amber", "A3 and B3 as opposite")
+    link_on_card(tab, "amber", "A3 and B3 as opposite")
     tab.click("This one is honest")
   }
 
