@@ -6,6 +6,7 @@ import ./grid { Side }
 import ./knots { Knots, KnottedBeads }
 import ./layout { cell_size }
 import ./session
+import ./square { Square }
 import ./threads { Beads, Patch, PendingLinks, Threads }
 import ./tiles { Tiles }
 
@@ -77,14 +78,6 @@ view Coordinates(side: Side) {
 
 view HintedCells(side: Side) {
   for index, cell in coach.outlined_cells key index {
-    <rect
-      class="pointed"
-      x="-44"
-      y="-44"
-      width="88"
-      height="88"
-      rx="11"
-      transform={layout.center(cell, side).transform()}
-    />
+    <Square class="pointed" transform={layout.center(cell, side).transform()}/>
   }
 }

@@ -97,9 +97,14 @@ fn is_enlarged(at: Int) -> Bool {
     or session.position.has_trial_trust(at)
 }
 
+// An SVG rect can't fit itself to its text, so a tag's width is reckoned from its letters. This is
+// about how wide one is, in the size of type that glass.css gives a tag.
+const letter_width = 10
+const tag_padding = 7
+
 // Hints call a mirror by this. It's above the number, where none of the mirror's own beads is.
 pub view NameTag(at: Int, clue: Clue, has_ring: Bool) {
-  live width = 14 + 10 * gem(at).title.size
+  live width = letter_width * gem(at).title.size + 2 * tag_padding
 
   // At the left edge, a long name moves right to keep off its row's number.
   live middle = if clue.mirror.head.column == 0 {

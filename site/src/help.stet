@@ -4,6 +4,7 @@ import ./gems { Gem }
 import ./layout
 import ./notation
 import ./sheet { Sheet }
+import ./square { Square }
 import ./threads { BeadFace }
 import ./ties { relation_of }
 import ./toolbar
@@ -77,15 +78,7 @@ view Figure(picture: Str, mirror: Str, gem: Gem, children: view()) {
     <svg viewBox="-30 -30 360 360" style.color={gem.color} aria-hidden="true">
       <rect class="felt" x="-10" y="-10" width="320" height="320" rx="18"/>
       for cell, shade in pattern key cell {
-        center = layout.center(cell, 3)
-        <rect
-          class={shade.name}
-          x={center.x - 44}
-          y={center.y - 44}
-          width="88"
-          height="88"
-          rx="11"
-        />
+        <Square class={shade.name} transform={layout.center(cell, 3).transform()}/>
       }
       <path class="pane" d={layout.glass_path(clue.mirror)}/>
       for index, pair in clue.pairs key index {

@@ -3,7 +3,8 @@ import ./grid
 import ./layout
 import ./mirror { Pair }
 import ./session
-import ./threads { BeadFace }
+import ./square { Square }
+import ./threads { LinkedBead }
 import ./ties { Tie }
 import ./verdict { Knot }
 
@@ -11,15 +12,10 @@ pub view Knots(knots: [Knot]) {
   for index, knot in knots key index {
     <g class="knot">
       for cell in knot.cells() {
-        <rect
+        <Square
           class="knotted-cell"
           data-cell={grid.cell_name(cell, session.clues.side)}
           transform={layout.center(cell, session.clues.side).transform()}
-          x="-44"
-          y="-44"
-          width="88"
-          height="88"
-          rx="11"
         />
       }
       for step, link in knot.links key step { <Rope link={link}/> }
@@ -50,17 +46,11 @@ view Rope(link: Tie) {
 view KnottedBead(link: Tie) {
   (at, pair) = place_of(link)
 
-  <g
+  <LinkedBead
     class="knotted-bead"
-    role="presentation"
     transform={session.beads[pair].transform()}
-    on.click={session.press_bead(at, pair, :same)}
-    on.contextmenu.prevent={session.press_bead(at, pair, :opposite)}
-  >
-    <BeadFace
-      relation={link.relation}
-      is_linked={true}
-      is_trial={session.position.has_trial_link(pair)}
-    />
-  </g>
+    at={at}
+    pair={pair}
+    relation={link.relation}
+  />
 }

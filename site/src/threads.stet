@@ -24,19 +24,13 @@ pub view PendingLinks(at: Int, clue: Clue) {
       relation = session.game.link_on(pair) else continue
       if session.game.shading_of(pair) == relation { continue }
       <Thread pair={pair} relation={relation}/>
-      <g
+      <LinkedBead
         class="bead"
-        role="presentation"
-        on.click={session.press_bead(at, pair, :same)}
-        on.contextmenu.prevent={session.press_bead(at, pair, :opposite)}
         transform="{session.beads[pair].transform()} scale(0.72)"
-      >
-        <BeadFace
-          relation={relation}
-          is_linked={true}
-          is_trial={session.position.has_trial_link(pair)}
-        />
-      </g>
+        at={at}
+        pair={pair}
+        relation={relation}
+      />
     }
   </g>
 }
@@ -90,6 +84,22 @@ view Bead(pair: Pair, relation: Relation?) {
       relation={relation}
       is_linked={session.game.link_on(pair) is not none}
       is_trial={@is_trial}
+    />
+  </g>
+}
+
+// A link's bead that shows whichever mirror is selected. Only the pointer can press it.
+pub view LinkedBead(at: Int, pair: Pair, relation: Relation, ...g) {
+  <g
+    role="presentation"
+    on.click={session.press_bead(at, pair, :same)}
+    on.contextmenu.prevent={session.press_bead(at, pair, :opposite)}
+    ...
+  >
+    <BeadFace
+      relation={relation}
+      is_linked={true}
+      is_trial={session.position.has_trial_link(pair)}
     />
   </g>
 }

@@ -2,6 +2,7 @@
 import ./grid { Cell, Shade, Spot }
 import ./layout
 import ./session
+import ./square { Square }
 import ./words
 
 pub view Tiles() {
@@ -65,7 +66,7 @@ view Tile(cell: Cell, shade: Shade?, has_cursor: Bool, on.enter) {
     on.contextmenu.prevent={session.cycle_shade(cell, :white)}
     on.keydown={shade_by_key(event)}
   >
-    <rect class="face" x="-44" y="-44" width="88" height="88" rx="11"/>
+    <Square class="face"/>
     if @is_given {
       <rect class="gilt" x="-39" y="-39" width="78" height="78" rx="7"/>
     }
