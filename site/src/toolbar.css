@@ -14,8 +14,9 @@
   }
 }
 
-/* A finger gets larger buttons. In a short row they keep their size, and the words lose their icons. */
-@media (pointer: coarse) {
+/* The words lose their icons where the row is short of room: for a finger's larger buttons, on a phone
+   or in a narrow sidebar. */
+@media (pointer: coarse), (width < 30rem), (56rem <= width < 72rem) {
   @container (width < 31rem) {
     .toolbar > :not(.icon) :global(svg) {
       display: none;
@@ -23,7 +24,7 @@
   }
 }
 
-/* A phone or a narrow sidebar has room for all six in one row only if the words go without their icons. */
+/* A phone or a narrow sidebar has room for all six in one row only if they're smaller. */
 @media (width < 30rem), (56rem <= width < 72rem) {
   .toolbar {
     gap: 0.25rem;
@@ -40,10 +41,6 @@
     > :not(.icon) {
       padding-inline: 0.5rem;
       font-size: 0.9rem;
-
-      :global(svg) {
-        display: none;
-      }
     }
   }
 }

@@ -88,3 +88,25 @@ test "the commands fit a tablet's touch screen, and a phone's" {
     expect_commands_to_fit(tab, width, height)
   }
 }
+
+// The row is the page's width less its margins, until it moves into the sidebar at 896.
+test "the worded commands lose their icons only where the row is short" {
+  set_time_limit(2m)
+  by_touch = each(false, true)
+  tab = if by_touch { open_by_touch("/", 360, 740) } else { open_tab("/") }
+  for (width, with_mouse, with_finger) in [
+    (479, false, false),
+    (480, true, false),
+    (519, true, false),
+    (520, true, true),
+    (895, true, true),
+    (896, false, false),
+    (1151, false, false),
+    (1152, true, false),
+  ] {
+    tab.resize(width, 1200)
+    icons = tab.bounding_boxes(css(".toolbar svg")).count(box => box.width > 0.0)
+    has_all = if by_touch { with_finger } else { with_mouse }
+    expect icons == if has_all { 6 } else { 3 }
+  }
+}
