@@ -14,6 +14,22 @@ test "winning names the picture, counts the lies and leads to the next puzzle" {
   expect tab.address() == "/?puzzle=2" and tab.count(css(".plaque")) == 0
 }
 
+test "the moves that README.md gives win No. 1" {
+  tab = open_tab("/?puzzle=1")
+  for name in ["C2", "D2", "B3", "D3", "C4", "D4"] { tab.click("{name}, blank") }
+
+  for name in ["B1", "C1", "A2", "B2", "A3"] {
+    tab.click("{name}, blank")
+    tab.click("{name}, black")
+  }
+
+  expect tab.is_visible("The pattern fits")
+  tab.click("It's Ruby")
+  expect tab.is_visible("Ruby is the honest mirror") and tab.is_visible("Stairs")
+  tab.click("Start over")
+  expect tab.is_visible("Walk me through it")
+}
+
 test "a wrong link doesn't stand in the way of a win, or outlast it" {
   tab = open_tab("/")
   link_on_card(tab, "sky", "A3 and A4 as same")
